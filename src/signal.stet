@@ -1,0 +1,103 @@
+// A track as it's compared: in mono, at a low rate, and with its spectrum flattened.
+import math { pi }
+import ./fft { Complexes, Fft }
+import ./pcm { Track }
+import ./resample { Resampler, padded }
+
+// Most of speech's energy is below 2 kHz. A wider band would be blurred more by drift.
+const max_rate = 4000
+
+// A stretch is silent if its power is below this, which is -80 dBFS.
+pub const silence = 1e-8
+
+// The spectrum is flattened in frames of this many samples. Within a frame of a track's edge, the
+// edge itself sounds like a click, which would match the other track's edge.
+pub const frame_size = 512
+
+// The band that's kept, in cycles per sample. Below it are rumble and hum, and above it aliases.
+const lowest_frequency = 0.02
+const highest_frequency = 0.42
+
+// A frequency with less than this share of a frame's mean power isn't raised to the others' level.
+const noise_share = 0.1
+
+pub type Signal {
+  pub readonly rate: Int,
+  pub readonly flat: List<F32>,  // Its power is at most about 1, however loud the track is.
+  plain: List<F32>,
+}
+
+// The rate at which two tracks are compared.
+pub fn common_rate(first: Track, second: Track) -> Int {
+  min(max_rate, min(first.layout.rate, second.layout.rate))
+}
+
+pub fn Signal.new(track: Track, rate: Int) -> Signal {
+  step = F64(track.layout.rate) / F64(rate)
+  resampler = Resampler.new(step, 16)
+  var plain = List.filled(track.frames() * rate / track.layout.rate, F32(0))
+  plain.parallel_chunks(4096, (start, edit chunk) => {
+    chunk.copy_from(
+      resampler.run(F64(start) * step, chunk.size, (from, to) => track.mono(from, to))
+    )
+  })
+
+  Signal { rate, flat: flattened(plain), plain }
+}
+
+pub fn Signal.size(self) -> Size { @plain.size }
+
+// The power of the samples start..start + size as they were recorded, leaving out any DC offset.
+pub fn Signal.power(self, start: Int, size: Size) -> F64 {
+  stretch = @plain[start..start + size]
+  mean = math.sum_of(stretch, sample => F64(sample)) / F64(size)
+  math.sum_of(stretch, sample => (F64(sample) - mean) * (F64(sample) - mean)) / F64(size)
+}
+
+// Brings the frequencies that are present to one level, and leaves their phases alone. Otherwise
+// a vowel's strongest harmonic would match at every pitch period, and the microphones' different
+// tones would weaken a true match.
+fn flattened(samples: [F32]) -> List<F32> {
+  fft = Fft.new(frame_size)
+  in_band =
+    List.filled_by(frame_size, k => lowest_frequency <= fft.frequency(k) <= highest_frequency)
+
+  // It's applied before and after, and its squares add up to 1 where the frames overlap by half.
+  taper = List.filled_by(frame_size, k => F32((pi * (F64(k) + 0.5) / F64(frame_size)).sin()))
+
+  var flat = List.filled(samples.size, F32(0))
+  for start in -frame_size / 2..samples.size by frame_size / 2 {
+    frame = padded(samples, start, start + frame_size)
+    mean = math.sum(frame) / F32(frame_size)
+    var values = Complexes {
+      re: List.filled_by(frame_size, k => (frame[k] - mean) * taper[k]),
+      im: List.filled(frame_size, F32(0)),
+    }
+
+    fft.forward(edit values)
+    level_out(edit values, in_band)
+    fft.inverse(edit values)
+    for at in max(start, 0)..min(start + frame_size, samples.size) {
+      flat[at] += values.re[at - start] * taper[at - start] / F32(frame_size).sqrt()
+    }
+  }
+
+  flat
+}
+
+fn level_out(edit spectrum: Complexes, in_band: [Bool]) {
+  powers = List.filled_by(frame_size, k => {
+    if in_band[k] {
+      spectrum.re[k] * spectrum.re[k] + spectrum.im[k] * spectrum.im[k]
+    } else {
+      0.0
+    }
+  })
+
+  floor = F32(noise_share) * math.sum(powers) / F32(frame_size) + F32(silence) * F32(frame_size)
+  for k, power in powers {
+    gain: F32 = if in_band[k] { 1.0 / (power + floor).sqrt() } else { 0.0 }
+    spectrum.re[k] *= gain
+    spectrum.im[k] *= gain
+  }
+}

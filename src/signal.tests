@@ -1,0 +1,44 @@
+import math { tau }
+import ./pcm
+
+fn signal_of(sound: fn(F64) -> F64) -> Signal {
+  samples = List.filled_by(12_000, at => F32(sound(F64(at) / 12_000.0)))
+  Signal.new(
+    Track.new(pcm.encode([samples], :f32), pcm.Layout { rate: 12_000, format: :f32 }),
+    4000,
+  )
+}
+
+// The amplitude of a sine wave with this frequency in the middle half of the flattened signal.
+fn flat_amplitude(signal: Signal, hertz: F64) -> F64 {
+  var sum = 0.0
+  for at in 1000..3000 {
+    sum += F64(signal.flat[at]) * (tau * hertz * F64(at) / 4000.0).sin()
+  }
+
+  sum / 1000.0
+}
+
+test "power is that of the sound, whatever the DC offset" {
+  signal = signal_of(time => 0.25 + 0.5 * (tau * 300.0 * time).sin())
+  expect signal.size() == 4000
+  expect signal.power(1000, 2000).is_near(0.125, 1e-4)
+  expect signal_of(_ => 0.25).power(1000, 2000) < silence
+}
+
+test "a loud and a quiet tone come out near one level, in phase, and rumble is removed" {
+  gain = each(1.0, 0.01)
+  signal = signal_of(time => {
+    gain * (
+      0.4 * (tau * 300.0 * time).sin() + 0.04 * (tau * 1100.0 * time).sin()
+        + 0.4 * (tau * 20.0 * time).sin()
+    )
+  })
+
+  (loud, quiet) = (flat_amplitude(signal, 300.0), flat_amplitude(signal, 1100.0))
+  expect 0.1 < loud < 1.0
+  expect 0.5 * loud < quiet < loud
+  expect flat_amplitude(signal, 20.0).abs() < 0.01 * loud
+}
+
+test "silence stays silent" { expect signal_of(_ => 0.0).flat.all(sample => sample == 0.0) }
