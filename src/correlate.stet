@@ -1,0 +1,136 @@
+// Slides a window along a whole signal, by normalized cross-correlation.
+import math
+import ./fft { Complexes, Fft, cross_spectrum }
+import ./resample { Resampler, padded }
+
+const fft_size = 16_384
+
+// Lags this near the best one belong to the same match, so they aren't its rivals.
+const match_radius = 4
+
+// A match's position is found to this fraction of a sample.
+const steps_per_sample = 256
+
+// This is added to a stretch's power, so that silence correlates with nothing.
+const power_floor = 1e-3
+
+// A strength is 1 for a perfect match, of either polarity, and 0 for none.
+pub data Correlation {
+  position: F64,  // where the window's first sample is in the best match
+  best: F64,      // that match's strength
+  rival: F64,     // the strength of the next best match, anywhere in the signal
+}
+
+type Lag { at: Int, strength: F32 }
+
+// What can be worked out about a signal before the windows are known.
+pub type Correlator {
+  samples: [F32],
+  window_size: Size,
+  fft: Fft,
+  // Each holds two blocks, one in its real parts and the next in the rest.
+  spectra: List<Complexes>,
+  scales: List<F32>,  // for each lag, 1 over the norm of the samples under the window
+  between_lags: Resampler,
+}
+
+pub fn Correlator.new(samples: [F32], window_size: Size) -> Correlator {
+  require 0 < window_size <= fft_size / 2
+
+  fft = Fft.new(fft_size)
+  scales = scales_by_lag(samples, window_size)
+  block_lags = fft_size - window_size
+  spectra = List.filled_by(scales.size.ceil_div(2 * block_lags), pair => {
+    start = pair * 2 * block_lags
+    var blocks = Complexes {
+      re: padded(samples, start, start + fft_size),
+      im: padded(samples, start + block_lags, start + block_lags + fft_size),
+    }
+
+    fft.forward(edit blocks)
+    blocks
+  })
+
+  between_lags = Resampler.new(1.0 / F64(steps_per_sample), 16)
+  Correlator { samples, window_size, fft, spectra, scales, between_lags }
+}
+
+fn scale(energy: F64, size: Size) -> F64 { 1.0 / (energy + power_floor * F64(size)).sqrt() }
+
+fn scales_by_lag(samples: [F32], window_size: Size) -> List<F32> {
+  var scales = List<F32>(), energy = 0.0
+  for at, sample in samples {
+    energy += F64(sample * sample)
+    if at + 1 >= window_size {
+      scales.push(F32(scale(energy, window_size)))
+      leaving = samples[at + 1 - window_size]
+      energy -= F64(leaving * leaving)
+    }
+  }
+
+  scales
+}
+
+// Returns none if the window is longer than the signal.
+pub fn Correlator.slide(self, window: [F32]) -> Correlation? {
+  require window.size == @window_size
+
+  lags = @strongest_lags(window)
+  best_lag = (try lags.first()).at
+  (position, best) = @peak_near(window, best_lag)
+
+  // A rival is measured at its peak too, since one that's between two lags would look weaker.
+  rival = match lags.first_where(lag => (lag.at - best_lag).abs() > match_radius) {
+    some(lag) => @peak_near(window, lag.at).1
+    none => 0.0
+  }
+
+  Correlation { position, best, rival }
+}
+
+// Returns the strongest lags, best first. There are enough that one is outside the best match.
+fn Correlator.strongest_lags(self, window: [F32]) -> List<Lag> {
+  var spectrum = Complexes { re: padded(window, 0, fft_size), im: List.filled(fft_size, F32(0)) }
+  @fft.forward(edit spectrum)
+
+  var strongest = List<Lag>()
+  block_lags = fft_size - @window_size
+  for pair, blocks in @spectra {
+    var sums = cross_spectrum(blocks, spectrum)
+    @fft.inverse(edit sums)
+    @keep_strongest(edit strongest, pair * 2 * block_lags, sums.re[..block_lags])
+    @keep_strongest(edit strongest, (pair * 2 + 1) * block_lags, sums.im[..block_lags])
+  }
+
+  strongest
+}
+
+fn Correlator.keep_strongest(self, edit strongest: List<Lag>, first_lag: Int, sums: [F32]) {
+  kept = 2 * match_radius + 2
+  for at in first_lag..min(first_lag + sums.size, @scales.size) {
+    strength = sums[at - first_lag].abs() * @scales[at]
+    if strongest.size < kept or strength > strongest[kept - 1].strength {
+      strongest.insert(strongest.partition_point(lag => lag.strength >= strength), Lag {
+        at,
+        strength,
+      })
+
+      strongest.truncate(kept)
+    }
+  }
+}
+
+// Returns the position and strength of the correlation's peak within a sample of this lag.
+fn Correlator.peak_near(self, window: [F32], lag: Int) -> (F64, F64) {
+  sums = @between_lags.run(F64(lag - 1), 2 * steps_per_sample + 1, (from, to) => {
+    nearby = padded(@samples, from, to + window.size)
+    List.filled_by(to - from, at => math.dot(window, nearby[at..at + window.size]))
+  })
+
+  step = sums.find_max_by(sum => sum.abs()) else panic("there's at least one sum")
+  window_scale = scale(F64(math.dot(window, window)), window.size)
+  (
+    F64(lag - 1) + F64(step) / F64(steps_per_sample),
+    F64(sums[step].abs() * @scales[lag]) * window_scale,
+  )
+}

@@ -1,0 +1,65 @@
+import random
+
+fn noise(seed: Int, size: Size) -> List<F32> {
+  var rng = random.new(seed)
+  List.filled_by(size, _ => F32(rng.normal()))
+}
+
+// Noise with nothing above a quarter of the sample rate, which can be read between its samples.
+fn smooth_noise(start: F64, size: Size) -> List<F32> {
+  source = noise(1, 2000)
+  Resampler.new(0.5, 16).run(start / 2.0, size, (from, to) => padded(source, from, to))
+}
+
+fn slid(window: [F32], samples: [F32]) -> Correlation {
+  Correlator.new(samples, window.size).slide(window) else panic("the window fits")
+}
+
+test "a window is found at the signal's ends, and on both sides of each block's edge" {
+  samples = noise(1, 40_000)
+  block = fft_size - 500
+  at = each(0, block - 1, block, 2 * block - 1, 2 * block, 39_500)
+  found = slid(samples[at..at + 500], samples)
+  expect found.position.is_near(F64(at), 0.05)
+  expect found.best > 0.99
+  expect found.rival < 0.3
+}
+
+test "a match is found between samples, at any gain and polarity" {
+  position = each(1000.0, 1000.25, 1000.5, 1000.9)
+  gain: F32 = each(0.5, -3.0)
+  found = slid(smooth_noise(position, 1000).map(sample => gain * sample), smooth_noise(0.0, 3000))
+  expect found.position.is_near(position, 0.02)
+  expect found.best.is_near(1.0, 0.01)
+}
+
+test "a repeat is an equal rival, even far away and between samples" {
+  samples = smooth_noise(0.0, 1000) + noise(2, 35_000) + smooth_noise(0.5, 1000)
+  found = slid(smooth_noise(200.0, 500), samples)
+  expect found.best.is_near(1.0, 0.01)
+  expect found.rival.is_near(1.0, 0.01)
+}
+
+test "the strongest lags are those of a plain sliding comparison" (seed: u8) {
+  samples = noise(seed, 600)
+  window = noise(Int(seed) + 1, 50)
+  plain = List.filled_by(551, lag => {
+    var sum = 0.0, energy = 0.05
+    for k in 0..50 {
+      sum += F64(window[k]) * F64(samples[lag + k])
+      energy += F64(samples[lag + k]).powi(2)
+    }
+
+    sum.abs() / energy.sqrt()
+  })
+
+  ranked = plain.sorted_by(strength => -strength)
+  lags = Correlator.new(samples, 50).strongest_lags(window)
+  expect lags.size == 10
+  for rank, lag in lags { expect plain[lag.at].is_near(ranked[rank], 1e-4) }
+}
+
+test "nothing matches silence, or a signal that's shorter than the window" {
+  expect slid(noise(1, 100), List.filled(1000, F32(0))).best == 0.0
+  expect Correlator.new(noise(1, each(0, 99)), 100).slide(noise(2, 100)) is none
+}
