@@ -1,0 +1,76 @@
+// Made-up events, and recorders for them. An event is a formula in time, so that a recording with
+// any offset and drift is exact, and owes nothing to the program's own resampler.
+import math { tau }
+import random
+import ./pcm { Track }
+
+// A burst of a tone, with a Gaussian envelope.
+pub data Grain { time: F64, width: F64, hertz: F64, level: F64 }
+
+// `tone` is the level of a steady 440 Hz tone.
+pub data Event { grains: List<Grain> = [], tone: F64 = 0.0 }
+
+// Something like speech: syllables of pitch pulses that ring at a few formants, with short pauses.
+pub fn speech(seed: Int, start: F64, end: F64) -> Event {
+  var rng = random.new(seed), grains = List<Grain>(), time = start
+  while time < end {
+    syllable_end = min(time + 0.08 + 0.2 * rng.float(), end)
+    (low, high) = (300.0 + 500.0 * rng.float(), 900.0 + 1200.0 * rng.float())
+    (level, glide) = (0.1 + 0.2 * rng.float(), 1.0 + 0.02 * (rng.float() - 0.5))
+    var period = 1.0 / (90.0 + 90.0 * rng.float())
+    while time < syllable_end {
+      grains.push(Grain { time, width: 0.001, hertz: low, level })
+      grains.push(Grain { time, width: 0.0005, hertz: high, level: level / 2.0 })
+      period *= glide
+      time += period * (1.0 + 0.02 * rng.normal())
+    }
+
+    time += 0.15 * rng.float()
+  }
+
+  Event { grains }
+}
+
+pub fn Event.plus(self, other: Event) -> Event {
+  Event { grains: @grains + other.grains, tone: @tone + other.tone }
+}
+
+pub data Recorder {
+  seconds: F64,
+  start: F64 = 0.0,  // the event's time at the first sample
+  drift_ppm: F64 = 0.0,
+  rate: pcm.Rate = 8000,
+  gain: F64 = 1.0,
+  noise: F64 = 0.0,  // the RMS of its own hiss
+}
+
+pub fn Recorder.samples(self, event: Event) -> List<F32> {
+  true_rate = F64(@rate) * (1.0 + @drift_ppm / 1e6)
+  size = (@seconds * F64(@rate)).to_int() else panic("a test's track is short")
+  var rng = random.new(@start.bits() ^ @seconds.bits())
+  var sound = List.filled_by(size, at => {
+    if event.tone == 0.0 {
+      0.0
+    } else {
+      event.tone * (tau * 440.0 * (@start + F64(at) / true_rate)).sin()
+    }
+  })
+
+  for grain in event.grains {
+    from = ((grain.time - 4.5 * grain.width - @start) * true_rate).to_int_clamped(0, size)
+    to = ((grain.time + 4.5 * grain.width - @start) * true_rate).to_int_clamped(0, size)
+    for at in from..to {
+      since = @start + F64(at) / true_rate - grain.time
+      envelope = (-0.5 * (since / grain.width).powi(2)).exp()
+      sound[at] += grain.level * envelope * (tau * grain.hertz * since).cos()
+    }
+  }
+
+  sound.map(value => F32(@gain * value + if @noise == 0.0 { 0.0 } else { @noise * rng.normal() }))
+}
+
+pub fn Recorder.file(self, event: Event) -> List<u8> { pcm.encode([@samples(event)], :s16) }
+
+pub fn Recorder.track(self, event: Event) -> Track {
+  Track.new(@file(event), pcm.Layout { rate: @rate }) catch _ { panic("it's whole 16-bit frames") }
+}

@@ -1,0 +1,99 @@
+// Takes windows from one signal, looks for each in the other, and says which are evidence.
+import parallel
+import ./correlate { Correlation, Correlator }
+import ./resample { Resampler, padded, whole }
+import ./signal { Signal }
+
+const min_strength = 0.2
+
+// A rival with this share of the best match's strength, or more, is nearly equal to it.
+const rival_share = 0.7
+
+// Only :matched is evidence. It has the time of the match's middle in the searched signal.
+pub type Finding = silent | unmatched | ambiguous | matched(time: F64)
+
+// `time` is the window's middle. Each time is in seconds, by its own track's clock.
+pub data Window { time: F64, finding: Finding }
+
+pub data Span { start: F64, end: F64 }
+
+pub fn Span.has(self, time: F64) -> Bool { @start <= time <= @end }
+
+pub type Surveyor { source: read Signal, window_size: Size, correlator: Correlator }
+
+pub fn Surveyor.new(source: Signal, searched: Signal) -> Surveyor {
+  require source.rate == searched.rate
+
+  window_size = max(source.rate / 2, 256)  // half a second, unless the rate is very low
+  Surveyor { source, window_size, correlator: Correlator.new(searched.flat, window_size) }
+}
+
+// Examines a window in each section of a span of the source, in order. There are about
+// `section_count` sections if the span is long enough, and some short ones near its ends. Each
+// window is first stretched by `pace`, the searched signal's seconds for each of the source's.
+pub fn Surveyor.survey(self, span: Span, section_count: Int, pace: F64) -> List<Window> {
+  rate = F64(@source.rate)
+  start = whole(max(span.start * rate, 0.0)) + signal.frame_size
+  end = whole(min(span.end * rate, F64(@source.size()))) - signal.frame_size
+  slots = slot_starts(start, end, @window_size)
+  stretcher = Resampler.new(1.0 / pace, 16)
+  parallel.map(sections(slots.size, section_count), ((from, to)) => {
+    loudest = slots[from..to].max_by(slot => @source.power(slot, @window_size))
+      else panic("no section is empty")
+    @examine(loudest, stretcher, pace)
+  })
+}
+
+fn Surveyor.examine(self, start: Int, stretcher: Resampler, pace: F64) -> Window {
+  rate = F64(@source.rate)
+  half = F64(@window_size) / 2.0
+  middle = F64(start) + half
+  samples = stretcher.run(middle - half / pace, @window_size, (from, to) => {
+    padded(@source.flat, from, to)
+  })
+
+  finding = assess(@source.power(start, @window_size), @correlator.slide(samples), half, rate)
+  Window { time: middle / rate, finding }
+}
+
+// `half` is the distance from a window's start to its middle, in samples.
+fn assess(power: F64, correlation: Correlation?, half: F64, rate: F64) -> Finding {
+  // A window is evidence just when it's above -80 dBFS, and has a strong match with no close rival.
+  claim (result is :matched(_))
+    == (power >= 1e-8
+      and correlation is some(found)
+      and found.best >= 0.2
+      and found.rival < 0.7 * found.best)
+
+  // Neither digital silence nor a tie ever is.
+  claim if power == 0.0 { result is :silent }
+  claim if correlation is some(found) and found.rival >= found.best { result is not :matched(_) }
+
+  // Each test is written so that a NaN fails it.
+  if not (power >= signal.silence) { return :silent }
+  found = correlation else return :unmatched
+  if not (found.best >= min_strength) { return :unmatched }
+  prove rival_share * found.best <= found.best by bits
+  if not (found.rival < rival_share * found.best) { return :ambiguous }
+  :matched((found.position + half) / rate)
+}
+
+// Spreads as many windows as fit from `start` to `end`, so that no sample is evidence twice.
+fn slot_starts(start: Int, end: Int, window_size: Size) -> List<Int> {
+  count = max(end - start, 0) / window_size
+  List.filled_by(count, slot => start + slot * (end - start - window_size) / max(count - 1, 1))
+}
+
+// Divides 0..slot_count into ranges. They get shorter toward both ends, down to one slot, so that
+// a short overlap is found and the very end of a long recording is checked.
+fn sections(slot_count: Size, section_count: Int) -> List<(Int, Int)> {
+  longest = max(slot_count.ceil_div(section_count), 1)
+  var ranges = List<(Int, Int)>(), from = 0
+  while from < slot_count {
+    size = (min(from, slot_count - from) / 2).clamp(1, longest)
+    ranges.push((from, from + size))
+    from += size
+  }
+
+  ranges
+}

@@ -1,0 +1,75 @@
+import ./events { Event, Grain, Recorder, speech }
+
+// The findings for 4 s of one event, looked for in 6 s of another that starts 1 s earlier.
+fn surveyed(source: Event, searched: Event, noise: F64 = 0.0) -> List<Window> {
+  short = Signal.new(Recorder { seconds: 4.0, start: 1.0, noise }.track(source), 4000)
+  long = Signal.new(Recorder { seconds: 6.0, noise }.track(searched), 4000)
+  windows = Surveyor.new(short, long).survey(Span { start: 0.0, end: 4.0 }, 32, 1.0)
+  expect windows.size == 7
+  windows
+}
+
+test "each window of speech is found where it was spoken, despite hiss" {
+  talk = speech(1, 0.0, 6.0)
+  for window in surveyed(talk, talk, noise: each(0.0, 0.01)) {
+    expect window.finding is :matched(time) and time.is_near(window.time + 1.0, 2e-5)
+  }
+}
+
+test "silence and faint hiss are silent" {
+  windows = surveyed(Event {}, Event {}, noise: each(0.0, 5e-5))
+  expect windows.all(window => window.finding is :silent)
+}
+
+test "a steady tone is ambiguous" {
+  tone = Event { tone: each(0.001, 0.5) }
+  expect surveyed(tone, tone).all(window => window.finding is :ambiguous)
+}
+
+test "a steady tone in hiss isn't evidence" {
+  tone = Event { tone: 0.1 }
+  windows = surveyed(tone, tone, noise: each(0.001, 0.01, 0.1))
+  expect windows.all(window => window.finding is :ambiguous | :unmatched)
+}
+
+test "a loop of speech is ambiguous" {
+  var looped = Event {}
+  for turn in 0..3 {
+    for grain in speech(1, 0.0, 2.0).grains {
+      looped.grains.push(Grain { ..grain, time: grain.time + 2.00012 * F64(turn) })
+    }
+  }
+
+  expect surveyed(looped, looped).all(window => window.finding is :ambiguous)
+}
+
+test "speech doesn't match silence" {
+  windows = surveyed(speech(1, 0.0, 6.0), Event {})
+  expect windows.all(window => window.finding is :unmatched)
+}
+
+test "windows stay inside their span, reach both its ends, and don't overlap" (
+  start: u8,
+  length: u16,
+) {
+  end = Int(start) + length
+  slots = slot_starts(start, end, 256)
+  expect slots.size == length / 256
+  for at in 1..slots.size { expect slots[at] - slots[at - 1] >= 256 }
+  if slots.size >= 2 {
+    expect (slots[0], slots[slots.size - 1] + 256) == (Int(start), end)
+  }
+}
+
+test "sections cover every slot once, and the outermost are single slots" (slot_count: u16) {
+  ranges = sections(slot_count, 32)
+  var covered = 0
+  for (from, to) in ranges {
+    expect from == covered and to > from
+    if from == 0 or to == slot_count { expect to - from == 1 }
+    covered = to
+  }
+
+  expect covered == slot_count
+  expect ranges.size <= 70
+}
