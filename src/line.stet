@@ -1,0 +1,66 @@
+// The straight line that relates the two recorders' clocks.
+import ./survey { Span }
+
+// Windows couldn't match at this drift, so a steeper line only joins unrelated matches.
+const steepest_ppm = 100_000.0
+
+// One moment of the event, in seconds by each track's clock.
+pub data Match { first: F64, second: F64 }
+
+pub data Line {
+  offset: F64,     // the first track's time when the second starts
+  drift_ppm: F64,  // positive if the second recorder's clock runs faster than the first's
+}
+
+// The second track's seconds for each of the first's.
+pub fn Line.pace(self) -> F64 { 1.0 + @drift_ppm / 1e6 }
+
+pub fn Line.second_time(self, first_time: F64) -> F64 { (first_time - @offset) * @pace() }
+
+// How many seconds a match is from the line.
+pub fn Line.miss(self, found: Match) -> F64 { (found.second - @second_time(found.first)).abs() }
+
+// The part of the first track that the second covers too, for tracks of these lengths in seconds.
+pub fn Line.overlap(self, first_length: F64, second_length: F64) -> Span {
+  Span { start: max(@offset, 0.0), end: min(@offset + second_length / @pace(), first_length) }
+}
+
+// The same line, with the tracks' roles exchanged.
+pub fn Line.swapped(self) -> Line {
+  Line { offset: @second_time(0.0), drift_ppm: -@drift_ppm / @pace() }
+}
+
+pub fn Line.agreeing(self, matches: [Match], tolerance: F64) -> List<Match> {
+  matches.filter(found => @miss(found) <= tolerance)
+}
+
+// Fits a line to the largest group of matches that agree, so that a wrong match can't pull on it.
+// Returns none if no two matches are on a plausible line.
+pub fn fit(matches: [Match], tolerance: F64) -> Line? {
+  var best: Line? = none, most = 0
+  for later in 0..matches.size {
+    for earlier in 0..later {
+      line = least_squares([matches[earlier], matches[later]]) else continue
+      count = matches.count(found => line.miss(found) <= tolerance)
+      if count > most { (best, most) = (line, count) }
+    }
+  }
+
+  // A line through two matches has their errors. The group's own line may take in a few more.
+  var line = try best
+  for _ in 0..3 { line = try least_squares(line.agreeing(matches, tolerance)) }
+  line
+}
+
+fn least_squares(matches: [Match]) -> Line? {
+  if matches.size < 2 { return none }
+  count = F64(matches.size)
+  mean_first = matches.sum(found => found.first) / count
+  mean_second = matches.sum(found => found.second) / count
+  spread = matches.sum(found => (found.first - mean_first).powi(2))
+  pace = matches.sum(found => (found.first - mean_first) * (found.second - mean_second)) / spread
+
+  drift_ppm = (pace - 1.0) * 1e6
+  is_plausible = drift_ppm.abs() <= steepest_ppm  // It's false if there's no spread, too.
+  if is_plausible { Line { offset: mean_first - mean_second / pace, drift_ppm } } else { none }
+}
