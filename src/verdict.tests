@@ -1,0 +1,84 @@
+const limits = Limits { max_drift_ppm: 100.0, tolerance: 0.001 }
+
+// The second track starts at 10 s, so the overlap is 10 s to 110 s.
+fn evidence_at(times: [Int], drift_ppm: F64 = 20.0) -> Evidence {
+  matches = times.map(time => {
+    Match { first: F64(time), second: (F64(time) - 10.0) * (1.0 + drift_ppm / 1e6) }
+  })
+
+  Evidence { matches, first_length: 110.0, second_length: 200.0 }
+}
+
+// Twenty matches, from 12 s to 107 s, with those at some indexes 50 ms late.
+fn with_strays(indexes: [Int]) -> Evidence {
+  var evidence = evidence_at(List.filled_by(20, at => 12 + 5 * at))
+  for at in indexes { evidence.matches[at].second += 0.05 }
+  evidence
+}
+
+// The time that a refusal points the editor to.
+fn refused_at(evidence: Evidence) -> F64? {
+  _ = judge(evidence, limits) catch refusal {
+    return match refusal {
+      :off_line(time, _) | :start_unchecked(_, time) | :end_unchecked(_, time) => time
+      else => none
+    }
+  }
+
+  none
+}
+
+test "five windows are enough, in any order, and four aren't" {
+  alignment = judge(evidence_at([60, 105, 15, 80, 40]), limits)
+  expect alignment.line.offset.is_near(10.0, 1e-9)
+  expect alignment.line.drift_ppm.is_near(20.0, 1e-6)
+  expect judge(evidence_at([15, 40, 80, 105]), limits) fails :too_few_windows
+  expect judge(evidence_at([]), limits) fails :too_few_windows
+}
+
+test "the drift limit holds in both directions" {
+  sign = each(1.0, -1.0)
+  expect judge(evidence_at([15, 40, 60, 80, 105], sign * 99.9), limits) succeeds
+  expect judge(evidence_at([15, 40, 60, 80, 105], sign * 100.1), limits) fails :too_much_drift(_)
+}
+
+test "evidence has to reach both ends" {
+  expect judge(evidence_at([29, 40, 60, 80, 91]), limits) succeeds
+  expect judge(evidence_at([31, 40, 60, 80, 91]), limits) fails :start_unchecked(_, _)
+  expect refused_at(evidence_at([31, 40, 60, 80, 91])) == 31.0
+  expect judge(evidence_at([29, 40, 60, 80, 89]), limits) fails :end_unchecked(_, _)
+  expect refused_at(evidence_at([29, 40, 60, 80, 89])) == 89.0
+}
+
+test "a few lone strays are left out" {
+  alignment = judge(with_strays([4, 11]), limits)
+  expect alignment.support.size == 18
+  expect alignment.line.drift_ppm.is_near(20.0, 1e-6)
+}
+
+test "strays that are many, adjacent or outermost are refused" {
+  expect refused_at(with_strays([4, 8, 11])) == 32.0
+  expect refused_at(with_strays([4, 5])) == 32.0
+  expect refused_at(with_strays([0])) == 12.0
+  expect refused_at(with_strays([19])) == 107.0
+}
+
+test "a jump is refused wherever it comes" {
+  from = each(1..20)
+  expect judge(with_strays(List.filled_by(20 - from, at => from + at)), limits) fails :off_line(
+    _, _,
+  )
+}
+
+test "outside the overlap, one match is let off, but two are a rival alignment" {
+  var evidence = with_strays([])
+  evidence.matches.push(Match { first: 1.0, second: 150.0 })
+  expect judge(evidence, limits) succeeds
+  evidence.matches.push(Match { first: 6.0, second: 155.0 })
+  expect refused_at(evidence) == 1.0
+}
+
+test "matches that all point at one place have no line" {
+  matches = List.filled_by(6, at => Match { first: F64(at), second: 3.0 })
+  expect judge(Evidence { matches, first_length: 6.0, second_length: 6.0 }, limits) fails :no_line
+}
