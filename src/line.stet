@@ -25,11 +25,6 @@ pub fn Line.overlap(self, first_length: F64, second_length: F64) -> Span {
   Span { start: max(@offset, 0.0), end: min(@offset + second_length / @pace(), first_length) }
 }
 
-// The same line, with the tracks' roles exchanged.
-pub fn Line.swapped(self) -> Line {
-  Line { offset: @second_time(0.0), drift_ppm: -@drift_ppm / @pace() }
-}
-
 pub fn Line.agreeing(self, matches: [Match], tolerance: F64) -> List<Match> {
   matches.filter(found => @miss(found) <= tolerance)
 }

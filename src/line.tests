@@ -33,11 +33,6 @@ test "there's no line through one match, one moment, or matches that run backwar
   expect fit([one, Match { first: 2.0, second: 4.0 }], 0.001) is none
 }
 
-test "a swapped line maps each time back" (offset: i16, drift: i16, time: u16) {
-  line = Line { offset: F64(offset), drift_ppm: F64(drift) }
-  expect line.swapped().second_time(line.second_time(F64(time))).is_near(F64(time), 1e-9)
-}
-
 test "the overlap ends where either track does" {
   expect Line { offset: 2.0, drift_ppm: 0.0 }.overlap(10.0, 20.0) == Span { start: 2.0, end: 10.0 }
   early = Line { offset: -2.0, drift_ppm: 10_000.0 }.overlap(10.0, 10.1)

@@ -1,0 +1,94 @@
+// Gathers the evidence in two passes. The first finds roughly where the tracks overlap. The second
+// puts its windows there, stretched by the rough drift so that their matches are sharp.
+import ./line { Line, Match }
+import ./pcm { Track }
+import ./signal { Signal }
+import ./survey { Span, Surveyor, Window }
+import ./verdict { Evidence }
+
+// Drift blurs a window's match, so the first pass tries these in turn until it finds a line. They
+// don't depend on the editor's limit, so that a refusal can say what the drift really is.
+const trial_drifts_ppm = [0, 2000, -2000, 4000, -4000, 6000, -6000, 8000, -8000]
+
+const rough_sections = 32
+const rough_tolerance = 0.002
+const min_rough_matches = 3
+const fine_sections = 96
+
+// A window that's stretched wrongly by this much moves its match by at most 2.5 microseconds.
+const harmless_ppm = 10.0
+
+// How many windows weren't evidence, for each reason.
+pub data Discarded { silent: Int, ambiguous: Int, unmatched: Int }
+
+pub data Measurement { evidence: Evidence, discarded: Discarded }
+
+pub fn Measurement.window_count(self) -> Int {
+  @evidence.matches.size + @discarded.silent + @discarded.ambiguous + @discarded.unmatched
+}
+
+pub fn measure(first: Track, second: Track) -> Measurement {
+  // Windows come from the shorter track, since more of it is likely to be in the other.
+  is_first_shorter = first.seconds() <= second.seconds()
+  rate = signal.common_rate(first, second)
+  (windows, matches) = if is_first_shorter {
+    found = search(first, second, rate)
+    (found, matches_in(found))
+  } else {
+    found = search(second, first, rate)
+    (found, matches_in(found).map(pair => Match { first: pair.second, second: pair.first }))
+  }
+
+  Measurement {
+    evidence: Evidence { matches, first_length: first.seconds(), second_length: second.seconds() },
+    discarded: Discarded {
+      silent: windows.count(window => window.finding is :silent),
+      ambiguous: windows.count(window => window.finding is :ambiguous),
+      unmatched: windows.count(window => window.finding is :unmatched),
+    },
+  }
+}
+
+// From here down, a line's or a match's "first" track is the one that the windows come from.
+fn search(shorter: Track, longer: Track, rate: Int) -> List<Window> {
+  source = Signal.new(shorter, rate)
+  searched = Signal.new(longer, rate)
+  surveyor = Surveyor.new(source, searched)
+  everywhere = Span { start: 0.0, end: shorter.seconds() }
+
+  var unstretched = List<Window>()
+  for drift_ppm in trial_drifts_ppm {
+    rough = surveyor.survey(everywhere, rough_sections, 1.0 + F64(drift_ppm) / 1e6)
+    if rough_line(matches_in(rough)) is some(found) {
+      // A window outside the overlap is kept, since a match there speaks against the line.
+      overlap = found.overlap(shorter.seconds(), longer.seconds())
+      outside = rough.filter(window => not overlap.has(window.time))
+      return outside + fine_survey(surveyor, overlap, found)
+    }
+
+    if drift_ppm == 0 { unstretched = rough }
+  }
+
+  unstretched
+}
+
+fn fine_survey(surveyor: Surveyor, overlap: Span, rough: Line) -> List<Window> {
+  windows = surveyor.survey(overlap, fine_sections, rough.pace())
+
+  // On a short track, blurred windows can give a drift that's far enough out to bias these too.
+  better = rough_line(matches_in(windows)) else return windows
+  if better.drift_ppm.is_near(rough.drift_ppm, harmless_ppm) { return windows }
+  surveyor.survey(overlap, fine_sections, better.pace())
+}
+
+fn rough_line(matches: [Match]) -> Line? {
+  fitted = try line.fit(matches, rough_tolerance)
+  if fitted.agreeing(matches, rough_tolerance).size >= min_rough_matches { fitted } else { none }
+}
+
+fn matches_in(windows: [Window]) -> List<Match> {
+  windows.filter_map(window => match window.finding {
+    :matched(time) => Match { first: window.time, second: time }
+    :silent | :unmatched | :ambiguous => none
+  })
+}

@@ -1,0 +1,95 @@
+import ./events { Event, Grain, Recorder, speech }
+import ./verdict { Alignment, Limits }
+
+fn aligned(first: Track, second: Track) -> Alignment {
+  verdict.judge(measure(first, second).evidence, Limits { max_drift_ppm: 9000.0, tolerance: 0.001 })
+}
+
+// Expects the line to be within 20 microseconds of the truth at both ends of the second track.
+fn expect_true_line(event: Event, first: Recorder, second: Recorder) {
+  fitted = aligned(first.track(event), second.track(event)).line
+  for second_time in [0.0, second.seconds] {
+    first_time = second.start + second_time / (1.0 + second.drift_ppm / 1e6)
+    expect fitted.second_time(first_time).is_near(second_time, 2e-5)
+  }
+}
+
+// The event as a recorder hears it if it loses `lost` seconds at `time`.
+fn with_dropout(event: Event, time: F64, lost: F64) -> Event {
+  grains = event.grains.filter(grain => not (time <= grain.time < time + lost))
+  Event {
+    grains: grains.map(grain => {
+      if grain.time < time { grain } else { Grain { ..grain, time: grain.time - lost } }
+    }),
+  }
+}
+
+test "the line is found whichever track starts first, and whichever is longer" {
+  (start, seconds) = each((1.2345, 5.0), (2.1, 9.0), (-1.7771, 6.5), (-1.0, 10.0))
+  second = Recorder { start, seconds, drift_ppm: each(83.0, -140.0) }
+  expect_true_line(speech(1, -2.0, 12.0), Recorder { seconds: 8.0 }, second)
+}
+
+test "it's found across rates, gains, polarity, hiss and a shared hum" {
+  event = speech(2, 0.0, 9.0).plus(Event { tone: 0.1 })
+  second = Recorder {
+    start: 0.7,
+    seconds: 8.0,
+    drift_ppm: 40.0,
+    rate: 11_025,
+    gain: -0.1,
+    noise: 0.001,
+  }
+
+  expect_true_line(event, Recorder { seconds: 8.0, noise: 0.01 }, second)
+}
+
+test "a drift that blurs every unstretched window is still measured" {
+  second = Recorder { start: 0.5, seconds: 5.0, drift_ppm: each(1000.0, -3100.0, 8500.0) }
+  expect_true_line(speech(3, 0.0, 6.0), Recorder { seconds: 6.0 }, second)
+}
+
+test "silence and a tone in the middle are left out, and the rest is enough" {
+  first = Recorder { seconds: 10.0 }
+  second = Recorder { start: 0.3, seconds: 9.5, drift_ppm: 60.0 }
+  event = speech(4, 0.0, 3.0).plus(speech(5, 7.0, 10.0)).plus(Event { tone: each(0.0, 0.2) })
+  expect_true_line(event, first, second)
+
+  matches = measure(first.track(event), second.track(event)).evidence.matches
+  expect not matches.any(found => 3.3 < found.first < 6.7)
+}
+
+test "evidence at only one end is refused" {
+  (first, second) = (Recorder { seconds: 10.0 }, Recorder { start: 0.3, seconds: 9.5 })
+  (early, late) = (speech(6, 0.0, 5.0), speech(6, 5.0, 10.0))
+  expect aligned(first.track(early), second.track(early)) fails :end_unchecked(_, _)
+  expect aligned(first.track(late), second.track(late)) fails :start_unchecked(_, _)
+}
+
+test "a recorder that lost samples is refused, even just before the end" {
+  event = speech(7, 0.0, 12.0)
+  damaged = with_dropout(event, each(4.0, 8.3), each(0.01, 1.0))
+  second = Recorder { start: 0.3, seconds: 9.0 }.track(damaged)
+  expect aligned(Recorder { seconds: 11.0 }.track(event), second) fails :off_line(_, _)
+}
+
+test "a passage that the first track has twice gives two lines, and is refused" {
+  twice = speech(8, 0.0, 4.0).plus(speech(8, 4.0, 8.0))
+  once = speech(8, 0.0, 4.0).plus(speech(9, 4.0, 9.0))
+  expect aligned(
+    Recorder { seconds: 8.0 }.track(twice),
+    Recorder { seconds: 9.0 }.track(once),
+  ) fails :off_line(_, _)
+}
+
+test "different events, and tracks too short to tell, are refused" {
+  first = Recorder { seconds: 5.0 }.track(speech(10, 0.0, 5.0))
+  expect aligned(
+    first,
+    Recorder { seconds: 5.0 }.track(speech(11, 0.0, 5.0)),
+  ) fails :too_few_windows
+
+  short = Recorder { seconds: each(0.0, 0.001, 0.8, 2.5) }.track(speech(10, 0.0, 5.0))
+  expect aligned(first, short) fails :too_few_windows
+  expect aligned(short, short) fails :too_few_windows
+}
