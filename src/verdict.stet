@@ -27,7 +27,7 @@ pub type Refusal =
   | start_unchecked(overlap: Span, time: F64)
   | end_unchecked(overlap: Span, time: F64)
 
-// Only this module can make one, and it's what retiming a track takes.
+// Only this module can make one, and saving a track takes one.
 pub type Alignment {
   pub readonly line: Line,
   pub readonly overlap: Span,

@@ -1,0 +1,40 @@
+// Rewrites the second track on the first one's clock.
+import parallel
+import ./line { Line }
+import ./pcm { Track }
+import ./resample { Resampler, whole }
+
+// This keeps frequencies up to 84% of the lower rate's Nyquist limit right to 80 dB.
+const sinc_crossings = 32
+
+// Each core takes about this many samples at a time, and a batch of such pieces is held in memory.
+const piece_samples = 32_768.0
+const pieces_per_batch = 64
+
+// Passes `add` a track with the first's rate and length, and the second's channels and format.
+// It's silent where the second recorder wasn't running.
+pub fn retime<E>(first: Track, second: Track, fitted: Line, add: fn([u8]) fails E) {
+  second_rate = F64(second.layout.rate)
+  step = fitted.pace() * second_rate / F64(first.layout.rate)
+  origin = fitted.second_time(0.0) * second_rate
+  resampler = Resampler.new(step, sinc_crossings)
+
+  piece_frames = 1 + whole(piece_samples / max(step, 1.0) / F64(second.layout.channels))
+  starts = List.filled_by(first.frames().ceil_div(piece_frames), piece => piece * piece_frames)
+  for batch in starts.chunks(pieces_per_batch) {
+    pieces = parallel.map(batch, start => {
+      frames = min(piece_frames, first.frames() - start)
+      channels = List.filled_by(second.layout.channels, channel => {
+        resampler.run(
+          origin + F64(start) * step,
+          frames,
+          (from, to) => second.channel(channel, from, to),
+        )
+      })
+
+      pcm.encode(channels, second.layout.format)
+    })
+
+    for piece in pieces { add(piece) }
+  }
+}
