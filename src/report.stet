@@ -1,0 +1,65 @@
+// What the editor reads. Times are in seconds on the first track.
+import ./measure { Measurement }
+import ./verdict { Alignment, Limits, Refusal }
+
+pub fn accepted(alignment: Alignment, measurement: Measurement) -> Text {
+  times = alignment.support.map(found => found.first).sorted()
+  misses = alignment.support.map(found => alignment.line.miss(found))
+  worst_miss = misses.max() else panic("an alignment has support")
+  strays = measurement.evidence.matches.size - alignment.support.size
+  """
+    offset:  {signed(alignment.line.offset, 6)} s
+    drift:   {signed(alignment.line.drift_ppm, 2)} ppm
+    overlap: {seconds(alignment.overlap.start)} to {seconds(alignment.overlap.end)}
+    checked: {seconds(times[0])} to {seconds(times[times.size - 1])}, within {milliseconds(worst_miss)}
+    {windows(measurement)}
+    used:    {alignment.support.size}, leaving out {strays} off the line
+    """
+}
+
+pub fn refused(refusal: Refusal, measurement: Measurement, limits: Limits) -> Text {
+  "refused: {reason(refusal, limits)}\n{windows(measurement)}\nNo aligned track was written."
+}
+
+fn reason(refusal: Refusal, limits: Limits) -> Text {
+  match refusal {
+    :too_few_windows => """
+      too few trustworthy windows: at least {verdict.min_windows} have to agree.
+      The tracks need several seconds of the same, unrepeated sound. Check their rates and formats too.
+      """
+    :no_line => "the trustworthy windows don't agree on any offset and drift."
+    :off_line(time, miss) => """
+      the trustworthy windows don't agree on one offset and drift.
+      The one at {seconds(time)} is {milliseconds(miss)} off the best line, and --tolerance is {milliseconds(limits.tolerance)}.
+      A track may have a gap or an edit, or the sound may have moved between the microphones.
+      """
+    :too_much_drift(drift_ppm) => "the drift is {signed(drift_ppm, 2)} ppm, which exceeds the limit of {limits.max_drift_ppm} ppm (--max-drift)."
+    :start_unchecked(overlap, time) => """
+      nothing shows that the alignment holds at the start.
+      The tracks overlap from {seconds(overlap.start)} to {seconds(overlap.end)}, but the first trustworthy window is at {seconds(time)}.
+      """
+    :end_unchecked(overlap, time) => """
+      nothing shows that the alignment holds at the end.
+      The tracks overlap from {seconds(overlap.start)} to {seconds(overlap.end)}, but the last trustworthy window is at {seconds(time)}.
+      """
+  }
+}
+
+fn windows(measurement: Measurement) -> Text {
+  discarded = measurement.discarded
+  "windows: {measurement.evidence.matches.size} of {measurement.window_count()} trustworthy"
+    + " ({discarded.silent} silent, {discarded.ambiguous} ambiguous, {discarded.unmatched} unmatched)"
+}
+
+fn seconds(time: F64) -> Text { "{time.to_fixed(2)} s" }
+
+fn milliseconds(time: F64) -> Text { "{(time * 1000.0).to_fixed(3)} ms" }
+
+fn signed(value: F64, places: u8) -> Text {
+  rounded = value.round_to(places)
+  (if rounded < 0.0 { "-" } else { "+" }) + rounded.abs().to_fixed(places)
+}
+
+expect signed(1.5, 2) == "+1.50"
+expect signed(-0.25, 2) == "-0.25"
+expect signed(-0.001, 2) == "+0.00"
