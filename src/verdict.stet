@@ -7,8 +7,12 @@ pub const min_windows = 5
 // There has to be evidence within this share of the overlap from each of its ends.
 const end_share = 0.2
 
-// At most one match in this many may be off the line.
+// In the overlap, at most one match in this many may be off the line.
 const matches_per_stray = 10
+
+// False matches are scattered over the whole track, so they're seldom within this many seconds of
+// one line. A rival's matches can be further from it than the tolerance, as its drift isn't fitted.
+const rival_tolerance = 0.02
 
 pub data Limits {
   max_drift_ppm: F64,
@@ -57,8 +61,7 @@ pub fn judge(evidence: Evidence, limits: Limits) -> Alignment {
   if evidence.matches.size < min_windows { fail Refusal.too_few_windows }
   fitted = line.fit(evidence.matches, limits.tolerance) else fail Refusal.no_line
   overlap = fitted.overlap(evidence.first_length, evidence.second_length)
-  in_order = evidence.matches.sorted_by(found => found.first)
-  if contradiction(in_order, fitted, overlap, limits.tolerance) is some(stray) {
+  if contradiction(evidence.matches, fitted, overlap, limits.tolerance) is some(stray) {
     fail Refusal.off_line(stray.first, fitted.miss(stray))
   }
 
@@ -72,17 +75,37 @@ pub fn judge(evidence: Evidence, limits: Limits) -> Alignment {
   Alignment { line: fitted, overlap, support }
 }
 
-// Returns a match that shows the line to be wrong. An echo or a beep can send one window astray, so
-// a few lone strays are let off. Two in a row mean a gap in a track or a rival alignment, and so
-// may the overlap's first or last match, which has nothing beyond it to vouch for the line.
-fn contradiction(in_order: [Match], fitted: Line, overlap: Span, tolerance: F64) -> Match? {
-  is_stray = in_order.map(found => not (fitted.miss(found) <= tolerance))
-  are_many = is_stray.count(stray => stray) * matches_per_stray > in_order.size
-  first_inside = in_order.find_where(found => overlap.has(found.first))
-  last_inside = in_order.find_last_where(found => overlap.has(found.first))
-  for at, found in in_order {
-    is_outermost = first_inside == at or last_inside == at
-    if is_stray[at] and (are_many or is_outermost or is_stray.get(at + 1) == true) { return found }
+// Returns a match that shows the line to be wrong.
+fn contradiction(matches: [Match], fitted: Line, overlap: Span, tolerance: F64) -> Match? {
+  in_order = matches.sorted_by(found => found.first)
+  inside = in_order.filter(found => overlap.has(found.first))
+  outside = in_order.filter(found => not overlap.has(found.first))
+  break_in_line(inside, fitted, tolerance) else rival_alignment(outside, fitted, tolerance)
+}
+
+// An echo or a beep can send one window astray, so a few lone strays are let off. Two in a row mean
+// a gap in a track, and so may the first or last, which has nothing beyond it to vouch for the
+// line.
+fn break_in_line(inside: [Match], fitted: Line, tolerance: F64) -> Match? {
+  is_stray = inside.map(found => not (fitted.miss(found) <= tolerance))
+  are_many = is_stray.count(stray => stray) * matches_per_stray > inside.size
+  for at, found in inside {
+    is_outermost = at == 0 or at == inside.size - 1
+    if is_stray[at] and (are_many or is_outermost or is_stray[at + 1]) { return found }
+  }
+
+  none
+}
+
+// Outside the overlap a window has no true match, and now and then it finds a false one. But two
+// that agree on another offset are no accident.
+fn rival_alignment(outside: [Match], fitted: Line, tolerance: F64) -> Match? {
+  strays = outside.filter(found => not (fitted.miss(found) <= tolerance))
+  for at, found in strays {
+    rival = Line { ..fitted, offset: found.first - found.second / fitted.pace() }
+    if strays[at + 1..].any(other => rival.miss(other) <= max(tolerance, rival_tolerance)) {
+      return found
+    }
   }
 
   none

@@ -70,9 +70,12 @@ test "a jump is refused wherever it comes" {
   )
 }
 
-test "outside the overlap, one match is let off, but two are a rival alignment" {
+test "outside the overlap, chance matches are let off, but two that agree are a rival alignment" {
   var evidence = with_strays([])
   evidence.matches.push(Match { first: 1.0, second: 150.0 })
+  expect judge(evidence, limits) succeeds
+  evidence.matches.push(Match { first: 3.0, second: 70.0 })
+  evidence.matches.push(Match { first: 4.0, second: 190.0 })
   expect judge(evidence, limits) succeeds
   evidence.matches.push(Match { first: 6.0, second: 155.0 })
   expect refused_at(evidence) == 1.0
