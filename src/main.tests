@@ -125,6 +125,17 @@ test "a recording that falls silent halfway is refused" with scenarios {
   })
 }
 
+test "a recording that's silent until halfway is refused" with scenarios {
+  with_recordings(speech(1, 2.8, 7.0), () => {
+    result = run_command(command)
+    expect result.exit_code == 1
+    expect result.stderr.starts_with(
+      "align: refused: nothing shows that the alignment holds at the start."
+    )
+    expect read_file_bytes("out") is none
+  })
+}
+
 test "a recording is never the output" with scenarios {
   with_recordings(talk(), () => {
     before = (read_file_bytes("a"), read_file_bytes("b"))

@@ -30,6 +30,12 @@ test "the line is found whichever track starts first, and whichever is longer" {
   expect_true_line(speech(1, -2.0, 12.0), Recorder { seconds: 8.0 }, second)
 }
 
+test "it's found for any talk, offset and drift" (seed: u16, offset: i8, drift: i8) {
+  set_time_limit(120s)
+  second = Recorder { start: F64(offset) / 101.0, seconds: 6.0, drift_ppm: 3.0 * F64(drift) }
+  expect_true_line(speech(seed, -2.0, 8.0), Recorder { seconds: 6.0 }, second)
+}
+
 test "it's found across rates, gains, polarity, hiss and a shared hum" {
   event = speech(2, 0.0, 9.0).plus(Event { tone: 0.1 })
   second = Recorder {

@@ -1,0 +1,79 @@
+#!/usr/bin/env python3
+# Runs the built program, $PROGRAM, on an hour-long event, in an empty folder.
+import array
+import math
+import os
+import random
+import subprocess
+
+SECONDS = 3600
+OFFSET, DRIFT_PPM = 12.3456, -37.5
+FIRST_RATE, SECOND_RATE = 8000, 11025
+PHASES = 256
+
+
+def click_times():
+    rng, time = random.Random(1), 1.0
+    while time < SECONDS + OFFSET:
+        yield time
+        time += 0.006 + 0.03 * rng.random()
+
+
+def record(name, rate, start, drift_ppm):
+    """Saves what a recorder hears of the clicks, each drawn at its exact place between samples."""
+    true_rate, radius = rate * (1 + drift_ppm / 1e6), rate // 400
+
+    def click(phase):
+        times = ((at - radius - phase / PHASES) / true_rate for at in range(2 * radius))
+        return array.array("h", (
+            round(20000 * math.exp(-0.5 * (t / 0.0004) ** 2) * math.cos(math.tau * 900 * t))
+            for t in times))
+
+    clicks = [click(phase) for phase in range(PHASES)]
+    samples = array.array("h", bytes(2 * SECONDS * rate))
+    for time in click_times():
+        at, phase = divmod(round((time - start) * true_rate * PHASES), PHASES)
+        if radius <= at <= len(samples) - radius:
+            samples[at - radius:at + radius] = clicks[phase]
+
+    with open(name, "wb") as file:
+        samples.tofile(file)
+    return samples
+
+
+def align(*options):
+    rates = ["--first-rate", str(FIRST_RATE), "--second-rate", str(SECOND_RATE)]
+    command = [os.environ["PROGRAM"], "first", "second", "-o", "out", *rates, *options]
+    return subprocess.run(command, capture_output=True, text=True)
+
+
+first = record("first", FIRST_RATE, 0, 0)
+second = record("second", SECOND_RATE, OFFSET, DRIFT_PPM)
+
+run = align("--max-drift", "30")
+assert run.returncode == 1 and "-37.50 ppm, which exceeds the limit of 30" in run.stderr, run
+assert not os.path.exists("out")
+
+run = align()
+assert run.returncode == 0, run
+report = {line.split(":")[0]: line.split()[1] for line in run.stdout.splitlines()}
+assert abs(float(report["offset"]) - OFFSET) < 5e-6 and report["drift"] == "-37.50", run
+
+with open("out", "rb") as file:
+    out = array.array("h", file.read())
+assert len(out) == len(first)
+for start in (13, SECONDS // 2, SECONDS - 2):
+    frames = range(start * FIRST_RATE, (start + 1) * FIRST_RATE)
+    error = sum((out[at] - first[at]) ** 2 for at in frames) / sum(first[at] ** 2 for at in frames)
+    assert error < 1e-3, f"at {start} s, the tracks differ by {error} of the power"
+
+# The second recorder loses 20 ms, ten seconds before the first one stops.
+os.remove("out")
+gap = round((SECONDS - OFFSET - 10) * SECOND_RATE)
+del second[gap:gap + SECOND_RATE // 50]
+with open("second", "wb") as file:
+    second.tofile(file)
+
+run = align()
+assert run.returncode == 1 and "don't agree on one offset and drift" in run.stderr, run
+assert not os.path.exists("out")
