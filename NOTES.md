@@ -14,3 +14,18 @@
 4. An accepted alignment holds at the end of the recording as well as at the start.
 5. A refusal tells me why, and writes no track.
 6. My recordings are never overwritten, and I never get half an aligned track.
+
+## Other rules
+- A drift of up to about 9,000 ppm can be measured, whatever `--max-drift` is. Beyond that, as with
+  a wrong nominal rate, no windows match, and the refusal says that there are too few.
+- The tracks have to share about three seconds, or more at rates below 4 kHz.
+- Only sound from 80 to 1,680 Hz is compared, and less at rates below 4 kHz. Channels are averaged
+  for that, so two in opposite polarity cancel.
+- A track in the opposite polarity is aligned, and keeps its polarity and level.
+- Lost samples are refused, and never mended. A gap before the first trustworthy window or after the
+  last can't be seen, so the report says which times were checked.
+- A refusal leaves an existing output file as it was. An accepted run replaces it.
+- A WAV file, a file that ends partway through a frame, and a float sample that's NaN or beyond
+  ±1e12 are bad input. An empty track is refused as having too few windows.
+- Retiming is done in 32-bit floats, with no dither. In an integer format, a peak that falls above
+  full scale between the old samples is clipped.
