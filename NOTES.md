@@ -8,7 +8,7 @@
   holds. If the first or last fifth of the shared time has no trustworthy window, it's refused.
 
 ## Rules that must always hold
-1. Silence, or a sound that matches in several places as a steady tone does, is never evidence.
+1. Silence in either track, or a sound that matches in several places as a steady tone does, is never evidence.
 2. Tracks are never aligned on too few trustworthy windows.
 3. A drift beyond my limit is never accepted.
 4. An accepted alignment holds at the end of the recording as well as at the start.

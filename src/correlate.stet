@@ -16,7 +16,8 @@ const power_floor = 1e-3
 
 // A strength is 1 for a perfect match, of either polarity, and 0 for none.
 pub data Correlation {
-  position: F64,  // where the window's first sample is in the best match
+  lag: Int,       // where the window's first sample is in the best match
+  position: F64,  // the same, to a fraction of a sample
   best: F64,      // that match's strength
   rival: F64,     // the strength of the next best match, anywhere in the signal
 }
@@ -85,7 +86,7 @@ pub fn Correlator.slide(self, window: [F32]) -> Correlation? {
     none => 0.0
   }
 
-  Correlation { position, best, rival }
+  Correlation { lag: best_lag, position, best, rival }
 }
 
 // Returns the strongest lags, best first. There are enough that one is outside the best match.

@@ -20,6 +20,7 @@ test "a window is found at the signal's ends, and on both sides of each block's 
   block = fft_size - 500
   at = each(0, block - 1, block, 2 * block - 1, 2 * block, 39_500)
   found = slid(samples[at..at + 500], samples)
+  expect found.lag == at
   expect found.position.is_near(F64(at), 0.05)
   expect found.best > 0.99
   expect found.rival < 0.3

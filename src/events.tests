@@ -35,11 +35,19 @@ pub fn Event.plus(self, other: Event) -> Event {
   Event { grains: @grains + other.grains, tone: @tone + other.tone }
 }
 
+pub fn Event.scaled(self, gain: F64) -> Event {
+  Event {
+    grains: @grains.map(grain => Grain { ..grain, level: gain * grain.level }),
+    tone: gain * @tone,
+  }
+}
+
 pub data Recorder {
   seconds: F64,
   start: F64 = 0.0,  // the event's time at the first sample
   drift_ppm: F64 = 0.0,
   rate: pcm.Rate = 8000,
+  format: pcm.Format = :s16,
   gain: F64 = 1.0,
   noise: F64 = 0.0,  // the RMS of its own hiss
 }
@@ -69,8 +77,10 @@ pub fn Recorder.samples(self, event: Event) -> List<F32> {
   sound.map(value => F32(@gain * value + if @noise == 0.0 { 0.0 } else { @noise * rng.normal() }))
 }
 
-pub fn Recorder.file(self, event: Event) -> List<u8> { pcm.encode([@samples(event)], :s16) }
+pub fn Recorder.file(self, event: Event) -> List<u8> { pcm.encode([@samples(event)], @format) }
 
 pub fn Recorder.track(self, event: Event) -> Track {
-  Track.new(@file(event), pcm.Layout { rate: @rate }) catch _ { panic("it's whole 16-bit frames") }
+  Track.new(@file(event), pcm.Layout { rate: @rate, format: @format }) catch _ {
+    panic("it's whole frames")
+  }
 }

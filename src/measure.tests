@@ -99,3 +99,28 @@ test "different events, and tracks too short to tell, are refused" {
   expect aligned(first, short) fails :too_few_windows
   expect aligned(short, short) fails :too_few_windows
 }
+
+test "a silent track is refused, whether it's the first or the second, the shorter or the longer" {
+  // The speech is at about -24 dBFS, and these gains put it at -84 and -110 dBFS.
+  event = speech(12, 0.0, 7.0)
+  loud = Recorder { seconds: 6.0 }.track(event)
+  faint = Recorder { seconds: each(5.0, 7.0), gain: each(1e-3, 5e-5), format: :f32 }.track(event)
+  (first, second) = each((loud, faint), (faint, loud))
+  expect measure(first, second).discarded.silent == measure(first, second).window_count()
+  expect aligned(first, second) fails :too_few_windows
+}
+
+test "a track that's faint but not silent is aligned" {
+  // This puts the speech at about -70 dBFS.
+  faint = Recorder { start: 0.2, seconds: each(5.0, 7.0), gain: 5e-3, format: :f32 }
+  expect_true_line(speech(12, 0.0, 8.0), Recorder { seconds: 6.0 }, faint)
+}
+
+test "only the part of the longer track that's silent is left out" {
+  (early, middle, late) = (speech(4, 0.0, 3.0), speech(13, 3.0, 7.0), speech(5, 7.0, 10.0))
+  first = Recorder { seconds: 9.5 }.track(early.plus(middle).plus(late))
+  second =
+    Recorder { seconds: 10.0, format: :f32 }.track(early.plus(middle.scaled(5e-5)).plus(late))
+  expect aligned(first, second) succeeds
+  expect not measure(first, second).evidence.matches.any(found => 3.3 < found.first < 6.7)
+}

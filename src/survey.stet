@@ -15,17 +15,29 @@ pub type Finding = silent | unmatched | ambiguous | matched(time: F64)
 // `time` is the window's middle. Each time is in seconds, by its own track's clock.
 pub data Window { time: F64, finding: Finding }
 
+// What's measured of a window. Flattening hides how loud a track is, so the powers are as recorded.
+data Reading {
+  power: F64,
+  correlation: Correlation?,
+  match_power: F64,  // the searched signal's power under the best match
+}
+
 pub data Span { start: F64, end: F64 }
 
 pub fn Span.has(self, time: F64) -> Bool { @start <= time <= @end }
 
-pub type Surveyor { source: read Signal, window_size: Size, correlator: Correlator }
+pub type Surveyor {
+  source: read Signal,
+  searched: read Signal,
+  window_size: Size,
+  correlator: Correlator,
+}
 
 pub fn Surveyor.new(source: Signal, searched: Signal) -> Surveyor {
   require source.rate == searched.rate
 
   window_size = max(source.rate / 2, 256)  // half a second, unless the rate is very low
-  Surveyor { source, window_size, correlator: Correlator.new(searched.flat, window_size) }
+  Surveyor { source, searched, window_size, correlator: Correlator.new(searched.flat, window_size) }
 }
 
 // Examines a window in each section of a span of the source, in order. There are about
@@ -52,27 +64,39 @@ fn Surveyor.examine(self, start: Int, stretcher: Resampler, pace: F64) -> Window
     padded(@source.flat, from, to)
   })
 
-  finding = assess(@source.power(start, @window_size), @correlator.slide(samples), half, rate)
-  Window { time: middle / rate, finding }
+  correlation = @correlator.slide(samples)
+  reading = Reading {
+    power: @source.power(start, @window_size),
+    correlation,
+    match_power: correlation.map(found => @searched.power(found.lag, @window_size)) else 0.0,
+  }
+
+  Window { time: middle / rate, finding: assess(reading, half, rate) }
 }
 
 // `half` is the distance from a window's start to its middle, in samples.
-fn assess(power: F64, correlation: Correlation?, half: F64, rate: F64) -> Finding {
-  // A window is evidence just when it's above -80 dBFS, and has a strong match with no close rival.
+fn assess(reading: Reading, half: F64, rate: F64) -> Finding {
+  // A window is evidence just when it has a strong match with no close rival, and both it and that
+  // match are above -80 dBFS.
   claim (result is :matched(_))
-    == (power >= 1e-8
-      and correlation is some(found)
+    == (reading.power >= 1e-8
+      and reading.match_power >= 1e-8
+      and reading.correlation is some(found)
       and found.best >= 0.2
       and found.rival < 0.7 * found.best)
 
-  // Neither digital silence nor a tie ever is.
-  claim if power == 0.0 { result is :silent }
-  claim if correlation is some(found) and found.rival >= found.best { result is not :matched(_) }
+  // Neither digital silence, in either track, nor a tie ever is.
+  claim if reading.power == 0.0 { result is :silent }
+  claim if reading.match_power == 0.0 { result is not :matched(_) }
+  claim if reading.correlation is some(found) and found.rival >= found.best {
+    result is not :matched(_)
+  }
 
   // Each test is written so that a NaN fails it.
-  if not (power >= signal.silence) { return :silent }
-  found = correlation else return :unmatched
+  if not (reading.power >= signal.silence) { return :silent }
+  found = reading.correlation else return :unmatched
   if not (found.best >= min_strength) { return :unmatched }
+  if not (reading.match_power >= signal.silence) { return :silent }
   prove rival_share * found.best <= found.best by bits
   if not (found.rival < rival_share * found.best) { return :ambiguous }
   :matched((found.position + half) / rate)
