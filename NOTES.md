@@ -22,6 +22,9 @@
 - Only sound from 80 to 1,680 Hz is compared, and less at rates below 4 kHz. Channels are averaged
   for that, so two in opposite polarity cancel.
 - A track in the opposite polarity is aligned, and keeps its polarity and level.
+- The line follows the strongest sound. So a speaker's distance from the microphones goes into the
+  offset, and so does the delay of an echo that's much louder than the direct sound. With a raised
+  `--tolerance`, a change of speaker can tilt the line within it, which shows as drift.
 - Lost samples are refused, and never mended. A gap before the first trustworthy window or after the
   last can't be seen, so the report says which times were checked.
 - A refusal leaves an existing output file as it was. An accepted run replaces it.

@@ -29,7 +29,7 @@ It's silent where the second recorder wasn't running, and leaves out what the fi
 | `--first-format`, `--second-format` | `s16` | or `s24`, `s32`, `f32` |
 | `--first-channels`, `--second-channels` | 1 | |
 | `--max-drift PPM` | 200 | a larger drift, either way, is refused |
-| `--tolerance MS` | 1 | how far a match may be from the line. Allow 3 ms for each metre between the microphones |
+| `--tolerance MS` | 1 | how far a match may be from the line. With a speaker at each microphone, allow 6 ms for each metre between them |
 
 It exits with 0 if it aligned the tracks, 1 if it refused, 2 for a bad option or input, and 3 if it
 couldn't write. Two three-hour mono tracks at 48 kHz take 20 s on four cores, and 3 GB of memory.

@@ -42,6 +42,28 @@ pub fn Event.scaled(self, gain: F64) -> Event {
   }
 }
 
+pub fn Event.delayed(self, seconds: F64) -> Event {
+  Event { ..self, grains: @grains.map(grain => Grain { ..grain, time: grain.time + seconds }) }
+}
+
+// Speech as it reaches one place in a room: directly, and then in reflections that die away over
+// 0.3 s. `echo` is their energy as a share of the direct sound's, and each seed is another place.
+pub fn Event.in_room(self, seed: Int, echo: F64) -> Event {
+  var rng = random.new(seed)
+  reflections = List.filled_by(30, _ => {
+    delay = 0.004 + 0.3 * rng.float().powi(2)
+    (delay, (-delay / 0.1).exp() * if rng.below(2) == 0 { 1.0 } else { -1.0 })
+  })
+
+  scale = (echo / reflections.sum(((_, gain)) => gain * gain)).sqrt()
+  var heard = self
+  for (delay, gain) in reflections {
+    heard.grains.append(@delayed(delay).scaled(scale * gain).grains)
+  }
+
+  heard
+}
+
 pub data Recorder {
   seconds: F64,
   start: F64 = 0.0,  // the event's time at the first sample

@@ -1,0 +1,90 @@
+// Recordings in which the two microphones hear different things, as they do in an interview.
+import ./events { Event, Recorder, speech }
+import ./line { Line }
+import ./measure
+import ./verdict { Limits }
+
+// Sound takes this many seconds to travel a metre.
+const metre = 0.0029
+
+const first = Recorder { seconds: 12.0, noise: 0.001 }
+const second = Recorder { start: 0.5, seconds: 12.0, drift_ppm: 50.0, noise: 0.001 }
+
+fn line_for(heard_by_first: Event, heard_by_second: Event, tolerance: F64 = 0.001) -> Line {
+  evidence = measure.measure(first.track(heard_by_first), second.track(heard_by_second)).evidence
+  verdict.judge(evidence, Limits { max_drift_ppm: 200.0, tolerance }).line
+}
+
+// How far the line is, at the worse end of the overlap, from a sound that reaches the second
+// microphone `delay` seconds after the first.
+fn worst_error(fitted: Line, delay: F64 = 0.0) -> F64 {
+  errors = [second.start, first.seconds].map(time => {
+    (
+      fitted.second_time(time) - (time + delay - second.start) * (1.0 + second.drift_ppm / 1e6)
+    ).abs()
+  })
+
+  max(errors[0], errors[1])
+}
+
+// Two speakers who take turns, each at one of two microphones that are a metre apart. The first
+// talks for `question` seconds at a time, and the second for `answer`.
+fn conversation(question: F64, answer: F64) -> (Event, Event) {
+  var host = Event {}, guest = Event {}
+  for turn in 0..4 {
+    start = F64(turn) * (question + answer)
+    host = host.plus(speech(2 * turn, start, start + question))
+    guest = guest.plus(speech(2 * turn + 1, start + question, start + question + answer))
+  }
+
+  (host.plus(guest.delayed(metre).scaled(0.3)), guest.plus(host.delayed(metre).scaled(0.3)))
+}
+
+test "the line follows the direct sound, under an echo that's as loud as it" {
+  talk = speech(each(0, 1), 0.0, 13.0)
+  (near, far) = each((0.05, 1.0), (1.0, 1.0))
+  expect worst_error(line_for(talk.in_room(10, near), talk.in_room(20, far))) < 2e-5
+}
+
+test "a wall's echo is ignored if it's weak, and refused if it's as strong as the direct sound" {
+  talk = speech(1, 0.0, 13.0)
+  echo = talk.delayed(each(2.0, 20.0) * metre)
+  expect worst_error(line_for(talk, talk.plus(echo.scaled(0.4)))) < 2e-5
+  expect line_for(talk, talk.plus(echo)) fails :too_few_windows
+}
+
+test "a room that drowns the direct sound is refused" {
+  talk = speech(0, 0.0, 13.0)
+  expect line_for(talk.in_room(10, 8.0), talk.in_room(20, 8.0)) fails :too_few_windows
+}
+
+test "one speaker's distance goes into the offset, and not into the drift" {
+  talk = speech(2, 0.0, 13.0)
+  expect worst_error(line_for(talk, talk.delayed(4.0 * metre).scaled(0.2)), 4.0 * metre) < 2e-5
+}
+
+test "two speakers need a tolerance of 6 ms for each metre, and then both are within it" {
+  (at_host, at_guest) = conversation(2.0, each(2.0, 6.0))
+  (room_first, room_second) = (at_host.in_room(10, 0.1), at_guest.in_room(20, 0.1))
+  expect line_for(room_first, room_second, each(0.001, 0.003)) fails :off_line(_, _)
+
+  fitted = line_for(room_first, room_second, 0.006)
+  expect worst_error(fitted, metre) <= 0.006
+  expect worst_error(fitted, -metre) <= 0.006
+}
+
+test "a short remark from the other speaker is a stray, and is left out" {
+  guest = speech(3, 0.0, 5.9).plus(speech(4, 6.6, 13.0))
+  remark = speech(5, 6.0, 6.5)
+  (at_first, at_second) = (guest.plus(remark), guest.plus(remark.delayed(2.0 * metre)))
+  fitted = line_for(at_first, at_second)
+  expect worst_error(fitted) < 2e-5
+
+  matches = measure.measure(first.track(at_first), second.track(at_second)).evidence.matches
+  expect matches.count(found => fitted.miss(found) > 0.001) == 1
+}
+
+test "a change of speaker halfway isn't taken for a drift" {
+  (at_host, at_guest) = conversation(6.0, 7.0)
+  expect line_for(at_host, at_guest) fails :off_line(_, _)
+}
