@@ -89,6 +89,19 @@ pub fn Correlator.slide(self, window: [F32]) -> Correlation? {
   Correlation { lag: best_lag, position, best, rival }
 }
 
+// Returns the strength of the best match within `radius` samples of a lag.
+pub fn Correlator.strength_near(self, window: [F32], lag: Int, radius: Size) -> F64 {
+  require window.size == @window_size, 0 <= lag < @scales.size
+
+  var strongest = Lag { at: lag, strength: 0.0 }
+  for at in max(lag - radius, 0)..min(lag + radius + 1, @scales.size) {
+    strength = math.dot(window, @samples[at..at + window.size]).abs() * @scales[at]
+    if strength > strongest.strength { strongest = Lag { at, strength } }
+  }
+
+  @peak_near(window, strongest.at).1
+}
+
 // Returns the strongest lags, best first. There are enough that one is outside the best match.
 fn Correlator.strongest_lags(self, window: [F32]) -> List<Lag> {
   var spectrum = Complexes { re: padded(window, 0, fft_size), im: List.filled(fft_size, F32(0)) }

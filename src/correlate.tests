@@ -64,3 +64,12 @@ test "nothing matches silence, or a signal that's shorter than the window" {
   expect slid(noise(1, 100), List.filled(1000, F32(0))).best == 0.0
   expect Correlator.new(noise(1, each(0, 99)), 100).slide(noise(2, 100)) is none
 }
+
+test "a match near a lag is measured, and one that's further away isn't seen" {
+  samples = noise(1, 3000)
+  correlator = Correlator.new(samples, 500)
+  at = each(0, 1200, 2500)
+  toward_middle = if at == 0 { 1 } else { -1 }
+  expect correlator.strength_near(samples[at..at + 500], at + 20 * toward_middle, 20) > 0.99
+  expect correlator.strength_near(samples[at..at + 500], at + 25 * toward_middle, 20) < 0.2
+}

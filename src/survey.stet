@@ -4,7 +4,7 @@ import ./correlate { Correlation, Correlator }
 import ./resample { Resampler, padded, whole }
 import ./signal { Signal }
 
-const min_strength = 0.2
+pub const min_strength = 0.2
 
 // A rival with this share of the best match's strength, or more, is nearly equal to it.
 const rival_share = 0.7
@@ -27,10 +27,10 @@ pub data Span { start: F64, end: F64 }
 pub fn Span.has(self, time: F64) -> Bool { @start <= time <= @end }
 
 pub type Surveyor {
-  source: read Signal,
-  searched: read Signal,
-  window_size: Size,
-  correlator: Correlator,
+  pub readonly source: read Signal,
+  pub readonly searched: read Signal,
+  pub readonly window_size: Size,
+  pub readonly correlator: Correlator,
 }
 
 pub fn Surveyor.new(source: Signal, searched: Signal) -> Surveyor {
@@ -44,34 +44,44 @@ pub fn Surveyor.new(source: Signal, searched: Signal) -> Surveyor {
 // `section_count` sections if the span is long enough, and some short ones near its ends. Each
 // window is first stretched by `pace`, the searched signal's seconds for each of the source's.
 pub fn Surveyor.survey(self, span: Span, section_count: Int, pace: F64) -> List<Window> {
-  rate = F64(@source.rate)
-  start = whole(max(span.start * rate, 0.0)) + signal.frame_size
-  end = whole(min(span.end * rate, F64(@source.size()))) - signal.frame_size
-  slots = slot_starts(start, end, @window_size)
-  stretcher = Resampler.new(1.0 / pace, 16)
+  slots = @slots(span)
+  resampler = stretcher(pace)
   parallel.map(sections(slots.size, section_count), ((from, to)) => {
     loudest = slots[from..to].max_by(slot => @source.power(slot, @window_size))
       else panic("no section is empty")
-    @examine(loudest, stretcher, pace)
+    @examine(loudest, resampler, pace)
   })
 }
 
-fn Surveyor.examine(self, start: Int, stretcher: Resampler, pace: F64) -> Window {
+// Where each window starts, for as many as fit in a span of the source.
+pub fn Surveyor.slots(self, span: Span) -> List<Int> {
   rate = F64(@source.rate)
+  start = whole(max(span.start * rate, 0.0)) + signal.frame_size
+  end = whole(min(span.end * rate, F64(@source.size()))) - signal.frame_size
+  slot_starts(start, end, @window_size)
+}
+
+pub fn stretcher(pace: F64) -> Resampler { Resampler.new(1.0 / pace, 16) }
+
+// The source's window that starts here, stretched about its middle by `stretcher(pace)`.
+pub fn Surveyor.stretched(self, start: Int, resampler: Resampler, pace: F64) -> List<F32> {
   half = F64(@window_size) / 2.0
-  middle = F64(start) + half
-  samples = stretcher.run(middle - half / pace, @window_size, (from, to) => {
+  resampler.run(F64(start) + half - half / pace, @window_size, (from, to) => {
     padded(@source.flat, from, to)
   })
+}
 
-  correlation = @correlator.slide(samples)
+fn Surveyor.examine(self, start: Int, resampler: Resampler, pace: F64) -> Window {
+  rate = F64(@source.rate)
+  half = F64(@window_size) / 2.0
+  correlation = @correlator.slide(@stretched(start, resampler, pace))
   reading = Reading {
     power: @source.power(start, @window_size),
     correlation,
     match_power: correlation.map(found => @searched.power(found.lag, @window_size)) else 0.0,
   }
 
-  Window { time: middle / rate, finding: assess(reading, half, rate) }
+  Window { time: (F64(start) + half) / rate, finding: assess(reading, half, rate) }
 }
 
 // `half` is the distance from a window's start to its middle, in samples.
