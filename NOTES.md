@@ -6,6 +6,9 @@
   distances from the two microphones can cause a refusal until the tolerance is raised.
 - **What if the recording ends in a long silence?** Nothing there can show that the alignment still
   holds. If the first or last fifth of the shared time has no trustworthy window, it's refused.
+- **What if only one microphone hears what's said at the start or the end?** That looks just like a
+  recorder that was paused, so more than about two seconds of it is refused. The editor can cut that
+  part from one track. Should there be an option to accept it?
 
 ## Rules that must always hold
 1. Silence in either track, or a sound that matches in several places as a steady tone does, is never evidence.
@@ -25,8 +28,14 @@
 - The line follows the strongest sound. So a speaker's distance from the microphones goes into the
   offset, and so does the delay of an echo that's much louder than the direct sound. With a raised
   `--tolerance`, a change of speaker can tilt the line within it, which shows as drift.
-- Lost samples are refused, and never mended. A gap before the first trustworthy window or after the
-  last can't be seen, so the report says which times were checked.
+- Lost samples are refused, and never mended. Before the first trustworthy window or after the last,
+  a gap or a pause is only seen if it's over 50 ms, and leaves five loud windows that differ. So the
+  report says which times were checked.
+- A window is loud if it has half of its track's usual power, or a tenth in sound that isn't steady.
+  So a long stretch of hiss at either end is refused if it's as loud as the speech. Where either
+  track is silent, the two never differ.
+- Sound that only one track has can match by chance. If that's the first or last match, it's refused
+  as off the line.
 - A refusal leaves an existing output file as it was. An accepted run replaces it.
 - A WAV file, a file that ends partway through a frame, and a float sample that's NaN or beyond
   ±1e12 are bad input. An empty track is refused as having too few windows.

@@ -46,7 +46,9 @@ the rest, and it's accepted only if:
   one in ten;
 - outside the overlap, no two matches agree on another offset;
 - its drift is within the limit;
-- it has a match in the first fifth of the overlap, and one in the last fifth.
+- it has a match in the first fifth of the overlap, and one in the last fifth;
+- before its first match, and after its last, the tracks differ in at most four windows. Every
+  window there is tried, and they differ if one is loud and the other has something else.
 
 ## What's proved, and what's tested
 Proved:

@@ -136,6 +136,41 @@ test "a recording that's silent until halfway is refused" with scenarios {
   })
 }
 
+// Runs the command on 24 s of talk, and a second track that has other talk in one part of it.
+fn with_other_talk(start: F64, end: F64, scene: fn(CommandResult)) {
+  recorder = Recorder { seconds: 24.0, rate: 2000 }
+  shared = speech(1, 0.0, start).plus(speech(2, end, 24.0))
+  a = recorder.file(shared.plus(speech(3, start, end)))
+  b = recorder.file(shared.plus(speech(4, start, end)))
+  scenarios.run(main, autostart: false, files: [("a", a), ("b", b)], () => {
+    scene(run_command("a b --first-rate 2000 --second-rate 2000 -o out"))
+    expect read_file_bytes("out") is none
+  })
+}
+
+test "a recorder that was paused near the start is refused, and the report says where"
+    with scenarios {
+  with_other_talk(0.0, 3.5, result => {
+    expect result == refusal("""
+      the tracks have different sound at the start.
+      The first trustworthy window is at 3.57 s, and 6 windows before it differ.
+      A recorder may have been paused. If not, cut that part from one of the tracks.
+      windows: 40 of 46 trustworthy (0 silent, 6 ambiguous, 0 unmatched)
+      """)
+  })
+}
+
+test "so is one that was paused near the end" with scenarios {
+  with_other_talk(20.5, 24.0, result => {
+    expect result == refusal("""
+      the tracks have different sound at the end.
+      The last trustworthy window is at 20.43 s, and 6 windows after it differ.
+      A recorder may have been paused. If not, cut that part from one of the tracks.
+      windows: 40 of 46 trustworthy (0 silent, 2 ambiguous, 4 unmatched)
+      """)
+  })
+}
+
 test "a recording is never the output" with scenarios {
   with_recordings(talk(), () => {
     before = (read_file_bytes("a"), read_file_bytes("b"))

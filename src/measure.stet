@@ -1,5 +1,7 @@
 // Gathers the evidence in two passes. The first finds roughly where the tracks overlap. The second
-// puts its windows there, stretched by the rough drift so that their matches are sharp.
+// puts its windows there, stretched by the rough drift so that their matches are sharp. Then the
+// tracks are compared beyond the outermost matches.
+import ./compare { Levels }
 import ./line { Line, Match }
 import ./pcm { Track }
 import ./signal { Signal }
@@ -18,6 +20,9 @@ const fine_sections = 96
 // A window that's stretched wrongly by this much moves its match by at most 2.5 microseconds.
 const harmless_ppm = 10.0
 
+// The line that the ends are compared by takes in every speaker's matches, up to this far from it.
+const speakers_tolerance = 0.02
+
 // How many windows weren't evidence, for each reason.
 pub data Discarded { silent: Int, ambiguous: Int, unmatched: Int }
 
@@ -31,16 +36,19 @@ pub fn measure(first: Track, second: Track) -> Measurement {
   // Windows come from the shorter track, since more of it is likely to be in the other.
   is_first_shorter = first.seconds() <= second.seconds()
   rate = signal.common_rate(first, second)
-  (windows, matches) = if is_first_shorter {
-    found = search(first, second, rate)
-    (found, matches_in(found))
-  } else {
-    found = search(second, first, rate)
-    (found, matches_in(found).map(pair => Match { first: pair.second, second: pair.first }))
-  }
-
+  (shorter, longer) = if is_first_shorter { (first, second) } else { (second, first) }
+  source = Signal.new(shorter, rate)
+  searched = Signal.new(longer, rate)
+  surveyor = Surveyor.new(source, searched)
+  windows = search(surveyor, shorter, longer)
+  mismatches = mismatches_at_ends(surveyor, windows, shorter, longer)
   Measurement {
-    evidence: Evidence { matches, first_length: first.seconds(), second_length: second.seconds() },
+    evidence: Evidence {
+      matches: matches_in(windows).map(pair => oriented(pair, is_first_shorter)),
+      mismatches: mismatches.map(pair => oriented(pair, is_first_shorter).first),
+      first_length: first.seconds(),
+      second_length: second.seconds(),
+    },
     discarded: Discarded {
       silent: windows.count(window => window.finding is :silent),
       ambiguous: windows.count(window => window.finding is :ambiguous),
@@ -49,11 +57,13 @@ pub fn measure(first: Track, second: Track) -> Measurement {
   }
 }
 
+// Turns a pair of times in the shorter and the longer track into one in the first and the second.
+fn oriented(pair: Match, is_first_shorter: Bool) -> Match {
+  if is_first_shorter { pair } else { Match { first: pair.second, second: pair.first } }
+}
+
 // From here down, a line's or a match's "first" track is the one that the windows come from.
-fn search(shorter: Track, longer: Track, rate: Int) -> List<Window> {
-  source = Signal.new(shorter, rate)
-  searched = Signal.new(longer, rate)
-  surveyor = Surveyor.new(source, searched)
+fn search(surveyor: Surveyor, shorter: Track, longer: Track) -> List<Window> {
   everywhere = Span { start: 0.0, end: shorter.seconds() }
 
   var unstretched = List<Window>()
@@ -79,6 +89,36 @@ fn fine_survey(surveyor: Surveyor, overlap: Span, rough: Line) -> List<Window> {
   better = rough_line(matches_in(windows)) else return windows
   if better.drift_ppm.is_near(rough.drift_ppm, harmless_ppm) { return windows }
   surveyor.survey(overlap, fine_sections, better.pace())
+}
+
+// Tries every window from each end of the overlap to the nearest match on the line.
+fn mismatches_at_ends(
+  surveyor: Surveyor,
+  windows: [Window],
+  shorter: Track,
+  longer: Track,
+) -> List<Match> {
+  matches = matches_in(windows)
+  fitted = line.fit(matches, speakers_tolerance) else return []
+  times = fitted.agreeing(matches, speakers_tolerance).map(found => found.first)
+  (some(earliest), some(latest)) = (times.min(), times.max()) else return []
+  overlap = fitted.overlap(shorter.seconds(), longer.seconds())
+
+  matched = windows.filter(window => window.finding is :matched(_))
+  usual = Levels {
+    source: median(matched.map(window => window.reading.power)),
+    searched: median(matched.map(window => window.reading.match_power)),
+  }
+
+  [Span { start: overlap.start, end: earliest }, Span { start: latest, end: overlap.end }]
+    .flat_map(span => compare.mismatches(surveyor, span, fitted, usual))
+    .map(time => Match { first: time, second: fitted.second_time(time) })
+}
+
+fn median(values: [F64]) -> F64 {
+  require values.size > 0
+
+  values.sorted()[values.size / 2]
 }
 
 fn rough_line(matches: [Match]) -> Line? {

@@ -124,3 +124,53 @@ test "only the part of the longer track that's silent is left out" {
   expect aligned(first, second) succeeds
   expect not measure(first, second).evidence.matches.any(found => 3.3 < found.first < 6.7)
 }
+
+// Both tracks have 24 s of the event, from 0 s. One goes on for a second longer, so that the
+// windows come from the other. Every such test tries both orders, and either as the longer.
+fn either_way(a: Event, b: Event, noise: F64 = 0.001) -> (Track, Track) {
+  (a_seconds, b_seconds) = each((24.0, 25.0), (25.0, 24.0))
+  one = Recorder { seconds: a_seconds, noise, rate: 4000 }.track(a)
+  other = Recorder { seconds: b_seconds, noise, rate: 4000, drift_ppm: 40.0 }.track(b)
+  each((one, other), (other, one))
+}
+
+test "a recorder that was paused, and resumed after the other had stopped, is refused" {
+  shared = speech(14, 0.0, 20.5)
+  (first, second) =
+    either_way(shared.plus(speech(15, 20.5, 25.0)), shared.plus(speech(16, 20.5, 25.0)))
+  expect aligned(first, second) fails :end_differs(_, _)
+}
+
+test "so is one that was paused before the other had started" {
+  shared = speech(14, 3.5, 25.0)
+  (first, second) = either_way(shared.plus(speech(15, 0.0, 3.5)), shared.plus(speech(16, 0.0, 3.5)))
+  expect aligned(first, second) fails :start_differs(_, _)
+}
+
+test "so is one that was resumed in a quiet room, at any gain" {
+  (shared, gain) = (speech(14, 0.0, 20.5), each(1.0, 0.05))
+  (first, second) = either_way(shared.plus(speech(15, 20.5, 25.0)).scaled(gain), shared, 0.0003)
+  expect aligned(first, second) fails :end_differs(_, _)
+}
+
+test "silence, hiss or a shared tone at both ends isn't a pause" {
+  (noise, tone) = each((0.0, 0.0), (0.03, 0.0), (0.001, 0.2))
+  event = speech(14, 4.0, 20.0).plus(Event { tone })
+  (first, second) = either_way(event, event, noise)
+  expect aligned(first, second).line.offset.is_near(0.0, 1e-4)
+}
+
+test "nor is a moment of handling at each end" {
+  shared = speech(14, 1.5, 20.5)
+  handled = shared.plus(speech(15, 0.0, 1.5)).plus(speech(16, 22.5, 25.0))
+  (first, second) = either_way(handled, shared)
+  expect aligned(first, second).line.offset.is_near(0.0, 2e-5)
+}
+
+// It may still be refused for a stray, since a window that has no true match can find a false one.
+test "a track that's padded with digital silence, as an aligned one is, has no mismatches" {
+  shared = speech(14, 0.0, 20.5)
+  (first, second) = either_way(shared.plus(speech(15, 20.5, 25.0)), shared, 0.0)
+  evidence = measure(first, second).evidence
+  expect evidence.matches.size > 30 and evidence.mismatches.is_empty()
+}

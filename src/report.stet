@@ -42,6 +42,16 @@ fn reason(refusal: Refusal, limits: Limits) -> Text {
       nothing shows that the alignment holds at the end.
       The tracks overlap from {seconds(overlap.start)} to {seconds(overlap.end)}, but the last trustworthy window is at {seconds(time)}.
       """
+    :start_differs(time, count) => """
+      the tracks have different sound at the start.
+      The first trustworthy window is at {seconds(time)}, and {count} windows before it differ.
+      A recorder may have been paused. If not, cut that part from one of the tracks.
+      """
+    :end_differs(time, count) => """
+      the tracks have different sound at the end.
+      The last trustworthy window is at {seconds(time)}, and {count} windows after it differ.
+      A recorder may have been paused. If not, cut that part from one of the tracks.
+      """
   }
 }
 

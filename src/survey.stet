@@ -13,10 +13,10 @@ const rival_share = 0.7
 pub type Finding = silent | unmatched | ambiguous | matched(time: F64)
 
 // `time` is the window's middle. Each time is in seconds, by its own track's clock.
-pub data Window { time: F64, finding: Finding }
+pub data Window { time: F64, reading: Reading, finding: Finding }
 
 // What's measured of a window. Flattening hides how loud a track is, so the powers are as recorded.
-data Reading {
+pub data Reading {
   power: F64,
   correlation: Correlation?,
   match_power: F64,  // the searched signal's power under the best match
@@ -81,7 +81,7 @@ fn Surveyor.examine(self, start: Int, resampler: Resampler, pace: F64) -> Window
     match_power: correlation.map(found => @searched.power(found.lag, @window_size)) else 0.0,
   }
 
-  Window { time: (F64(start) + half) / rate, finding: assess(reading, half, rate) }
+  Window { time: (F64(start) + half) / rate, reading, finding: assess(reading, half, rate) }
 }
 
 // `half` is the distance from a window's start to its middle, in samples.

@@ -10,6 +10,10 @@ const end_share = 0.2
 // In the overlap, at most one match in this many may be off the line.
 const matches_per_stray = 10
 
+// Beyond the outermost match, this many mismatches are let off, for the bump of a hand that starts
+// or stops a recorder.
+const max_mismatches = 4
+
 // False matches are scattered over the whole track, so they're seldom within this many seconds of
 // one line. A rival's matches can be further from it than the tolerance, as its drift isn't fitted.
 const rival_tolerance = 0.02
@@ -19,8 +23,12 @@ pub data Limits {
   tolerance: F64,  // how many seconds a match may be from the line
 }
 
-// The trustworthy windows' matches, and each track's length in seconds.
-pub data Evidence { matches: List<Match>, first_length: F64, second_length: F64 }
+pub data Evidence {
+  matches: List<Match>,        // those of the trustworthy windows
+  mismatches: List<F64> = [],  // the first track's times at which the second has other sound
+  first_length: F64,           // in seconds
+  second_length: F64,
+}
 
 // Times are the first track's.
 pub type Refusal =
@@ -30,6 +38,8 @@ pub type Refusal =
   | too_much_drift(drift_ppm: F64)
   | start_unchecked(overlap: Span, time: F64)
   | end_unchecked(overlap: Span, time: F64)
+  | start_differs(time: F64, windows: Int)
+  | end_differs(time: F64, windows: Int)
 
 // Only this module can make one, and saving a track takes one.
 pub type Alignment {
@@ -58,6 +68,12 @@ pub fn judge(evidence: Evidence, limits: Limits) -> Alignment {
       and result.support.any(found => found.first >= result.overlap.end - fifth(result.overlap))
   }
 
+  // Beyond that, the tracks were found to differ in at most four windows at each end.
+  claim if succeeds {
+    evidence.mismatches.count(time => result.support.all(found => time < found.first)) <= 4
+      and evidence.mismatches.count(time => result.support.all(found => time > found.first)) <= 4
+  }
+
   if evidence.matches.size < min_windows { fail Refusal.too_few_windows }
   fitted = line.fit(evidence.matches, limits.tolerance) else fail Refusal.no_line
   overlap = fitted.overlap(evidence.first_length, evidence.second_length)
@@ -72,6 +88,7 @@ pub fn judge(evidence: Evidence, limits: Limits) -> Alignment {
   }
 
   check_ends(support, overlap)
+  check_beyond(support, evidence.mismatches)
   Alignment { line: fitted, overlap, support }
 }
 
@@ -116,12 +133,31 @@ fn check_ends(support: [Match], overlap: Span) {
   require support.size > 0
 
   reach = end_share * (overlap.end - overlap.start)
-  times = support.map(found => found.first)
   if not support.any(found => found.first <= overlap.start + reach) {
-    fail Refusal.start_unchecked(overlap, times.min() else panic("there's a match"))
+    fail Refusal.start_unchecked(overlap, extent(support).start)
   }
 
   if not support.any(found => found.first >= overlap.end - reach) {
-    fail Refusal.end_unchecked(overlap, times.max() else panic("there's a match"))
+    fail Refusal.end_unchecked(overlap, extent(support).end)
+  }
+}
+
+// A recorder that was paused leaves no stray, if the other one missed all that it recorded after
+// that. The line is then right up to the last match, and wrong from there on.
+fn check_beyond(support: [Match], mismatches: [F64]) {
+  require support.size > 0
+
+  early = mismatches.count(time => support.all(found => time < found.first))
+  if early > max_mismatches { fail Refusal.start_differs(extent(support).start, early) }
+  late = mismatches.count(time => support.all(found => time > found.first))
+  if late > max_mismatches { fail Refusal.end_differs(extent(support).end, late) }
+}
+
+// From the earliest match to the latest.
+fn extent(support: [Match]) -> Span {
+  times = support.map(found => found.first)
+  Span {
+    start: times.min() else panic("there's a match"),
+    end: times.max() else panic("there's a match"),
   }
 }

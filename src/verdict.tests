@@ -21,6 +21,7 @@ fn refused_at(evidence: Evidence) -> F64? {
   _ = judge(evidence, limits) catch refusal {
     return match refusal {
       :off_line(time, _) | :start_unchecked(_, time) | :end_unchecked(_, time) => time
+      :start_differs(time, _) | :end_differs(time, _) => time
       else => none
     }
   }
@@ -48,6 +49,18 @@ test "evidence has to reach both ends" {
   expect refused_at(evidence_at([31, 40, 60, 80, 91])) == 31.0
   expect judge(evidence_at([29, 40, 60, 80, 89]), limits) fails :end_unchecked(_, _)
   expect refused_at(evidence_at([29, 40, 60, 80, 89])) == 89.0
+}
+
+test "four mismatches beyond each outermost match are let off, and five aren't" {
+  good = evidence_at([29, 40, 60, 80, 91])
+  early: List<F64> = [11.0, 12.0, 13.0, 28.0]
+  late: List<F64> = [92.0, 95.0, 99.0, 109.0]
+  between: List<F64> = [30.0, 31.0, 32.0, 33.0, 34.0, 90.0]
+  expect judge(Evidence { ..good, mismatches: early + between + late }, limits) succeeds
+  expect judge(Evidence { ..good, mismatches: early + [20.0] }, limits) fails :start_differs(_, 5)
+  expect refused_at(Evidence { ..good, mismatches: early + [20.0] }) == 29.0
+  expect judge(Evidence { ..good, mismatches: late + [97.0] }, limits) fails :end_differs(_, 5)
+  expect refused_at(Evidence { ..good, mismatches: late + [97.0] }) == 91.0
 }
 
 test "a few lone strays are left out" {

@@ -36,9 +36,13 @@ def record(name, rate, start, drift_ppm):
         if radius <= at <= len(samples) - radius:
             samples[at - radius:at + radius] = clicks[phase]
 
+    save(name, samples)
+    return samples
+
+
+def save(name, samples):
     with open(name, "wb") as file:
         samples.tofile(file)
-    return samples
 
 
 def align(*options):
@@ -70,10 +74,26 @@ for start in (13, SECONDS // 2, SECONDS - 2):
 # The second recorder loses 20 ms, ten seconds before the first one stops.
 os.remove("out")
 gap = round((SECONDS - OFFSET - 10) * SECOND_RATE)
-del second[gap:gap + SECOND_RATE // 50]
-with open("second", "wb") as file:
-    second.tofile(file)
-
+save("second", second[:gap] + second[gap + SECOND_RATE // 50:])
 run = align()
 assert run.returncode == 1 and "don't agree on one offset and drift" in run.stderr, run
+assert not os.path.exists("out")
+
+# From here on the first track is ten minutes long, and the second is the shorter or the longer.
+save("first", first[:600 * FIRST_RATE])
+for length in (550, 650):
+    # It's paused long before the end or just before, and resumed after the first has stopped.
+    end = min(600 - OFFSET, length)
+    for pause in (490, end - 4):
+        resumed = second[1000 * SECOND_RATE:round((1000 + length - pause) * SECOND_RATE)]
+        save("second", second[:round(pause * SECOND_RATE)] + resumed)
+        run = align()
+        assert run.returncode == 1 and "different sound at the end" in run.stderr, run
+
+    # It's at about -110 dBFS.
+    save("second", array.array("f", (sample * 1e-9 for sample in second[:length * SECOND_RATE])))
+    run = align("--second-format", "f32")
+    assert run.returncode == 1 and "windows: 0 of " in run.stderr, run
+    assert "too few trustworthy windows" in run.stderr, run
+
 assert not os.path.exists("out")
