@@ -20,8 +20,24 @@ pub fn Line.second_time(self, first_time: F64) -> F64 { (first_time - @offset) *
 // How many seconds a match is from the line.
 pub fn Line.miss(self, found: Match) -> F64 { (found.second - @second_time(found.first)).abs() }
 
+spec fn is_ordinary(fitted: Line, first_length: F64, second_length: F64) -> Bool {
+  -1e6 <= fitted.offset <= 1e6
+    and -1e5 <= fitted.drift_ppm <= 1e5
+    and 0.0 <= first_length <= 1e6
+    and 0.0 <= second_length <= 1e6
+}
+
 // The part of the first track that the second covers too, for tracks of these lengths in seconds.
 pub fn Line.overlap(self, first_length: F64, second_length: F64) -> Span {
+  // For tracks of up to a million seconds, and to a microsecond: it begins as one track starts and
+  // the other is running, and ends as one stops and the other hasn't.
+  claim if is_ordinary(self, first_length, second_length) {
+    (result.start >= 0.0 and @second_time(result.start) >= -1e-6)
+      and (result.start <= 0.0 or @second_time(result.start) <= 1e-6)
+      and (result.end <= first_length and @second_time(result.end) <= second_length + 1e-6)
+      and (result.end >= first_length or @second_time(result.end) >= second_length - 1e-6)
+  }
+
   Span { start: max(@offset, 0.0), end: min(@offset + second_length / @pace(), first_length) }
 }
 

@@ -1,5 +1,6 @@
 // Decides whether the evidence is good enough to align by.
 import ./line { Line, Match }
+import ./rules
 import ./survey { Span }
 
 pub const min_windows = 5
@@ -48,8 +49,6 @@ pub type Alignment {
   pub readonly support: List<Match>,  // the matches that are on the line
 }
 
-spec fn fifth(span: Span) -> F64 { 0.2 * (span.end - span.start) }
-
 pub fn judge(evidence: Evidence, limits: Limits) -> Alignment {
   claim if evidence.matches.size < 5 { fails }
   claim if succeeds {
@@ -58,20 +57,20 @@ pub fn judge(evidence: Evidence, limits: Limits) -> Alignment {
 
   claim if succeeds { result.support.size >= 5 }
   claim if succeeds {
-    identical(result.support, result.line.agreeing(evidence.matches, limits.tolerance))
+    identical(result.support, rules.support(result.line, evidence, limits.tolerance))
   }
 
-  // The line is confirmed in both the first and the last fifth of the time that the tracks share.
   claim if succeeds {
-    identical(result.overlap, result.line.overlap(evidence.first_length, evidence.second_length))
-      and result.support.any(found => found.first <= result.overlap.start + fifth(result.overlap))
-      and result.support.any(found => found.first >= result.overlap.end - fifth(result.overlap))
+    identical(result.overlap.start, rules.overlap_start(result.line))
+      and identical(result.overlap.end, rules.overlap_end(result.line, evidence))
   }
 
-  // Beyond that, the tracks were found to differ in at most four windows at each end.
   claim if succeeds {
-    evidence.mismatches.count(time => result.support.all(found => time < found.first)) <= 4
-      and evidence.mismatches.count(time => result.support.all(found => time > found.first)) <= 4
+    rules.reaches_both_ends(result.line, evidence, limits.tolerance)
+  }
+
+  claim if succeeds {
+    rules.ends_are_alike(result.line, evidence, limits.tolerance)
   }
 
   if evidence.matches.size < min_windows { fail Refusal.too_few_windows }
