@@ -36,3 +36,75 @@ pub spec fn ends_are_alike(fitted: Line, evidence: Evidence, tolerance: F64) -> 
   evidence.mismatches.count(time => on_line.all(found => time < found.first)) <= 4
     and evidence.mismatches.count(time => on_line.all(found => time > found.first)) <= 4
 }
+
+pub spec fn is_inside(fitted: Line, evidence: Evidence, found: Match) -> Bool {
+  overlap_start(fitted) <= found.first <= overlap_end(fitted, evidence)
+}
+
+pub spec fn inside(fitted: Line, evidence: Evidence) -> [Match] {
+  evidence.matches.filter(found => is_inside(fitted, evidence, found))
+}
+
+// At most one match in ten is off the line.
+pub spec fn strays_are_few(fitted: Line, matches: [Match], tolerance: F64) -> Bool {
+  10 * matches.count(found => not is_on(fitted, found, tolerance)) <= matches.size
+}
+
+// Every match that's off the line has one on it before it, and one after it. So the track didn't
+// jump away from the line for good, as it does if it has lost samples.
+pub spec fn strays_are_enclosed(fitted: Line, matches: [Match], tolerance: F64) -> Bool {
+  every stray in matches {
+    if not is_on(fitted, stray, tolerance) {
+      (any found in matches {
+        is_on(fitted, found, tolerance) and found.first <= stray.first
+      })
+        and (any found in matches {
+          is_on(fitted, found, tolerance) and found.first >= stray.first
+        })
+    }
+  }
+}
+
+// Any two matches that are off the line have one on it between them.
+pub spec fn strays_are_apart(fitted: Line, matches: [Match], tolerance: F64) -> Bool {
+  every a in matches {
+    every b in matches {
+      if a.first < b.first and not is_on(fitted, a, tolerance) and not is_on(fitted, b, tolerance) {
+        any found in matches {
+          is_on(fitted, found, tolerance) and a.first <= found.first <= b.first
+        }
+      }
+    }
+  }
+}
+
+pub spec fn outside(fitted: Line, evidence: Evidence) -> [Match] {
+  evidence.matches.filter(found => not is_inside(fitted, evidence, found))
+}
+
+// No two matches that are off the line agree on another offset, to 20 ms or the tolerance.
+pub spec fn has_no_rival(fitted: Line, matches: [Match], tolerance: F64) -> Bool {
+  every a in matches {
+    every b in matches {
+      if a.first < b.first and not is_on(fitted, a, tolerance) and not is_on(fitted, b, tolerance) {
+        not is_on(through(a, fitted.drift_ppm), b, max(tolerance, 0.02))
+      }
+    }
+  }
+}
+
+pub spec fn through(found: Match, drift_ppm: F64) -> Line {
+  Line { offset: found.first - found.second / (1.0 + drift_ppm / 1e6), drift_ppm }
+}
+
+pub spec fn is_unbroken(fitted: Line, matches: [Match], tolerance: F64) -> Bool {
+  strays_are_few(fitted, matches, tolerance)
+    and strays_are_enclosed(fitted, matches, tolerance)
+    and strays_are_apart(fitted, matches, tolerance)
+}
+
+pub spec fn is_uncontradicted(fitted: Line, evidence: Evidence, tolerance: F64) -> Bool {
+  opaque
+  is_unbroken(fitted, inside(fitted, evidence), tolerance)
+    and has_no_rival(fitted, outside(fitted, evidence), tolerance)
+}

@@ -73,10 +73,14 @@ pub fn judge(evidence: Evidence, limits: Limits) -> Alignment {
     rules.ends_are_alike(result.line, evidence, limits.tolerance)
   }
 
+  claim if succeeds {
+    rules.is_uncontradicted(result.line, evidence, limits.tolerance)
+  }
+
   if evidence.matches.size < min_windows { fail Refusal.too_few_windows }
   fitted = line.fit(evidence.matches, limits.tolerance) else fail Refusal.no_line
   overlap = fitted.overlap(evidence.first_length, evidence.second_length)
-  if contradiction(evidence.matches, fitted, overlap, limits.tolerance) is some(stray) {
+  if contradiction(evidence, fitted, limits.tolerance) is some(stray) {
     fail Refusal.off_line(stray.first, fitted.miss(stray))
   }
 
@@ -92,31 +96,58 @@ pub fn judge(evidence: Evidence, limits: Limits) -> Alignment {
 }
 
 // Returns a match that shows the line to be wrong.
-fn contradiction(matches: [Match], fitted: Line, overlap: Span, tolerance: F64) -> Match? {
-  in_order = matches.sorted_by(found => found.first)
-  inside = in_order.filter(found => overlap.has(found.first))
-  outside = in_order.filter(found => not overlap.has(found.first))
+fn contradiction(evidence: Evidence, fitted: Line, tolerance: F64) -> Match? {
+  claim if result is none { rules.is_uncontradicted(fitted, evidence, tolerance) }
+
+  overlap = fitted.overlap(evidence.first_length, evidence.second_length)
+  inside = evidence.matches.filter(found => overlap.has(found.first))
+  outside = evidence.matches.filter(found => not overlap.has(found.first))
+  prove identical(inside, rules.inside(fitted, evidence))
+  prove identical(outside, rules.outside(fitted, evidence))
   break_in_line(inside, fitted, tolerance) else rival_alignment(outside, fitted, tolerance)
 }
 
 // An echo or a beep can send one window astray, so a few lone strays are let off. Two in a row mean
 // a gap in a track, and so may the first or last, which has nothing beyond it to vouch for the
 // line.
-fn break_in_line(inside: [Match], fitted: Line, tolerance: F64) -> Match? {
+fn break_in_line(matches: [Match], fitted: Line, tolerance: F64) -> Match? {
+  proved require every found in matches { not found.first.is_nan() }
+  claim if result is none { rules.is_unbroken(fitted, matches, tolerance) }
+
+  inside = matches.sorted_by(found => found.first)
   is_stray = inside.map(found => not (fitted.miss(found) <= tolerance))
   are_many = is_stray.count(stray => stray) * matches_per_stray > inside.size
+  prove are_many == not rules.strays_are_few(fitted, matches, tolerance)
+  prove every j in 0..inside.size {
+    every i in 0..=j { inside[i].first <= inside[j].first }
+  }
+
   for at, found in inside {
+    invariant every i in 0..at {
+      if is_stray[i] {
+        not are_many and 0 < i < inside.size - 1 and not is_stray[i + 1]
+      }
+    }
+
     is_outermost = at == 0 or at == inside.size - 1
     if is_stray[at] and (are_many or is_outermost or is_stray[at + 1]) { return found }
   }
 
+  prove not are_many
+  prove rules.strays_are_enclosed(fitted, inside, tolerance)
+  prove rules.strays_are_apart(fitted, inside, tolerance)
+  prove rules.strays_are_enclosed(fitted, matches, tolerance)
+  prove rules.strays_are_apart(fitted, matches, tolerance)
   none
 }
 
 // Outside the overlap a window has no true match, and now and then it finds a false one. But two
 // that agree on another offset are no accident.
 fn rival_alignment(outside: [Match], fitted: Line, tolerance: F64) -> Match? {
-  strays = outside.filter(found => not (fitted.miss(found) <= tolerance))
+  claim if result is none { rules.has_no_rival(fitted, outside, tolerance) }
+
+  strays =
+    outside.filter(found => not (fitted.miss(found) <= tolerance)).sorted_by(found => found.first)
   for at, found in strays {
     rival = Line { ..fitted, offset: found.first - found.second / fitted.pace() }
     if strays[at + 1..].any(other => rival.miss(other) <= max(tolerance, rival_tolerance)) {
