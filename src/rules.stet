@@ -1,7 +1,7 @@
 // The terms of the claims on `verdict.judge`. They're written from README.md, and call none of the
 // code that they check, so that one slip can't change both. Don't merge them with it.
 import ./line { Line, Match }
-import ./verdict { Evidence }
+import ./verdict { Evidence, Limits }
 
 // The match is within the tolerance of where the line puts that moment in the second track.
 pub spec fn is_on(fitted: Line, found: Match, tolerance: F64) -> Bool {
@@ -24,8 +24,14 @@ pub spec fn support(fitted: Line, evidence: Evidence, tolerance: F64) -> [Match]
 
 // The line has a match in the first fifth of the overlap, and one in the last.
 pub spec fn reaches_both_ends(fitted: Line, evidence: Evidence, tolerance: F64) -> Bool {
-  (start, end) = (overlap_start(fitted), overlap_end(fitted, evidence))
-  on_line = support(fitted, evidence, tolerance)
+  is_near_both_ends(
+    support(fitted, evidence, tolerance),
+    overlap_start(fitted),
+    overlap_end(fitted, evidence),
+  )
+}
+
+pub spec fn is_near_both_ends(on_line: [Match], start: F64, end: F64) -> Bool {
   on_line.any(found => found.first <= start + 0.2 * (end - start))
     and on_line.any(found => found.first >= end - 0.2 * (end - start))
 }
@@ -107,4 +113,22 @@ pub spec fn is_uncontradicted(fitted: Line, evidence: Evidence, tolerance: F64) 
   opaque
   is_unbroken(fitted, inside(fitted, evidence), tolerance)
     and has_no_rival(fitted, outside(fitted, evidence), tolerance)
+}
+
+// No two matches are at the same moment of the first track. If two were, neither would be "first".
+pub spec fn has_no_ties(matches: [Match]) -> Bool {
+  every j in 0..matches.size {
+    every i in 0..j {
+      matches[i].first < matches[j].first or matches[j].first < matches[i].first
+    }
+  }
+}
+
+// All that README.md asks of a line.
+pub spec fn is_acceptable(fitted: Line, evidence: Evidence, limits: Limits) -> Bool {
+  support(fitted, evidence, limits.tolerance).size >= 5
+    and is_uncontradicted(fitted, evidence, limits.tolerance)
+    and -limits.max_drift_ppm <= fitted.drift_ppm <= limits.max_drift_ppm
+    and reaches_both_ends(fitted, evidence, limits.tolerance)
+    and ends_are_alike(fitted, evidence, limits.tolerance)
 }

@@ -77,6 +77,13 @@ pub fn judge(evidence: Evidence, limits: Limits) -> Alignment {
     rules.is_uncontradicted(result.line, evidence, limits.tolerance)
   }
 
+  // It refuses for no other reason: the fitted line is accepted if it meets all those rules.
+  claim if line.fit(evidence.matches, limits.tolerance) is some(best)
+      and rules.has_no_ties(evidence.matches)
+      and rules.is_acceptable(best, evidence, limits) {
+    succeeds and identical(result.line, best)
+  }
+
   if evidence.matches.size < min_windows { fail Refusal.too_few_windows }
   fitted = line.fit(evidence.matches, limits.tolerance) else fail Refusal.no_line
   overlap = fitted.overlap(evidence.first_length, evidence.second_length)
@@ -85,6 +92,7 @@ pub fn judge(evidence: Evidence, limits: Limits) -> Alignment {
   }
 
   support = fitted.agreeing(evidence.matches, limits.tolerance)
+  prove identical(support, rules.support(fitted, evidence, limits.tolerance))
   if support.size < min_windows { fail Refusal.too_few_windows }
   if not (-limits.max_drift_ppm <= fitted.drift_ppm <= limits.max_drift_ppm) {
     fail Refusal.too_much_drift(fitted.drift_ppm)
@@ -98,12 +106,18 @@ pub fn judge(evidence: Evidence, limits: Limits) -> Alignment {
 // Returns a match that shows the line to be wrong.
 fn contradiction(evidence: Evidence, fitted: Line, tolerance: F64) -> Match? {
   claim if result is none { rules.is_uncontradicted(fitted, evidence, tolerance) }
+  claim if rules.has_no_ties(evidence.matches)
+      and rules.is_uncontradicted(fitted, evidence, tolerance) {
+    result is none
+  }
 
   overlap = fitted.overlap(evidence.first_length, evidence.second_length)
   inside = evidence.matches.filter(found => overlap.has(found.first))
   outside = evidence.matches.filter(found => not overlap.has(found.first))
   prove identical(inside, rules.inside(fitted, evidence))
   prove identical(outside, rules.outside(fitted, evidence))
+  prove if rules.has_no_ties(evidence.matches) { rules.has_no_ties(inside) }
+  prove if rules.has_no_ties(evidence.matches) { rules.has_no_ties(outside) }
   break_in_line(inside, fitted, tolerance) else rival_alignment(outside, fitted, tolerance)
 }
 
@@ -113,6 +127,9 @@ fn contradiction(evidence: Evidence, fitted: Line, tolerance: F64) -> Match? {
 fn break_in_line(matches: [Match], fitted: Line, tolerance: F64) -> Match? {
   proved require every found in matches { not found.first.is_nan() }
   claim if result is none { rules.is_unbroken(fitted, matches, tolerance) }
+  claim if rules.has_no_ties(matches) and rules.is_unbroken(fitted, matches, tolerance) {
+    result is none
+  }
 
   inside = matches.sorted_by(found => found.first)
   is_stray = inside.map(found => not (fitted.miss(found) <= tolerance))
@@ -120,6 +137,21 @@ fn break_in_line(matches: [Match], fitted: Line, tolerance: F64) -> Match? {
   prove are_many == not rules.strays_are_few(fitted, matches, tolerance)
   prove every j in 0..inside.size {
     every i in 0..=j { inside[i].first <= inside[j].first }
+  }
+
+  spec is_good = rules.has_no_ties(matches) and rules.is_unbroken(fitted, matches, tolerance)
+  prove if is_good { rules.has_no_ties(inside) }
+  prove if is_good {
+    every j in 0..inside.size {
+      every i in 0..j { inside[i].first < inside[j].first }
+    }
+  }
+
+  prove if is_good { rules.strays_are_enclosed(fitted, inside, tolerance) }
+  prove if is_good { rules.strays_are_apart(fitted, inside, tolerance) }
+  prove if is_good and inside.size > 0 { not is_stray[0] and not is_stray[inside.size - 1] }
+  prove if is_good {
+    every i in 1..inside.size { not is_stray[i - 1] or not is_stray[i] }
   }
 
   for at, found in inside {
@@ -145,9 +177,21 @@ fn break_in_line(matches: [Match], fitted: Line, tolerance: F64) -> Match? {
 // that agree on another offset are no accident.
 fn rival_alignment(outside: [Match], fitted: Line, tolerance: F64) -> Match? {
   claim if result is none { rules.has_no_rival(fitted, outside, tolerance) }
+  claim if rules.has_no_ties(outside) and rules.has_no_rival(fitted, outside, tolerance) {
+    result is none
+  }
 
   strays =
     outside.filter(found => not (fitted.miss(found) <= tolerance)).sorted_by(found => found.first)
+  spec is_good = rules.has_no_ties(outside) and rules.has_no_rival(fitted, outside, tolerance)
+  prove if is_good { rules.has_no_ties(strays) }
+  prove if is_good {
+    every j in 0..strays.size {
+      every i in 0..j { strays[i].first < strays[j].first }
+    }
+  }
+
+  prove if is_good { rules.has_no_rival(fitted, strays, tolerance) }
   for at, found in strays {
     rival = Line { ..fitted, offset: found.first - found.second / fitted.pace() }
     if strays[at + 1..].any(other => rival.miss(other) <= max(tolerance, rival_tolerance)) {
@@ -161,6 +205,7 @@ fn rival_alignment(outside: [Match], fitted: Line, tolerance: F64) -> Match? {
 // A line that's only known in one part of the recording could be far out in another.
 fn check_ends(support: [Match], overlap: Span) {
   require support.size > 0
+  claim succeeds == rules.is_near_both_ends(support, overlap.start, overlap.end)
 
   reach = end_share * (overlap.end - overlap.start)
   if not support.any(found => found.first <= overlap.start + reach) {

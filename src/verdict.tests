@@ -98,3 +98,31 @@ test "matches that all point at one place have no line" {
   matches = List.filled_by(6, at => Match { first: F64(at), second: 3.0 })
   expect judge(Evidence { matches, first_length: 6.0, second_length: 6.0 }, limits) fails :no_line
 }
+
+// A match for each error, which moves it by up to 0.25 ms, at even steps through the overlap.
+fn evidence_for(truth: Line, length: F64, errors: [i8]) -> Evidence {
+  (start, end) = (max(truth.offset, 0.0), length + min(truth.offset, 0.0))
+  matches = List.filled_by(errors.size, at => {
+    first = start + (end - start) * (F64(at) + 0.5) / F64(errors.size)
+    second = (first - truth.offset) * (1.0 + truth.drift_ppm / 1e6)
+    Match { first, second: second + F64(errors[at]) / 128.0 * 0.00025 }
+  })
+
+  Evidence { matches, first_length: length, second_length: length }
+}
+
+type Errors = List<i8> where 5 <= it.size <= 40
+
+test "any good evidence is accepted, and its line holds at both ends" (
+  offset: i8,
+  drift: i8,
+  minutes: u8,
+  errors: Errors,
+) {
+  truth = Line { offset: F64(offset), drift_ppm: 0.7 * F64(drift) }
+  alignment = judge(evidence_for(truth, 300.0 + 60.0 * F64(minutes), errors), limits)
+  expect alignment.support.size == errors.size
+  for time in [alignment.overlap.start, alignment.overlap.end] {
+    expect alignment.line.second_time(time).is_near(truth.second_time(time), 0.0005)
+  }
+}
