@@ -45,6 +45,7 @@ the rest, and it's accepted only if:
 - in the overlap, the first and last matches are on it, and those off it are lone strays, at most
   one in ten;
 - outside the overlap, no two matches agree on another offset;
+- no match is before all of those on it in both tracks, or after them all in both;
 - its drift is within the limit;
 - it has a match in the first fifth of the overlap, and one in the last fifth;
 - before its first match, and after its last, the tracks differ in at most four windows. Every

@@ -174,3 +174,9 @@ test "a track that's padded with digital silence, as an aligned one is, has no m
   evidence = measure(first, second).evidence
   expect evidence.matches.size > 30 and evidence.mismatches.is_empty()
 }
+
+test "a recorder that was paused for long, just after it started, is refused" {
+  event = speech(7, 0.0, 16.0)
+  second = Recorder { seconds: 9.0 }.track(with_dropout(event, 0.7, 5.0))
+  expect aligned(Recorder { seconds: 15.0 }.track(event), second) fails :off_line(_, _)
+}

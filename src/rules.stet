@@ -103,6 +103,15 @@ pub spec fn through(found: Match, drift_ppm: F64) -> Line {
   Line { offset: found.first - found.second / (1.0 + drift_ppm / 1e6), drift_ppm }
 }
 
+// No match comes before all those on the line in both tracks, or after them all in both.
+pub spec fn spans_every_match(fitted: Line, matches: [Match], tolerance: F64) -> Bool {
+  on_line = matches.filter(found => is_on(fitted, found, tolerance))
+  every stray in matches {
+    on_line.any(found => not (stray.first < found.first and stray.second < found.second))
+      and on_line.any(found => not (found.first < stray.first and found.second < stray.second))
+  }
+}
+
 pub spec fn is_unbroken(fitted: Line, matches: [Match], tolerance: F64) -> Bool {
   strays_are_few(fitted, matches, tolerance)
     and strays_are_enclosed(fitted, matches, tolerance)
@@ -113,6 +122,7 @@ pub spec fn is_uncontradicted(fitted: Line, evidence: Evidence, tolerance: F64) 
   opaque
   is_unbroken(fitted, inside(fitted, evidence), tolerance)
     and has_no_rival(fitted, outside(fitted, evidence), tolerance)
+    and spans_every_match(fitted, evidence.matches, tolerance)
 }
 
 // No two matches are at the same moment of the first track. If two were, neither would be "first".

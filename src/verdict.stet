@@ -118,7 +118,9 @@ fn contradiction(evidence: Evidence, fitted: Line, tolerance: F64) -> Match? {
   prove identical(outside, rules.outside(fitted, evidence))
   prove if rules.has_no_ties(evidence.matches) { rules.has_no_ties(inside) }
   prove if rules.has_no_ties(evidence.matches) { rules.has_no_ties(outside) }
-  break_in_line(inside, fitted, tolerance) else rival_alignment(outside, fitted, tolerance)
+  break_in_line(inside, fitted, tolerance)
+    else rival_alignment(outside, fitted, tolerance)
+    else beyond_a_gap(evidence.matches, fitted, tolerance)
 }
 
 // An echo or a beep can send one window astray, so a few lone strays are let off. Two in a row mean
@@ -201,6 +203,19 @@ fn rival_alignment(outside: [Match], fitted: Line, tolerance: F64) -> Match? {
 
   none
 }
+
+// A long gap near an end can leave just one match beyond it, which the line puts outside the
+// overlap. It comes first or last in both tracks, which a false match seldom does.
+fn beyond_a_gap(matches: [Match], fitted: Line, tolerance: F64) -> Match? {
+  claim (result is none) == rules.spans_every_match(fitted, matches, tolerance)
+
+  support = fitted.agreeing(matches, tolerance)
+  matches.first_where(stray => {
+    support.all(found => is_before(stray, found)) or support.all(found => is_before(found, stray))
+  })
+}
+
+fn is_before(a: Match, b: Match) -> Bool { a.first < b.first and a.second < b.second }
 
 // A line that's only known in one part of the recording could be far out in another.
 fn check_ends(support: [Match], overlap: Span) {

@@ -126,3 +126,31 @@ test "any good evidence is accepted, and its line holds at both ends" (
     expect alignment.line.second_time(time).is_near(truth.second_time(time), 0.0005)
   }
 }
+
+test "no evidence is accepted if either track has lost 20 ms or more between two matches" (
+  offset: i8,
+  errors: Errors,
+  place: u8,
+  lost_ms: u16,
+  is_lost_by_first: Bool,
+) {
+  // From the gap on, the track that didn't lose anything is that much further along.
+  var evidence = evidence_for(Line { offset: F64(offset), drift_ppm: 20.0 }, 600.0, errors)
+  lost = 0.02 + F64(lost_ms) / 1000.0
+  for edit found in evidence.matches[1 + Int(place) % (errors.size - 1)..] {
+    if is_lost_by_first { found.second += lost } else { found.first += lost }
+  }
+
+  if is_lost_by_first { evidence.second_length += lost } else { evidence.first_length += lost }
+  expect judge(evidence, limits) fails
+}
+
+test "one match beyond a long gap is refused, though the line puts it outside the overlap" {
+  var early = with_strays([])
+  early.matches.push(Match { first: 3.0, second: 1.0 })
+  expect refused_at(early) == 3.0
+
+  var late = Evidence { ..with_strays([]), first_length: 200.0, second_length: 100.0 }
+  late.matches.push(Match { first: 150.0, second: 99.0 })
+  expect refused_at(late) == 150.0
+}
