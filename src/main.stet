@@ -47,6 +47,11 @@ claim before save(_, _, _, alignment) {
   any verdict.judge(_, _) returned accepted { identical(accepted, alignment) }
 }
 
+// What's judged is what was measured, so it's only trustworthy windows' matches.
+claim before verdict.judge(evidence, _) {
+  any measure.measure(_, _) returned measurement { identical(measurement.evidence, evidence) }
+}
+
 claim never uses files except [files.read, save]
 
 fn read_track(path: Path, name: Str, layout: Layout) -> Track {

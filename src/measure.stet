@@ -23,13 +23,20 @@ const harmless_ppm = 10.0
 // The line that the ends are compared by takes in every speaker's matches, up to this far from it.
 const speakers_tolerance = 0.02
 
-// How many windows weren't evidence, for each reason.
-pub data Discarded { silent: Int, ambiguous: Int, unmatched: Int }
+pub type Measurement { pub readonly evidence: Evidence, pub readonly windows: List<Window> }
+  // There's one match for each trustworthy window, and no other.
+  claim @evidence.matches.size == @windows.count(window => survey.is_trustworthy(window.reading))
+  claim every found in @evidence.matches {
+    any window in @windows {
+      survey.is_trustworthy(window.reading) and is_from(found, window)
+    }
+  }
 
-pub data Measurement { evidence: Evidence, discarded: Discarded }
-
-pub fn Measurement.window_count(self) -> Int {
-  @evidence.matches.size + @discarded.silent + @discarded.ambiguous + @discarded.unmatched
+// A window may come from either track.
+spec fn is_from(found: Match, window: Window) -> Bool {
+  window.finding is :matched(time)
+    and (identical(found, Match { first: window.time, second: time })
+      or identical(found, Match { first: time, second: window.time }))
 }
 
 pub fn measure(first: Track, second: Track) -> Measurement {
@@ -49,11 +56,7 @@ pub fn measure(first: Track, second: Track) -> Measurement {
       first_length: first.seconds(),
       second_length: second.seconds(),
     },
-    discarded: Discarded {
-      silent: windows.count(window => window.finding is :silent),
-      ambiguous: windows.count(window => window.finding is :ambiguous),
-      unmatched: windows.count(window => window.finding is :unmatched),
-    },
+    windows,
   }
 }
 

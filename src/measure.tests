@@ -106,7 +106,8 @@ test "a silent track is refused, whether it's the first or the second, the short
   loud = Recorder { seconds: 6.0 }.track(event)
   faint = Recorder { seconds: each(5.0, 7.0), gain: each(1e-3, 5e-5), format: :f32 }.track(event)
   (first, second) = each((loud, faint), (faint, loud))
-  expect measure(first, second).discarded.silent == measure(first, second).window_count()
+  windows = measure(first, second).windows
+  expect windows.size > 5 and windows.all(window => window.finding is :silent)
   expect aligned(first, second) fails :too_few_windows
 }
 

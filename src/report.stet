@@ -56,9 +56,12 @@ fn reason(refusal: Refusal, limits: Limits) -> Text {
 }
 
 fn windows(measurement: Measurement) -> Text {
-  discarded = measurement.discarded
-  "windows: {measurement.evidence.matches.size} of {measurement.window_count()} trustworthy"
-    + " ({discarded.silent} silent, {discarded.ambiguous} ambiguous, {discarded.unmatched} unmatched)"
+  examined = measurement.windows
+  silent = examined.count(window => window.finding is :silent)
+  ambiguous = examined.count(window => window.finding is :ambiguous)
+  unmatched = examined.count(window => window.finding is :unmatched)
+  "windows: {measurement.evidence.matches.size} of {examined.size} trustworthy"
+    + " ({silent} silent, {ambiguous} ambiguous, {unmatched} unmatched)"
 }
 
 fn seconds(time: F64) -> Text { "{time.to_fixed(2)} s" }

@@ -13,13 +13,28 @@ const rival_share = 0.7
 pub type Finding = silent | unmatched | ambiguous | matched(time: F64)
 
 // `time` is the window's middle. Each time is in seconds, by its own track's clock.
-pub data Window { time: F64, reading: Reading, finding: Finding }
+pub type Window {
+  pub readonly time: F64,
+  pub readonly reading: Reading,
+  pub readonly finding: Finding,
+}
+  claim (@finding is :matched(_)) == is_trustworthy(@reading)
 
 // What's measured of a window. Flattening hides how loud a track is, so the powers are as recorded.
 pub data Reading {
   power: F64,
   correlation: Correlation?,
   match_power: F64,  // the searched signal's power under the best match
+}
+
+// A window is evidence just when it has a strong match with no close rival, and both it and that
+// match are above -80 dBFS.
+pub spec fn is_trustworthy(reading: Reading) -> Bool {
+  reading.power >= 1e-8
+    and reading.match_power >= 1e-8
+    and reading.correlation is some(found)
+    and found.best >= 0.2
+    and found.rival < 0.7 * found.best
 }
 
 pub data Span { start: F64, end: F64 }
@@ -86,14 +101,7 @@ fn Surveyor.examine(self, start: Int, resampler: Resampler, pace: F64) -> Window
 
 // `half` is the distance from a window's start to its middle, in samples.
 fn assess(reading: Reading, half: F64, rate: F64) -> Finding {
-  // A window is evidence just when it has a strong match with no close rival, and both it and that
-  // match are above -80 dBFS.
-  claim (result is :matched(_))
-    == (reading.power >= 1e-8
-      and reading.match_power >= 1e-8
-      and reading.correlation is some(found)
-      and found.best >= 0.2
-      and found.rival < 0.7 * found.best)
+  claim (result is :matched(_)) == is_trustworthy(reading)
 
   // Neither digital silence, in either track, nor a tie ever is.
   claim if reading.power == 0.0 { result is :silent }
