@@ -82,6 +82,27 @@ fn run(options: Options) {
     -options.max_drift <= alignment.line.drift_ppm <= options.max_drift
   }
 
+  // It was judged by the editor's tolerance, and is applied to the tracks that were measured.
+  claim before save(_, _, _, _) {
+    every verdict.judge(_, limits) returned _ {
+      identical(limits.tolerance, options.tolerance / 1000.0)
+    }
+  }
+
+  claim before save(_, reference, retimed, _) {
+    any measure.measure(a, b) returned _ { identical(a, reference) and identical(b, retimed) }
+  }
+
+  // It goes to a file that was found to be neither recording.
+  claim before save(out, _, _, _) {
+    io.is_same_file(out, options.first.path()) returned false
+      and io.is_same_file(out, options.second.path()) returned false
+  }
+
+  // A run that succeeds has saved one track.
+  claim save.calls.size <= 1
+  claim if succeeds { save returned _ }
+
   check_not_an_input(options.out.path(), options.first.path())
   check_not_an_input(options.out.path(), options.second.path())
   first = read_track(options.first.path(), options.first.text(), Layout {

@@ -79,6 +79,13 @@ run = align()
 assert run.returncode == 1 and "don't agree on one offset and drift" in run.stderr, run
 assert not os.path.exists("out")
 
+# A link to a recording isn't the output either.
+for link, recording in ((os.symlink, "first"), (os.link, "second")):
+    link(recording, "out")
+    run = align()
+    assert run.returncode == 2 and "--out is one of the recordings" in run.stderr, run
+    os.remove("out")
+
 # From here on the first track is ten minutes long, and the second is the shorter or the longer.
 save("first", first[:600 * FIRST_RATE])
 for length in (550, 650):
