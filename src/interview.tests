@@ -88,3 +88,17 @@ test "a change of speaker halfway isn't taken for a drift" {
   (at_host, at_guest) = conversation(6.0, 7.0)
   expect line_for(at_host, at_guest) fails :off_line(_, _)
 }
+
+test "a pause is seen in a room, with two speakers and a raised tolerance" {
+  (at_host, at_guest) = conversation(2.0, 2.0)
+  recorder = Recorder { seconds: 19.5, noise: 0.001 }
+  heard = [(at_host, 10), (at_guest, 20)].map(((talk, seed)) => {
+    recorder.track(talk.plus(speech(seed, 16.0, 19.5)).in_room(seed, 0.1))
+  })
+
+  evidence = measure.measure(heard[0], heard[1]).evidence
+  expect verdict.judge(evidence, Limits {
+    max_drift_ppm: 200.0,
+    tolerance: 0.006,
+  }) fails :end_differs(_, _)
+}

@@ -99,6 +99,43 @@ test "a drift over the limit is refused, and an earlier output is left alone" wi
   })
 }
 
+test "the limit is 200 ppm unless it's given" with scenarios {
+  with_recordings(talk(), () => {
+    (drift_ppm, exit_code) = each((195.0, 0), (-195.0, 0), (205.0, 1), (-205.0, 1))
+    write_file("b", Recorder { seconds: 6.0, drift_ppm }.file(talk()))
+    expect run_command(command).exit_code == exit_code
+  })
+}
+
+test "the report counts a stray that's left out" with scenarios {
+  (guest, remark) = (speech(3, 0.0, 5.9).plus(speech(4, 6.6, 13.0)), speech(5, 6.0, 6.5))
+  a = Recorder { seconds: 12.0 }.file(guest.plus(remark))
+  b = Recorder { seconds: 12.0, start: 0.5 }.file(guest.plus(remark.delayed(0.006)))
+  scenarios.run(main, autostart: false, files: [("a", a), ("b", b)], () => {
+    expect run_command(command).stdout.ends_with(", leaving out 1 off the line\n")
+  })
+}
+
+test "windows that match on no line are refused, with that reason" with scenarios {
+  // The second track has the first's six phrases in the opposite order.
+  var forward = Event {}, backward = Event {}
+  for phrase in 0..6 {
+    said = speech(phrase, 0.2, 0.6)
+    forward = forward.plus(said.delayed(F64(phrase)))
+    backward = backward.plus(said.delayed(F64(5 - phrase)))
+  }
+
+  recorder = Recorder { seconds: 6.26 }
+  (a, b) = (recorder.file(forward), recorder.file(backward))
+  scenarios.run(main, autostart: false, files: [("a", a), ("b", b)], () => {
+    expect run_command(command) == refusal("""
+      the trustworthy windows don't agree on any offset and drift.
+      windows: 6 of 12 trustworthy (6 silent, 0 ambiguous, 0 unmatched)
+      """)
+    expect read_file_bytes("out") is none
+  })
+}
+
 test "a gap is refused, unless it's within the tolerance" with scenarios {
   with_recordings(talk(), () => {
     samples = Recorder { seconds: 6.0 }.samples(talk())

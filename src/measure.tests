@@ -5,13 +5,20 @@ fn aligned(first: Track, second: Track) -> Alignment {
   verdict.judge(measure(first, second).evidence, Limits { max_drift_ppm: 9000.0, tolerance: 0.001 })
 }
 
-// Expects the line to be within 20 microseconds of the truth at both ends of the second track.
+// Expects the line to be within 20 microseconds of the truth at both ends of the second track, and
+// the overlap to be the time that both were running.
 fn expect_true_line(event: Event, first: Recorder, second: Recorder) {
-  fitted = aligned(first.track(event), second.track(event)).line
+  alignment = aligned(first.track(event), second.track(event))
+  pace = 1.0 + second.drift_ppm / 1e6
   for second_time in [0.0, second.seconds] {
-    first_time = second.start + second_time / (1.0 + second.drift_ppm / 1e6)
-    expect fitted.second_time(first_time).is_near(second_time, 2e-5)
+    expect alignment.line.second_time(second.start + second_time / pace).is_near(second_time, 2e-5)
   }
+
+  expect alignment.overlap.start.is_near(max(second.start, 0.0), 1e-4)
+  expect alignment.overlap.end.is_near(
+    min(second.start + second.seconds / pace, first.seconds),
+    1e-4,
+  )
 }
 
 // The event as a recorder hears it if it loses `lost` seconds at `time`.
@@ -120,26 +127,42 @@ test "a track that's faint but not silent is aligned" {
 test "only the part of the longer track that's silent is left out" {
   (early, middle, late) = (speech(4, 0.0, 3.0), speech(13, 3.0, 7.0), speech(5, 7.0, 10.0))
   first = Recorder { seconds: 9.5 }.track(early.plus(middle).plus(late))
-  second =
-    Recorder { seconds: 10.0, format: :f32 }.track(early.plus(middle.scaled(5e-5)).plus(late))
+  second = Recorder { start: -4.0, seconds: 14.0, format: :f32 }.track(
+    early.plus(middle.scaled(5e-5)).plus(late)
+  )
   expect aligned(first, second) succeeds
   expect not measure(first, second).evidence.matches.any(found => 3.3 < found.first < 6.7)
 }
 
-// Both tracks have 24 s of the event, from 0 s. One goes on for a second longer, so that the
+// Both tracks have 24 s of the event, from 0 s. One runs from 6 s earlier to 1 s later, so that the
 // windows come from the other. Every such test tries both orders, and either as the longer.
 fn either_way(a: Event, b: Event, noise: F64 = 0.001) -> (Track, Track) {
-  (a_seconds, b_seconds) = each((24.0, 25.0), (25.0, 24.0))
-  one = Recorder { seconds: a_seconds, noise, rate: 4000 }.track(a)
-  other = Recorder { seconds: b_seconds, noise, rate: 4000, drift_ppm: 40.0 }.track(b)
+  short = Recorder { seconds: 24.0, noise, rate: 4000 }
+  long = Recorder { start: -6.0, seconds: 31.0, noise, rate: 4000, drift_ppm: 40.0 }
+  (for_a, for_b) = each((short, long), (long, short))
+  (one, other) = (for_a.track(a), for_b.track(b))
   each((one, other), (other, one))
+}
+
+// Expects the offset of two tracks from `either_way`, which is by the first one's clock.
+fn expect_offset(first: Track, second: Track, error: F64) {
+  offset = if first.seconds() < second.seconds() { -6.0 } else { 6.0 * (1.0 + 40.0 / 1e6) }
+  expect aligned(first, second).line.offset.is_near(offset, error)
 }
 
 test "a recorder that was paused, and resumed after the other had stopped, is refused" {
   shared = speech(14, 0.0, 20.5)
   (first, second) =
     either_way(shared.plus(speech(15, 20.5, 25.0)), shared.plus(speech(16, 20.5, 25.0)))
-  expect aligned(first, second) fails :end_differs(_, _)
+  expect aligned(first, second) fails
+
+  // In one order, the other speech also has a false match, which would be refused as a stray.
+  var evidence = measure(first, second).evidence
+  evidence.matches.retain(found => (found.first - found.second).abs().is_near(6.0, 0.01))
+  expect verdict.judge(evidence, Limits {
+    max_drift_ppm: 200.0,
+    tolerance: 0.001,
+  }) fails :end_differs(_, _)
 }
 
 test "so is one that was paused before the other had started" {
@@ -154,18 +177,32 @@ test "so is one that was resumed in a quiet room, at any gain" {
   expect aligned(first, second) fails :end_differs(_, _)
 }
 
+test "a shout in the middle doesn't make the rest too quiet to count" {
+  shared = speech(14, 0.0, 9.0)
+    .plus(speech(17, 9.0, 11.0).scaled(2.5))
+    .plus(speech(18, 11.0, 20.5).scaled(0.4))
+  (first, second) = either_way(shared.plus(speech(15, 20.5, 25.0).scaled(0.4)), shared)
+  expect aligned(first, second) fails :end_differs(_, _)
+}
+
+test "a whisper in the middle doesn't make a murmur at the end loud" {
+  shared = speech(14, 0.0, 9.0).plus(speech(17, 9.0, 11.0).scaled(0.1)).plus(speech(18, 11.0, 20.5))
+  (first, second) = either_way(shared.plus(speech(15, 20.5, 25.0).scaled(0.1)), shared)
+  expect measure(first, second).evidence.mismatches.is_empty()
+}
+
 test "silence, hiss or a shared tone at both ends isn't a pause" {
   (noise, tone) = each((0.0, 0.0), (0.03, 0.0), (0.001, 0.2))
   event = speech(14, 4.0, 20.0).plus(Event { tone })
   (first, second) = either_way(event, event, noise)
-  expect aligned(first, second).line.offset.is_near(0.0, 1e-4)
+  expect_offset(first, second, 1e-4)
 }
 
 test "nor is a moment of handling at each end" {
   shared = speech(14, 1.5, 20.5)
   handled = shared.plus(speech(15, 0.0, 1.5)).plus(speech(16, 22.5, 25.0))
   (first, second) = either_way(handled, shared)
-  expect aligned(first, second).line.offset.is_near(0.0, 2e-5)
+  expect_offset(first, second, 2e-5)
 }
 
 // It may still be refused for a stray, since a window that has no true match can find a false one.
@@ -177,7 +214,7 @@ test "a track that's padded with digital silence, as an aligned one is, has no m
 }
 
 test "a recorder that was paused for long, just after it started, is refused" {
-  event = speech(7, 0.0, 16.0)
-  second = Recorder { seconds: 9.0 }.track(with_dropout(event, 0.7, 5.0))
+  event = speech(7, 0.0, 22.0)
+  second = Recorder { seconds: each(9.0, 16.0) }.track(with_dropout(event, 0.7, 5.0))
   expect aligned(Recorder { seconds: 15.0 }.track(event), second) fails :off_line(_, _)
 }
