@@ -116,8 +116,6 @@ fn contradiction(evidence: Evidence, fitted: Line, tolerance: F64) -> Match? {
   outside = evidence.matches.filter(found => not overlap.has(found.first))
   prove identical(inside, rules.inside(fitted, evidence))
   prove identical(outside, rules.outside(fitted, evidence))
-  prove if rules.has_no_ties(evidence.matches) { rules.has_no_ties(inside) }
-  prove if rules.has_no_ties(evidence.matches) { rules.has_no_ties(outside) }
   break_in_line(inside, fitted, tolerance)
     else rival_alignment(outside, fitted, tolerance)
     else beyond_a_gap(evidence.matches, fitted, tolerance)
