@@ -3,6 +3,8 @@ import ./line { Line, Match }
 import ./rules
 import ./survey { Span }
 
+part proofs/strays
+
 pub const min_windows = 5
 
 // There has to be evidence within this share of the overlap from each of its ends.
@@ -135,23 +137,11 @@ fn break_in_line(matches: [Match], fitted: Line, tolerance: F64) -> Match? {
   is_stray = inside.map(found => not (fitted.miss(found) <= tolerance))
   are_many = is_stray.count(stray => stray) * matches_per_stray > inside.size
   prove are_many == not rules.strays_are_few(fitted, matches, tolerance)
-  prove every j in 0..inside.size {
-    every i in 0..=j { inside[i].first <= inside[j].first }
-  }
-
-  spec is_good = rules.has_no_ties(matches) and rules.is_unbroken(fitted, matches, tolerance)
-  prove if is_good { rules.has_no_ties(inside) }
-  prove if is_good {
-    every j in 0..inside.size {
-      every i in 0..j { inside[i].first < inside[j].first }
-    }
-  }
-
-  prove if is_good { rules.strays_are_enclosed(fitted, inside, tolerance) }
-  prove if is_good { rules.strays_are_apart(fitted, inside, tolerance) }
-  prove if is_good and inside.size > 0 { not is_stray[0] and not is_stray[inside.size - 1] }
-  prove if is_good {
-    every i in 1..inside.size { not is_stray[i - 1] or not is_stray[i] }
+  prove is_in_order(inside)
+  prove if rules.has_no_ties(matches) and rules.is_unbroken(fitted, matches, tolerance) {
+    strays_are_lone(fitted, inside, tolerance)
+  } by {
+    strays_that_keep_the_rules_are_lone(fitted, matches, inside, tolerance)
   }
 
   for at, found in inside {
@@ -166,10 +156,7 @@ fn break_in_line(matches: [Match], fitted: Line, tolerance: F64) -> Match? {
   }
 
   prove not are_many
-  prove rules.strays_are_enclosed(fitted, inside, tolerance)
-  prove rules.strays_are_apart(fitted, inside, tolerance)
-  prove rules.strays_are_enclosed(fitted, matches, tolerance)
-  prove rules.strays_are_apart(fitted, matches, tolerance)
+  proof lone_strays_keep_the_rules(fitted, matches, inside, tolerance)
   none
 }
 
