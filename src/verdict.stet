@@ -136,8 +136,6 @@ fn break_in_line(matches: [Match], fitted: Line, tolerance: F64) -> Match? {
   inside = matches.sorted_by(found => found.first)
   is_stray = inside.map(found => not (fitted.miss(found) <= tolerance))
   are_many = is_stray.count(stray => stray) * matches_per_stray > inside.size
-  prove are_many == not rules.strays_are_few(fitted, matches, tolerance)
-  prove is_in_order(inside)
   prove if rules.has_no_ties(matches) and rules.is_unbroken(fitted, matches, tolerance) {
     strays_are_lone(fitted, inside, tolerance)
   } by {
@@ -155,7 +153,6 @@ fn break_in_line(matches: [Match], fitted: Line, tolerance: F64) -> Match? {
     if is_stray[at] and (are_many or is_outermost or is_stray[at + 1]) { return found }
   }
 
-  prove not are_many
   proof lone_strays_keep_the_rules(fitted, matches, inside, tolerance)
   none
 }

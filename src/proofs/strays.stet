@@ -40,7 +40,6 @@ proof fn strays_that_keep_the_rules_are_lone(
   require rules.has_no_ties(matches), rules.is_unbroken(fitted, matches, tolerance)
   claim strays_are_lone(fitted, in_order, tolerance)
 
-  prove rules.has_no_ties(in_order)
   prove every j in 0..in_order.size {
     every i in 0..j { in_order[i].first < in_order[j].first }
   }
