@@ -7,11 +7,12 @@
 - **What if the recording ends in a long silence?** Nothing there can show that the alignment still
   holds. If the first or last fifth of the shared time has no trustworthy window, it's refused.
 - **What if only one microphone hears what's said at the start or the end?** That looks just like a
-  recorder that was paused, so more than about two seconds of it is refused. The editor can cut that
-  part from one track. Should there be an option to accept it?
+  recorder that was paused, so more than about three seconds of it is refused. The editor can cut
+  that part from one track. Should there be an option to accept it?
 
 ## Rules that must always hold
-1. Silence in either track, or a sound that matches in several places as a steady tone does, is never evidence.
+1. Silence in either track, or a sound that matches in several places as a steady tone does, is never
+   evidence.
 2. Tracks are never aligned on too few trustworthy windows.
 3. A drift beyond my limit is never accepted.
 4. An accepted alignment holds at the end of the recording as well as at the start.
@@ -29,8 +30,8 @@
   offset, and so does the delay of an echo that's much louder than the direct sound. With a raised
   `--tolerance`, a change of speaker can tilt the line within it, which shows as drift.
 - Lost samples are refused, and never mended. Before the first trustworthy window or after the last,
-  a gap or a pause is only seen if it's over 50 ms, and leaves five loud windows that differ. So the
-  report says which times were checked.
+  a gap or a pause is only seen if it's over 50 ms, and leaves five loud windows that differ. That
+  takes longer at rates below 1 kHz. So the report says which times were checked.
 - A window is loud if it has half of its track's usual power, or a tenth in sound that isn't steady.
   So a long stretch of hiss at either end is refused if it's as loud as the speech. Where either
   track is silent, the two never differ.

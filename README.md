@@ -53,18 +53,33 @@ the rest, and it's accepted only if:
 
 ## What's proved, and what's tested
 Proved:
-- A window is trustworthy exactly when its measured power, strength and rival pass the three tests
-  above. Measuring them, and passing on only trustworthy windows' matches, is only tested.
-- An accepted line has at least five matches within the tolerance, with one in the first fifth of
-  the overlap and one in the last. Working out the overlap, and a match's distance from the line,
-  is only tested.
-- A track is saved only for an accepted alignment whose drift is within `--max-drift`, and nothing
-  else changes a file.
+- A window is trustworthy exactly when its measured power, its match's power, its strength and its
+  rival pass the tests above. Measuring those four is only tested.
+- The matches that are judged are those of the trustworthy windows, and there are as many of them.
+  Where a match is, and which of its two times is which track's, is only tested.
+- An accepted line meets every condition in the list above. The claims are in the terms of
+  src/rules.stet, which shares no code with what it checks, so they cover working out the overlap
+  and a match's distance from the line. Finding the windows where the tracks differ is only tested.
+- If the fitted line meets them all, it's accepted, provided that no two matches are at exactly the
+  same moment of the first track. That the fit finds the right line, or any, is only tested.
+- A track is saved only for an accepted alignment of the two tracks that were measured, within
+  `--max-drift` and by `--tolerance`, and to a file that was found to be neither recording. Nothing
+  else changes a file. What's in the saved track is only tested.
+
+Checked at run time: no file but `--out` can be written, by the limits in package.stet.
 
 Only tested, on synthetic recordings of up to an hour with a known offset and drift:
 - The offset and drift are right (to 20 µs at both ends, in the tests), and the aligned track
   matches the first at its start and its end.
-- Silence, tones, loops, unrelated tracks and lost samples are refused, with the reason.
-- A recording is never the output, and a crash or a failing disk never leaves part of a track.
+- That holds under a room's echo that's as loud as the direct sound. Two speakers a metre apart,
+  one at each microphone, are refused by default, and aligned to within `--tolerance 6`.
+- Silence in either track, tones, loops, unrelated tracks, lost samples and a paused recorder are
+  refused, with the reason. Silence, hiss or a shared tone at the ends isn't taken for a pause.
+- A link to a recording is never the output, and a crash or a failing disk never leaves part of a
+  track.
+
+Not checked at all: a pause in about the first or last three seconds may be missed, and so may one
+beyond the outermost matches where a track is silent or both are quiet. The report's `checked` line
+says how far the matches reach.
 
 It hasn't been tried on real microphones' recordings.
