@@ -237,6 +237,27 @@ test "bad input exits with 2" with scenarios {
   })
 }
 
+// The start of each kind of file that a recorder or a decoder can put little-endian samples in.
+const headers: List<List<u8>> = [
+  concat(["RIFF", [0x24, 0x77, 1, 0], "WAVEfmt "]),
+  concat(["RF64", [0xff; 4], "WAVEds64"]),
+  concat(["BW64", [0xff; 4], "WAVEds64"]),
+  concat(["riff", [0x2e, 0x91, 0xcf, 0x11, 0xa5, 0xd6, 0x28, 0xdb, 0x04, 0xc1, 0, 0]]),
+  concat(["caff", [0, 1, 0, 0], "desc"]),
+  concat(["FORM", [0, 1, 0x77, 0x40], "AIFCFVER"]),
+]
+
+test "a sound file's header is never taken for samples, which would shift the offset"
+    with scenarios {
+  with_recordings(talk(), () => {
+    (header, name) = (headers[each(0..headers.size)], each("a", "b"))
+    samples = read_file_bytes(name) else panic("it's there")
+    write_file(name, header + List.filled(4096 - header.size, u8(0)) + samples)
+    expect run_command(command).exit_code == 2
+    expect read_file_bytes("out") is none
+  })
+}
+
 test "an output that can't be written exits with 3" with scenarios {
   with_recordings(talk(), () => {
     expect run_command("a b --first-rate 8000 --second-rate 8000 -o nowhere/out") == CommandResult {
