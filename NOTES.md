@@ -38,7 +38,8 @@
 - Sound that only one track has can match by chance. If that's the first or last match, it's refused
   as off the line.
 - A refusal leaves an existing output file as it was. An accepted run replaces it.
-- A WAV file, a file that ends partway through a frame, and a float sample that's NaN or beyond
-  ±1e12 are bad input. An empty track is refused as having too few windows.
+- A WAV, Wave64, CAF or AIFF file, a file that ends partway through a frame, and a float sample
+  that's NaN or beyond ±1e12 are bad input. Any other header is taken for samples. An empty track
+  is refused as having too few windows.
 - Retiming is done in 32-bit floats, with no dither. In an integer format, a peak that falls above
   full scale between the old samples is clipped.

@@ -58,7 +58,7 @@ fn read_track(path: Path, name: Str, layout: Layout) -> Track {
   bytes = io.read(path) catch e { fail Failure.bad_input("{e}") }
   Track.new(bytes, layout) catch damage {
     fail Failure.bad_input(match damage {
-      :has_header => "{name} is a WAV file, so decode it to raw samples first"
+      :has_header => "{name} has a sound file's header, so decode it to raw samples first"
       :partial_frame => "{name} isn't a whole number of {layout.frame_bytes()}-byte frames, so check its format and channels"
       :not_a_sample(byte) => "{name} has no usable f32 sample at byte {byte}, so check its format"
     })

@@ -224,7 +224,8 @@ test "bad input exits with 2" with scenarios {
     expect run_command(command)
       == bad_input("b isn't a whole number of 2-byte frames, so check its format and channels")
     write_file("b", "RIFF....WAVEfmt ")
-    expect run_command(command) == bad_input("b is a WAV file, so decode it to raw samples first")
+    expect run_command(command)
+      == bad_input("b has a sound file's header, so decode it to raw samples first")
     write_file("b", [0xff; 4])
     expect run_command("{command} --second-format f32")
       == bad_input("b has no usable f32 sample at byte 0, so check its format")

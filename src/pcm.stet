@@ -24,7 +24,7 @@ pub type Track { pub readonly layout: Layout, bytes: List<u8> }
 
 pub fn Track.new(take bytes: List<u8>, layout: Layout) -> Track {
   // A header that was read as samples would shift the offset, and nobody would notice.
-  if has_wav_header(bytes) { fail Damage.has_header }
+  if has_header(bytes) { fail Damage.has_header }
   if bytes.size % layout.frame_bytes() != 0 { fail Damage.partial_frame }
   if layout.format is :f32 {
     for at in 0..bytes.size by 4 {
@@ -36,10 +36,16 @@ pub fn Track.new(take bytes: List<u8>, layout: Layout) -> Track {
   Track { layout, bytes }
 }
 
-fn has_wav_header(bytes: [u8]) -> Bool {
-  (bytes.starts_with("RIFF") or bytes.starts_with("RF64"))
-    and bytes.size >= 12
-    and bytes[8..].starts_with("WAVE")
+// Knows the sound files that can hold little-endian samples. Other kinds just wouldn't match.
+fn has_header(bytes: [u8]) -> Bool {
+  if bytes.size < 12 { return false }
+  match bytes[..4] {
+    "RIFF" | "RF64" | "BW64" => bytes[8..].starts_with("WAVE")
+    "riff" => bytes[4..].starts_with([0x2e, 0x91, 0xcf, 0x11])  // Wave64
+    "caff" => bytes[8..].starts_with("desc")
+    "FORM" => bytes[8..].starts_with("AIF")
+    else => false
+  }
 }
 
 pub fn Track.frames(self) -> Int { @bytes.size / @layout.frame_bytes() }
