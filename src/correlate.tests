@@ -41,6 +41,26 @@ test "a repeat is an equal rival, even far away and between samples" {
   expect found.rival.is_near(1.0, 0.01)
 }
 
+// Noise that fills the band that's compared, so that its match is as narrow as any.
+fn wide_noise(seed: Int, start: F64, size: Size) -> List<F32> {
+  source = noise(seed, 2 * size)
+  Resampler.new(0.84, 16).run(0.84 * (start + 50.0), size, (from, to) => padded(source, from, to))
+}
+
+// A copy of `wide_noise(1, …)` that's `shift` samples early, in enough other noise to match it with
+// about this strength.
+fn take_of(seed: Int, shift: F64, strength: F64) -> List<F32> {
+  (same, other) = (wide_noise(1, shift, 2200), wide_noise(seed, shift, 2200))
+  List.filled_by(2200, at => {
+    F32(strength) * same[at] + F32((1.0 - strength * strength).sqrt()) * other[at]
+  })
+}
+
+test "a close rival that's between samples isn't hidden by a weak one that's on a sample" {
+  samples = take_of(2, 0.0, 1.0) + take_of(3, 0.5, 0.87) + take_of(4, 0.0, 0.67)
+  expect slid(wide_noise(1, 100.0, 2000), samples).rival.is_near(0.87, 0.02)
+}
+
 test "the strongest lags are those of a plain sliding comparison" (seed: u8) {
   samples = noise(seed, 600)
   window = noise(Int(seed) + 1, 50)
