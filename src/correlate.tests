@@ -61,6 +61,31 @@ test "a close rival that's between samples isn't hidden by a weak one that's on 
   expect slid(wide_noise(1, 100.0, 2000), samples).rival.is_near(0.87, 0.02)
 }
 
+// Each is a take's shift, in quarters of a sample, and its strength, in twentieths.
+type Quarters = Int where 0 <= it <= 3
+type Twentieths = Int where 10 <= it <= 20
+type Takes = List<(Quarters, Twentieths)> where 2 <= it.size <= 8
+
+test "the best and the rival are the two strongest matches, wherever the samples fall" (
+  takes: Takes,
+) {
+  window = wide_noise(1, 100.0, 2000)
+  var samples = List<F32>(), strengths = List<F64>()
+  for at, (quarters, twentieths) in takes {
+    strength = F64(twentieths) / 20.0
+    samples.append(take_of(2 + at, F64(quarters) / 4.0, strength))
+
+    // Without its shift, a take lines up with the window, and a plain sum gives its strength.
+    lined_up = take_of(2 + at, 0.0, strength)[100..2100]
+    energies = math.dot(window, window) * math.dot(lined_up, lined_up)
+    strengths.push(F64(math.dot(window, lined_up) / energies.sqrt()))
+  }
+
+  (found, ranked) = (slid(window, samples), strengths.sorted().reversed())
+  expect found.best.is_near(ranked[0], 0.01)
+  expect found.rival.is_near(ranked[1], 0.01)
+}
+
 test "the strongest lags are those of a plain sliding comparison" (seed: u8) {
   samples = noise(seed, 600)
   window = noise(Int(seed) + 1, 50)
