@@ -1,12 +1,16 @@
 // Slides a window along a whole signal, by normalized cross-correlation.
 import math
 import ./fft { Complexes, Fft, cross_spectrum }
-import ./resample { Resampler, padded }
+import ./resample { Resampler, padded, whole }
 
 const fft_size = 16_384
 
-// Lags this near the best one belong to the same match, so they aren't its rivals.
-const match_radius = 4
+// Peaks this many samples from the best one belong to the same match, so they aren't its rivals.
+const match_radius = 4.0
+
+// A match that's between two lags looks up to 30% weaker at both, so this many of the strongest
+// lags are measured at their peaks before any is chosen.
+const kept_lags = 32
 
 // A match's position is found to this fraction of a sample.
 const steps_per_sample = 256
@@ -23,6 +27,7 @@ pub data Correlation {
 }
 
 type Lag { at: Int, strength: F32 }
+type Peak { lag: Int, position: F64, strength: F64 }
 
 // What can be worked out about a signal before the windows are known.
 pub type Correlator {
@@ -76,17 +81,15 @@ fn scales_by_lag(samples: [F32], window_size: Size) -> List<F32> {
 pub fn Correlator.slide(self, window: [F32]) -> Correlation? {
   require window.size == @window_size
 
-  lags = @strongest_lags(window)
-  best_lag = (try lags.first()).at
-  (position, best) = @peak_near(window, best_lag)
-
-  // A rival is measured at its peak too, since one that's between two lags would look weaker.
-  rival = match lags.first_where(lag => (lag.at - best_lag).abs() > match_radius) {
-    some(lag) => @peak_near(window, lag.at).1
-    none => 0.0
+  peaks = @strongest_lags(window).map(lag => @peak_near(window, lag.at))
+  best = try peaks.max_by(peak => peak.strength)
+  rivals = peaks.filter(peak => (peak.position - best.position).abs() > match_radius)
+  Correlation {
+    lag: best.lag,
+    position: best.position,
+    best: best.strength,
+    rival: rivals.map(peak => peak.strength).max() else 0.0,
   }
-
-  Correlation { lag: best_lag, position, best, rival }
 }
 
 // Returns the strength of the best match within `radius` samples of a lag.
@@ -99,7 +102,7 @@ pub fn Correlator.strength_near(self, window: [F32], lag: Int, radius: Size) -> 
     if strength > strongest.strength { strongest = Lag { at, strength } }
   }
 
-  @peak_near(window, strongest.at).1
+  @peak_near(window, strongest.at).strength
 }
 
 // Returns the strongest lags, best first. There are enough that one is outside the best match.
@@ -120,22 +123,21 @@ fn Correlator.strongest_lags(self, window: [F32]) -> List<Lag> {
 }
 
 fn Correlator.keep_strongest(self, edit strongest: List<Lag>, first_lag: Int, sums: [F32]) {
-  kept = 2 * match_radius + 2
   for at in first_lag..min(first_lag + sums.size, @scales.size) {
     strength = sums[at - first_lag].abs() * @scales[at]
-    if strongest.size < kept or strength > strongest[kept - 1].strength {
+    if strongest.size < kept_lags or strength > strongest[kept_lags - 1].strength {
       strongest.insert(strongest.partition_point(lag => lag.strength >= strength), Lag {
         at,
         strength,
       })
 
-      strongest.truncate(kept)
+      strongest.truncate(kept_lags)
     }
   }
 }
 
-// Returns the position and strength of the correlation's peak within a sample of this lag.
-fn Correlator.peak_near(self, window: [F32], lag: Int) -> (F64, F64) {
+// Returns the correlation's peak within a sample of this lag.
+fn Correlator.peak_near(self, window: [F32], lag: Int) -> Peak {
   sums = @between_lags.run(F64(lag - 1), 2 * steps_per_sample + 1, (from, to) => {
     nearby = padded(@samples, from, to + window.size)
     List.filled_by(to - from, at => math.dot(window, nearby[at..at + window.size]))
@@ -143,8 +145,9 @@ fn Correlator.peak_near(self, window: [F32], lag: Int) -> (F64, F64) {
 
   step = sums.find_max_by(sum => sum.abs()) else panic("there's at least one sum")
   window_scale = scale(F64(math.dot(window, window)), window.size)
-  (
-    F64(lag - 1) + F64(step) / F64(steps_per_sample),
-    F64(sums[step].abs() * @scales[lag]) * window_scale,
-  )
+  position = F64(lag - 1) + F64(step) / F64(steps_per_sample)
+
+  // The scale is that of the peak's own lag, so it's the same from whichever side it's reached.
+  nearest = whole(position + 0.5).clamp(0, @scales.size - 1)
+  Peak { lag: nearest, position, strength: F64(sums[step].abs() * @scales[nearest]) * window_scale }
 }

@@ -203,7 +203,7 @@ test "so is one that was paused near the end" with scenarios {
       the tracks have different sound at the end.
       The last trustworthy window is at 20.43 s, and 6 windows after it differ.
       A recorder may have been paused. If not, cut that part from one of the tracks.
-      windows: 40 of 46 trustworthy (0 silent, 2 ambiguous, 4 unmatched)
+      windows: 40 of 46 trustworthy (0 silent, 4 ambiguous, 2 unmatched)
       """)
   })
 }
