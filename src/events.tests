@@ -31,6 +31,15 @@ pub fn speech(seed: Int, start: F64, end: F64) -> Event {
   Event { grains }
 }
 
+// The buzz of a lamp or a ground loop: the same tick at each cycle of the mains.
+pub fn buzz(hertz: Int, level: F64, seconds: Int) -> Event {
+  Event {
+    grains: List.filled_by(hertz * seconds, cycle => {
+      Grain { time: F64(cycle) / F64(hertz), width: 0.0003, hertz: 800.0, level }
+    }),
+  }
+}
+
 pub fn Event.plus(self, other: Event) -> Event {
   Event { grains: @grains + other.grains, tone: @tone + other.tone }
 }

@@ -1,4 +1,4 @@
-import ./events { Event, Grain, Recorder, speech }
+import ./events { Event, Grain, Recorder, buzz, speech }
 import ./verdict { Alignment, Limits }
 
 fn aligned(first: Track, second: Track) -> Alignment {
@@ -174,6 +174,13 @@ test "so is one that was paused before the other had started" {
 test "so is one that was resumed in a quiet room, at any gain" {
   (shared, gain) = (speech(14, 0.0, 20.5), each(1.0, 0.05))
   (first, second) = either_way(shared.plus(speech(15, 20.5, 25.0)).scaled(gain), shared, 0.0003)
+  expect aligned(first, second) fails :end_differs(_, _)
+}
+
+test "so is one that was paused in a room with a buzz" {
+  shared = speech(14, 0.0, 20.5).plus(buzz(50, 0.1, 25))
+  (first, second) =
+    either_way(shared.plus(speech(15, 20.5, 25.0)), shared.plus(speech(16, 20.5, 25.0)))
   expect aligned(first, second) fails :end_differs(_, _)
 }
 
