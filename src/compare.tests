@@ -1,4 +1,4 @@
-import ./events { Event, Recorder, speech }
+import ./events { Event, Recorder, buzz, speech }
 
 // How many of the 7 windows in 4 s of one event are mismatches, against another event that's
 // recorded from 1 s earlier. Speech at full level has a power of about 0.004.
@@ -42,4 +42,24 @@ test "a shared tone isn't a mismatch, and nor is hiss unless it's about as loud 
   expect mismatch_count(Event { tone: 0.5 }, Event { tone: 0.5 }) == 0
   expect mismatch_count(Event {}, Event {}, noise: each(0.001, 0.01, 0.05)) == 0
   expect mismatch_count(Event {}, Event {}, noise: 0.1) == 7
+}
+
+// Steady sound that both microphones hear. At the most, each part is about as loud as the speech.
+type Tenths = Int where 0 <= it <= 10
+type Hertz = Int where 50 <= it <= 120
+data Background { tone: Tenths, buzz: Tenths, hertz: Hertz }
+
+fn Background.under(self, event: Event) -> Event {
+  event.plus(Event { tone: 0.01 * F64(@tone) }).plus(buzz(@hertz, 0.04 * F64(@buzz), 6))
+}
+
+// Five mismatches are a refusal.
+test "no steady sound makes other speech pass for the same, or the same for other" (
+  background: Background,
+) {
+  (talking, still) = (background.under(talk()), background.under(Event {}))
+  expect mismatch_count(talking, background.under(speech(2, 0.0, 6.0)), noise: 0.001) >= 5
+  expect mismatch_count(talking, still, noise: 0.001) >= 5
+  expect mismatch_count(talking, background.under(talk().delayed(0.006)), noise: 0.001) == 0
+  expect mismatch_count(still, still.delayed(0.007), noise: 0.001) == 0
 }
