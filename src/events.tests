@@ -31,6 +31,11 @@ pub fn speech(seed: Int, start: F64, end: F64) -> Event {
   Event { grains }
 }
 
+// A steady tone of any pitch. It's one grain that's far wider than any test's track.
+pub fn hum(hertz: F64, level: F64) -> Event {
+  Event { grains: [Grain { time: 0.0, width: 1e4, hertz, level }] }
+}
+
 // The buzz of a lamp or a ground loop: the same tick at each cycle of the mains.
 pub fn buzz(hertz: Int, level: F64, seconds: Int) -> Event {
   Event {

@@ -1,4 +1,4 @@
-import ./events { Event, Grain, Recorder, buzz, speech }
+import ./events { Event, Grain, Recorder, buzz, hum, speech }
 import ./verdict { Alignment, Limits }
 
 fn aligned(first: Track, second: Track) -> Alignment {
@@ -202,6 +202,12 @@ test "silence, hiss or a shared tone at both ends isn't a pause" {
   (noise, tone) = each((0.0, 0.0), (0.03, 0.0), (0.001, 0.2))
   event = speech(14, 4.0, 20.0).plus(Event { tone })
   (first, second) = either_way(event, event, noise)
+  expect_offset(first, second, 1e-4)
+}
+
+test "nor is a mains hum in one track" {
+  talk = speech(14, 4.0, 20.0)
+  (first, second) = either_way(talk.plus(hum(50.0, 0.1)), talk)
   expect_offset(first, second, 1e-4)
 }
 
