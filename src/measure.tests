@@ -218,6 +218,26 @@ test "nor is a moment of handling at each end" {
   expect_offset(first, second, 2e-5)
 }
 
+type LowHertz = Int where 5 <= it <= 60
+type Tenths = Int where 0 <= it <= 4
+
+test "sound below the band neither makes the tracks differ, nor hides that they do" (
+  hertz: LowHertz,
+  level: Tenths,
+  is_in_first: Bool,
+) {
+  set_time_limit(120s)
+  (shared, low) = (speech(14, 0.0, 4.0), hum(F64(hertz), F64(level) / 10.0))
+  (for_first, for_second) = if is_in_first { (low, Event {}) } else { (Event {}, low) }
+  recorder = Recorder { seconds: 8.0, rate: 4000, noise: 0.001 }
+  second = Recorder { ..recorder, seconds: 8.1 }.track(shared.plus(for_second))
+  counts = [Event {}, speech(15, 4.0, 8.0)].map(ending => {
+    measure(recorder.track(shared.plus(ending).plus(for_first)), second).evidence.mismatches.size
+  })
+
+  expect counts[0] == 0 and counts[1] >= 5
+}
+
 // It may still be refused for a stray, since a window that has no true match can find a false one.
 test "a track that's padded with digital silence, as an aligned one is, has no mismatches" {
   shared = speech(14, 0.0, 20.5)
