@@ -33,8 +33,11 @@
   a gap or a pause is only seen if it's over 50 ms, and leaves five loud windows that differ. That
   takes longer at rates below 1 kHz. So the report says which times were checked.
 - A window is loud if it has half of its track's usual power, or a tenth in sound that isn't steady.
-  So a long stretch of hiss at either end is refused if it's as loud as the speech. Where either
-  track is silent, the two never differ.
+  Only the band that's compared counts. So a long stretch of hiss at either end is refused if it's
+  as loud as the speech, and a rumble or a hum below 80 Hz isn't. Where either track is silent, the
+  two never differ.
+- Where a window's match is ambiguous, as under a buzz, the tracks differ if their loud sound
+  doesn't come and go at the same times and pitches.
 - Sound that only one track has can match by chance. If that's the first or last match, it's refused
   as off the line.
 - A refusal leaves an existing output file as it was. An accepted run replaces it.

@@ -49,7 +49,8 @@ the rest, and it's accepted only if:
 - its drift is within the limit;
 - it has a match in the first fifth of the overlap, and one in the last fifth;
 - before its first match, and after its last, the tracks differ in at most four windows. Every
-  window there is tried, and they differ if one is loud and the other has something else.
+  window there is tried, and they differ if one is loud and the other has something else. A tone or
+  a buzz that both have doesn't make the rest the same.
 
 ## What's proved, and what's tested
 Proved:

@@ -1,10 +1,12 @@
 // Lays two signals together by a line, and finds where they hold different sound. The survey can't
 // tell that from a quiet room, since neither gives it a match.
+import math
 import parallel
+import ./correlate { Correlation }
 import ./line { Line }
 import ./resample { whole }
 import ./signal { Signal }
-import ./survey { Span, Surveyor }
+import ./survey { Span, Surveyor, Window }
 
 // The same sound is looked for this many seconds either side of the line, for a far-off speaker.
 const reach = 0.05
@@ -14,11 +16,35 @@ const reach = 0.05
 const steady_share = 0.5
 const changing_share = 0.1
 
-// A window's steady part is taken to be the quietest of this many pieces.
-const pieces = 8
+// A match this strong leaves no room for other sound, even if it's ambiguous.
+const whole_match = 0.85
 
-// The power that's usual for the event's sound in each signal.
+// Two windows change alike if their changes have at least this correlation.
+const min_agreement = 0.3
+
+// The power that's usual for the event's sound in each signal. Here a power is only that of the
+// band that's compared, since a rumble or a hum below it says nothing about the event.
 pub data Levels { source: F64, searched: F64 }
+
+// The median over the trustworthy windows. There has to be one.
+pub fn Levels.of(surveyor: Surveyor, windows: [Window]) -> Levels {
+  matched = windows.filter(window => window.finding is :matched(_))
+  lags = matched.filter_map(window => window.reading.correlation?.lag)
+  Levels {
+    source: median_power(
+      surveyor.source,
+      matched.map(window => window.start),
+      surveyor.window_size,
+    ),
+    searched: median_power(surveyor.searched, lags, surveyor.window_size),
+  }
+}
+
+fn median_power(signal: Signal, starts: [Int], size: Size) -> F64 {
+  require starts.size > 0
+
+  starts.map(start => Sound.of(signal, start, size).power()).sorted()[starts.size / 2]
+}
 
 // Returns the middle of each window of a span where one signal is loud, and the other has something
 // else. Silence isn't evidence of that either: a microphone that's off would miss any sound.
@@ -34,23 +60,69 @@ pub fn mismatches(surveyor: Surveyor, span: Span, fitted: Line, usual: Levels) -
     lag = whole(fitted.second_time(time) * rate - half).clamp(0, searched.size() - size)
     is_mismatch = source.power(start, size) >= signal.silence
       and searched.power(lag, size) >= signal.silence
-      and (is_loud(source, start, size, usual.source)
-        or is_loud(searched, lag, size, usual.searched))
-      and surveyor.correlator.strength_near(
-        surveyor.stretched(start, stretcher, fitted.pace()),
-        lag,
-        whole(reach * rate),
-      ) < survey.min_strength
+      and differ(
+        Sound.of(source, start, size),
+        Sound.of(searched, lag, size),
+        usual,
+        surveyor.correlator.slide_near(
+          surveyor.stretched(start, stretcher, fitted.pace()),
+          lag,
+          whole(reach * rate),
+        ),
+      )
     (time, is_mismatch)
   })
 
   found.filter_map(((time, is_mismatch)) => if is_mismatch { time } else { none })
 }
 
-fn is_loud(signal: Signal, start: Int, size: Size, usual: F64) -> Bool {
-  power = signal.power(start, size)
-  piece = size / pieces
-  steady = List.filled_by(pieces, at => signal.power(start + at * piece, piece)).min()
-    else panic("there are pieces")
-  power >= steady_share * usual or power - steady >= changing_share * usual
+fn differ(source: Sound, searched: Sound, usual: Levels, near: Correlation) -> Bool {
+  if near.best < survey.min_strength {
+    return source.is_loud(usual.source) or searched.is_loud(usual.searched)
+  }
+
+  if near.rival < survey.rival_share * near.best or near.best >= whole_match { return false }
+
+  // A buzz matches at every cycle, whatever is said over it. So an ambiguous match only vouches for
+  // the steady sound, and the rest has to come and go alike.
+  (source.is_changing(usual.source) or searched.is_changing(usual.searched))
+    and agreement(source.changes(), searched.changes()) < min_agreement
+}
+
+// The power at each frequency, in each piece of a window.
+type Sound { pieces: List<List<F64>> }
+
+fn Sound.of(signal: Signal, start: Int, size: Size) -> Sound {
+  Sound { pieces: signal.spectra(start, size) }
+}
+
+fn Sound.power(self) -> F64 { @pieces.sum(piece => piece.sum()) / F64(@pieces.size) }
+
+fn Sound.is_loud(self, usual: F64) -> Bool {
+  @power() >= steady_share * usual or @is_changing(usual)
+}
+
+// The steady part is taken to be the quietest piece.
+fn Sound.is_changing(self, usual: F64) -> Bool {
+  steady = @pieces.map(piece => piece.sum()).min() else panic("there are pieces")
+  @power() - steady >= changing_share * usual
+}
+
+// How far each frequency's level is from its mean, in each piece. Steady sound leaves nothing. A
+// level is the fourth root of a power, so that two loud tones that beat can't outweigh the rest.
+fn Sound.changes(self) -> List<F64> {
+  var changes = List<F64>()
+  for frequency in 0..@pieces[0].size {
+    levels = @pieces.map(piece => piece[frequency].sqrt().sqrt())
+    mean = levels.sum() / F64(levels.size)
+    changes.append(levels.map(level => level - mean))
+  }
+
+  changes
+}
+
+// It's 1 if two lists are in proportion, and about 0 if they're unrelated.
+fn agreement(a: [F64], b: [F64]) -> F64 {
+  spread = (math.dot(a, a) * math.dot(b, b)).sqrt()
+  if spread > 0.0 { math.dot(a, b) / spread } else { 0.0 }
 }

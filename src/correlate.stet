@@ -23,7 +23,7 @@ pub data Correlation {
   lag: Int,       // where the window's first sample is in the best match
   position: F64,  // the same, to a fraction of a sample
   best: F64,      // that match's strength
-  rival: F64,     // the strength of the next best match, anywhere in the signal
+  rival: F64,     // the strength of the next best match, anywhere that was searched
 }
 
 type Lag { at: Int, strength: F32 }
@@ -81,8 +81,23 @@ fn scales_by_lag(samples: [F32], window_size: Size) -> List<F32> {
 pub fn Correlator.slide(self, window: [F32]) -> Correlation? {
   require window.size == @window_size
 
-  peaks = @strongest_lags(window).map(lag => @peak_near(window, lag.at))
-  best = try peaks.max_by(peak => peak.strength)
+  if @scales.is_empty() { return none }
+  @best_of(window, @strongest_lags(window))
+}
+
+// Like `slide`, for the part of the signal that's within `radius` samples of a lag.
+pub fn Correlator.slide_near(self, window: [F32], lag: Int, radius: Size) -> Correlation {
+  require window.size == @window_size, 0 <= lag < @scales.size
+
+  (from, to) = (max(lag - radius, 0), min(lag + radius + 1, @scales.size))
+  var strongest = List<Lag>()
+  @keep_strongest(edit strongest, from, @sums(window, from, to))
+  @best_of(window, strongest)
+}
+
+fn Correlator.best_of(self, window: [F32], lags: [Lag]) -> Correlation {
+  peaks = lags.map(lag => @peak_near(window, lag.at))
+  best = peaks.max_by(peak => peak.strength) else panic("the window fits somewhere")
   rivals = peaks.filter(peak => (peak.position - best.position).abs() > match_radius)
   Correlation {
     lag: best.lag,
@@ -92,17 +107,10 @@ pub fn Correlator.slide(self, window: [F32]) -> Correlation? {
   }
 }
 
-// Returns the strength of the best match within `radius` samples of a lag.
-pub fn Correlator.strength_near(self, window: [F32], lag: Int, radius: Size) -> F64 {
-  require window.size == @window_size, 0 <= lag < @scales.size
-
-  var strongest = Lag { at: lag, strength: 0.0 }
-  for at in max(lag - radius, 0)..min(lag + radius + 1, @scales.size) {
-    strength = math.dot(window, @samples[at..at + window.size]).abs() * @scales[at]
-    if strength > strongest.strength { strongest = Lag { at, strength } }
-  }
-
-  @peak_near(window, strongest.at).strength
+// The window's products with the signal, at each of the lags from..to.
+fn Correlator.sums(self, window: [F32], from: Int, to: Int) -> List<F32> {
+  nearby = padded(@samples, from, to + window.size)
+  List.filled_by(to - from, at => math.dot(window, nearby[at..at + window.size]))
 }
 
 // Returns the strongest lags, best first. There are enough that one is outside the best match.
@@ -138,11 +146,8 @@ fn Correlator.keep_strongest(self, edit strongest: List<Lag>, first_lag: Int, su
 
 // Returns the correlation's peak within a sample of this lag.
 fn Correlator.peak_near(self, window: [F32], lag: Int) -> Peak {
-  sums = @between_lags.run(F64(lag - 1), 2 * steps_per_sample + 1, (from, to) => {
-    nearby = padded(@samples, from, to + window.size)
-    List.filled_by(to - from, at => math.dot(window, nearby[at..at + window.size]))
-  })
-
+  sums =
+    @between_lags.run(F64(lag - 1), 2 * steps_per_sample + 1, (from, to) => @sums(window, from, to))
   step = sums.find_max_by(sum => sum.abs()) else panic("there's at least one sum")
   window_scale = scale(F64(math.dot(window, window)), window.size)
   position = F64(lag - 1) + F64(step) / F64(steps_per_sample)

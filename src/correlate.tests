@@ -115,6 +115,6 @@ test "a match near a lag is measured, and one that's further away isn't seen" {
   correlator = Correlator.new(samples, 500)
   at = each(0, 1200, 2500)
   toward_middle = if at == 0 { 1 } else { -1 }
-  expect correlator.strength_near(samples[at..at + 500], at + 20 * toward_middle, 20) > 0.99
-  expect correlator.strength_near(samples[at..at + 500], at + 25 * toward_middle, 20) < 0.2
+  expect correlator.slide_near(samples[at..at + 500], at + 20 * toward_middle, 20).best > 0.99
+  expect correlator.slide_near(samples[at..at + 500], at + 25 * toward_middle, 20).best < 0.2
 }

@@ -107,21 +107,10 @@ fn mismatches_at_ends(
   (some(earliest), some(latest)) = (times.min(), times.max()) else return []
   overlap = fitted.overlap(shorter.seconds(), longer.seconds())
 
-  matched = windows.filter(window => window.finding is :matched(_))
-  usual = Levels {
-    source: median(matched.map(window => window.reading.power)),
-    searched: median(matched.map(window => window.reading.match_power)),
-  }
-
+  usual = Levels.of(surveyor, windows)
   [Span { start: overlap.start, end: earliest }, Span { start: latest, end: overlap.end }]
     .flat_map(span => compare.mismatches(surveyor, span, fitted, usual))
     .map(time => Match { first: time, second: fitted.second_time(time) })
-}
-
-fn median(values: [F64]) -> F64 {
-  require values.size > 0
-
-  values.sorted()[values.size / 2]
 }
 
 fn rough_line(matches: [Match]) -> Line? {

@@ -21,6 +21,10 @@ const highest_frequency = 0.42
 // A frequency with less than this share of a frame's mean power isn't raised to the others' level.
 const noise_share = 0.1
 
+// A piece is the shortest power of two of which this many cover a stretch: 64 ms, for half a
+// second.
+const pieces_per_stretch = 8
+
 pub type Signal {
   pub readonly rate: Int,
   pub readonly flat: List<F32>,  // Its power is at most about 1, however loud the track is.
@@ -54,27 +58,51 @@ pub fn Signal.power(self, start: Int, size: Size) -> F64 {
   math.sum_of(stretch, sample => (F64(sample) - mean) * (F64(sample) - mean)) / F64(size)
 }
 
+// What the samples start..start + size hold of the band that's compared. For each of some
+// overlapping pieces, it has the power at each frequency, and these add up to the piece's power.
+pub fn Signal.spectra(self, start: Int, size: Size) -> List<List<F64>> {
+  var piece = 4
+  while piece * pieces_per_stretch < size { piece *= 2 }
+  fft = Fft.new(piece)
+  band = List.filled_by(piece, k => k).filter(k => is_in_band(fft.frequency(k)))
+  taper = List.filled_by(piece, k => F32((pi * (F64(k) + 0.5) / F64(piece)).sin().powi(2)))
+  scale = 1.0 / (F64(piece) * F64(math.dot(taper, taper)))
+
+  count = 2 * size / piece - 1
+  List.filled_by(count, at => {
+    from = start + at * (size - piece) / (count - 1)
+    values = spectrum_of(@plain[from..from + piece], taper, fft)
+    band.map(k => scale * (F64(values.re[k]).powi(2) + F64(values.im[k]).powi(2)))
+  })
+}
+
+fn is_in_band(frequency: F64) -> Bool { lowest_frequency <= frequency <= highest_frequency }
+
+// Leaves out any DC offset.
+fn spectrum_of(frame: [F32], taper: [F32], fft: Fft) -> Complexes {
+  mean = math.sum(frame) / F32(frame.size)
+  var values = Complexes {
+    re: List.filled_by(frame.size, k => (frame[k] - mean) * taper[k]),
+    im: List.filled(frame.size, F32(0)),
+  }
+
+  fft.forward(edit values)
+  values
+}
+
 // Brings the frequencies that are present to one level, and leaves their phases alone. Otherwise
 // a vowel's strongest harmonic would match at every pitch period, and the microphones' different
 // tones would weaken a true match.
 fn flattened(samples: [F32]) -> List<F32> {
   fft = Fft.new(frame_size)
-  in_band =
-    List.filled_by(frame_size, k => lowest_frequency <= fft.frequency(k) <= highest_frequency)
+  in_band = List.filled_by(frame_size, k => is_in_band(fft.frequency(k)))
 
   // It's applied before and after, and its squares add up to 1 where the frames overlap by half.
   taper = List.filled_by(frame_size, k => F32((pi * (F64(k) + 0.5) / F64(frame_size)).sin()))
 
   var flat = List.filled(samples.size, F32(0))
   for start in -frame_size / 2..samples.size by frame_size / 2 {
-    frame = padded(samples, start, start + frame_size)
-    mean = math.sum(frame) / F32(frame_size)
-    var values = Complexes {
-      re: List.filled_by(frame_size, k => (frame[k] - mean) * taper[k]),
-      im: List.filled(frame_size, F32(0)),
-    }
-
-    fft.forward(edit values)
+    var values = spectrum_of(padded(samples, start, start + frame_size), taper, fft)
     level_out(edit values, in_band)
     fft.inverse(edit values)
     for at in max(start, 0)..min(start + frame_size, samples.size) {

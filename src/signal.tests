@@ -26,6 +26,16 @@ test "power is that of the sound, whatever the DC offset" {
   expect signal_of(_ => 0.25).power(1000, 2000) < silence
 }
 
+test "each piece's spectrum adds up to the power that's in the band" {
+  signal = signal_of(time => {
+    0.25 + 0.1 * (tau * 300.0 * time).sin() + 0.4 * (tau * 50.0 * time).sin()
+  })
+
+  spectra = signal.spectra(1000, 2000)
+  expect spectra.size == 14
+  for spectrum in spectra { expect spectrum.sum().is_near(0.005, 1e-4) }
+}
+
 test "a loud and a quiet tone come out near one level, in phase, and rumble is removed" {
   gain = each(1.0, 0.01)
   signal = signal_of(time => {

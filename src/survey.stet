@@ -7,13 +7,15 @@ import ./signal { Signal }
 pub const min_strength = 0.2
 
 // A rival with this share of the best match's strength, or more, is nearly equal to it.
-const rival_share = 0.7
+pub const rival_share = 0.7
 
 // Only :matched is evidence. It has the time of the match's middle in the searched signal.
 pub type Finding = silent | unmatched | ambiguous | matched(time: F64)
 
-// `time` is the window's middle. Each time is in seconds, by its own track's clock.
+// `start` is the window's first sample, and `time` is its middle. Each time is in seconds, by its
+// own track's clock.
 pub type Window {
+  pub readonly start: Int,
   pub readonly time: F64,
   pub readonly reading: Reading,
   pub readonly finding: Finding,
@@ -96,7 +98,7 @@ fn Surveyor.examine(self, start: Int, resampler: Resampler, pace: F64) -> Window
     match_power: correlation.map(found => @searched.power(found.lag, @window_size)) else 0.0,
   }
 
-  Window { time: (F64(start) + half) / rate, reading, finding: assess(reading, half, rate) }
+  Window { start, time: (F64(start) + half) / rate, reading, finding: assess(reading, half, rate) }
 }
 
 // `half` is the distance from a window's start to its middle, in samples.
