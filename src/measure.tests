@@ -1,3 +1,4 @@
+import random
 import ./events { Event, Grain, Recorder, buzz, hum, speech }
 import ./verdict { Alignment, Limits }
 
@@ -250,4 +251,18 @@ test "a recorder that was paused for long, just after it started, is refused" {
   event = speech(7, 0.0, 22.0)
   second = Recorder { seconds: each(9.0, 16.0) }.track(with_dropout(event, 0.7, 5.0))
   expect aligned(Recorder { seconds: 15.0 }.track(event), second) fails :off_line(_, _)
+}
+
+test "a recorder that lost 20 ms just before a long silence is refused" {
+  set_time_limit(120s)
+  var rng = random.new(1)
+  layout = pcm.Layout { rate: 500 }
+
+  // The last two seconds are quieter, so no window there is the loudest of its section.
+  sound =
+    List.filled_by(500 * 480, at => F32(rng.normal() * if at < 500 * 478 { 0.2 } else { 0.1 }))
+  (kept, silence) = (500 * 478, List.filled(500 * 60, F32(0)))
+  first = Track.new(pcm.encode([sound + silence], :s16), layout)
+  second = Track.new(pcm.encode([sound[..kept] + sound[kept + 10..] + silence], :s16), layout)
+  expect aligned(first, second) fails :off_line(_, _)
 }
