@@ -1,0 +1,43 @@
+#!/usr/bin/env python3
+# Runs the built program, $PROGRAM, on half-hour recordings that begin and end in silence. They're
+# long enough that the survey looks at just one window in about forty.
+import os
+import random
+import re
+import subprocess
+
+SECONDS, RATE, WIDTH = 1800, 1000, 2
+rng = random.Random(1)
+
+
+def at(seconds):
+    return round(seconds * RATE) * WIDTH
+
+
+def align(first, second):
+    for name, track in (("first", first), ("second", second)):
+        with open(name, "wb") as file:
+            file.write(track)
+
+    rates = ["--first-rate", str(RATE), "--second-rate", str(RATE)]
+    command = [os.environ["PROGRAM"], "first", "second", "-o", "out", *rates]
+    return subprocess.run(command, capture_output=True, text=True)
+
+
+for _ in range(4):
+    start, end = rng.uniform(10, 300), SECONDS - rng.uniform(10, 300)
+    whole = bytes(at(start)) + rng.randbytes(at(end) - at(start)) + bytes(at(SECONDS) - at(end))
+
+    # What's checked runs from where the sound begins to where it ends.
+    run = align(whole, whole)
+    assert run.returncode == 0, run
+    earliest, latest = map(float, re.search(r"checked: (\S+) s to (\S+) s", run.stdout).groups())
+    assert earliest < start + 2 and latest > end - 2, (start, end, run)
+
+    # So it's refused if either track has lost samples near either edge, however few.
+    for time in (start + rng.uniform(3, 15), end - rng.uniform(3, 15)):
+        lost = rng.uniform(0.005, 0.05)
+        damaged = whole[:at(time)] + whole[at(time + lost):] + bytes(at(rng.choice((0, 1))))
+        for first, second in ((whole, damaged), (damaged, whole)):
+            run = align(first, second)
+            assert run.returncode == 1 and "off the best line" in run.stderr, (time, lost, run)
