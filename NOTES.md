@@ -29,9 +29,10 @@
 - The line follows the strongest sound. So a speaker's distance from the microphones goes into the
   offset, and so does the delay of an echo that's much louder than the direct sound. With a raised
   `--tolerance`, a change of speaker can tilt the line within it, which shows as drift.
-- Lost samples are refused, and never mended. Before the first trustworthy window or after the last,
-  a gap or a pause is only seen if it's over 50 ms, and leaves five loud windows that differ. That
-  takes longer at rates below 1 kHz. So the report says which times were checked.
+- Lost samples are never mended. They're refused if they put a match off the line. The matches reach
+  to about a second from where the tracks stop having the same sound, unless a loop comes after it.
+  Beyond them, a gap or a pause is only seen if it's over 50 ms, and leaves five loud windows that
+  differ. That takes longer at rates below 1 kHz. So the report says which times were checked.
 - A window is loud if it has half of its track's usual power, or a tenth in sound that isn't steady.
   Only the band that's compared counts. So a long stretch of hiss at either end is refused if it's
   as loud as the speech, and a rumble or a hum below 80 Hz isn't. Where either track is silent, the

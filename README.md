@@ -38,8 +38,9 @@ couldn't write. Two three-hour mono tracks at 48 kHz take 20 s on four cores, an
 Both tracks are reduced to mono at 4 kHz, with their spectra flattened. About 120 half-second
 windows of the shorter track, or as many as fit, are each slid along the whole of the other. A
 window is discarded if it's *silent* (it or its match is below -80 dBFS), *unmatched* (its best correlation is under
-0.2) or *ambiguous* (another match has 70% of the best one's strength). A line is fitted through
-the rest, and it's accepted only if:
+0.2) or *ambiguous* (another match has 70% of the best one's strength). One more window is added
+at each end if the shared sound goes further. A line is fitted through those that aren't discarded,
+and it's accepted only if:
 
 - at least five matches are on it;
 - in the overlap, the first and last matches are on it, and those off it are lone strays, at most

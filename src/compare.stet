@@ -1,5 +1,6 @@
-// Lays two signals together by a line, and finds where they hold different sound. The survey can't
-// tell that from a quiet room, since neither gives it a match.
+// Lays two signals together by a line, and finds where they hold the same sound, and where
+// different. The survey can't tell different sound from a quiet room, since neither gives it a
+// match.
 import math
 import parallel
 import ./correlate { Correlation }
@@ -46,47 +47,51 @@ fn median_power(signal: Signal, starts: [Int], size: Size) -> F64 {
   starts.map(start => Sound.of(signal, start, size).power()).sorted()[starts.size / 2]
 }
 
-// Returns the middle of each window of a span where one signal is loud, and the other has something
-// else. Silence isn't evidence of that either: a microphone that's off would miss any sound.
-pub fn mismatches(surveyor: Surveyor, span: Span, fitted: Line, usual: Levels) -> List<F64> {
+// It's :same if there's one clear match near the line, and :different if one signal is loud and the
+// other has something else.
+pub type Likeness = same | different | unknown
+
+// `start` and `time` are the source's, as in a Window.
+pub data Comparison { start: Int, time: F64, likeness: Likeness }
+
+// Compares each window of a span, in order.
+pub fn along(surveyor: Surveyor, span: Span, fitted: Line, usual: Levels) -> List<Comparison> {
   require surveyor.window_size <= surveyor.searched.size()
 
   (source, searched, size) = (surveyor.source, surveyor.searched, surveyor.window_size)
   rate = F64(source.rate)
   half = F64(size) / 2.0
   stretcher = survey.stretcher(fitted.pace())
-  found = parallel.map(surveyor.slots(span), start => {
+  parallel.map(surveyor.slots(span), start => {
     time = (F64(start) + half) / rate
     lag = whole(fitted.second_time(time) * rate - half).clamp(0, searched.size() - size)
-    is_mismatch = source.power(start, size) >= signal.silence
-      and searched.power(lag, size) >= signal.silence
-      and differ(
-        Sound.of(source, start, size),
-        Sound.of(searched, lag, size),
-        usual,
-        surveyor.correlator.slide_near(
-          surveyor.stretched(start, stretcher, fitted.pace()),
-          lag,
-          whole(reach * rate),
-        ),
-      )
-    (time, is_mismatch)
-  })
 
-  found.filter_map(((time, is_mismatch)) => if is_mismatch { time } else { none })
+    // Silence isn't evidence of a difference either: a microphone that's off would miss any sound.
+    if source.power(start, size) < signal.silence or searched.power(lag, size) < signal.silence {
+      return Comparison { start, time, likeness: :unknown }
+    }
+
+    window = surveyor.stretched(start, stretcher, fitted.pace())
+    near = surveyor.correlator.slide_near(window, lag, whole(reach * rate))
+    (here, there) = (Sound.of(source, start, size), Sound.of(searched, lag, size))
+    Comparison { start, time, likeness: likeness(here, there, usual, near) }
+  })
 }
 
-fn differ(source: Sound, searched: Sound, usual: Levels, near: Correlation) -> Bool {
+fn likeness(source: Sound, searched: Sound, usual: Levels, near: Correlation) -> Likeness {
   if near.best < survey.min_strength {
-    return source.is_loud(usual.source) or searched.is_loud(usual.searched)
+    is_loud = source.is_loud(usual.source) or searched.is_loud(usual.searched)
+    return if is_loud { :different } else { :unknown }
   }
 
-  if near.rival < survey.rival_share * near.best or near.best >= whole_match { return false }
+  if near.rival < survey.rival_share * near.best { return :same }
 
   // A buzz matches at every cycle, whatever is said over it. So an ambiguous match only vouches for
   // the steady sound, and the rest has to come and go alike.
-  (source.is_changing(usual.source) or searched.is_changing(usual.searched))
+  is_different = near.best < whole_match
+    and (source.is_changing(usual.source) or searched.is_changing(usual.searched))
     and agreement(source.changes(), searched.changes()) < min_agreement
+  if is_different { :different } else { :unknown }
 }
 
 // The power at each frequency, in each piece of a window.

@@ -5,12 +5,12 @@ import ./events { Event, Recorder, buzz, speech }
 fn mismatch_count(source: Event, searched: Event, noise: F64 = 0.0, drift_ppm: F64 = 0.0) -> Int {
   short = Signal.new(Recorder { seconds: 4.0, start: 1.0, noise }.track(source), 4000)
   long = Signal.new(Recorder { seconds: 6.0, noise, drift_ppm }.track(searched), 4000)
-  mismatches(
+  along(
     Surveyor.new(short, long),
     Span { start: 0.0, end: 4.0 },
     Line { offset: -1.0, drift_ppm },
     Levels { source: 0.004, searched: 0.004 },
-  ).size
+  ).count(window => window.likeness is :different)
 }
 
 fn talk() -> Event { speech(1, 0.0, 6.0) }

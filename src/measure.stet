@@ -1,7 +1,7 @@
 // Gathers the evidence in two passes. The first finds roughly where the tracks overlap. The second
 // puts its windows there, stretched by the rough drift so that their matches are sharp. Then the
-// tracks are compared beyond the outermost matches.
-import ./compare { Levels }
+// tracks are compared beyond the outermost matches, which may give one more match at each end.
+import ./compare { Comparison, Levels }
 import ./line { Line, Match }
 import ./pcm { Track }
 import ./signal { Signal }
@@ -22,6 +22,10 @@ const harmless_ppm = 10.0
 
 // The line that the ends are compared by takes in every speaker's matches, up to this far from it.
 const speakers_tolerance = 0.02
+
+// At each end, this many windows are tried for a match that's further out than the survey's. Each
+// takes a search of the whole track, and a loop of music would fail them all.
+const outermost_tries = 8
 
 pub type Measurement { pub readonly evidence: Evidence, pub readonly windows: List<Window> }
   // There's one match for each trustworthy window, and no other.
@@ -47,12 +51,13 @@ pub fn measure(first: Track, second: Track) -> Measurement {
   source = Signal.new(shorter, rate)
   searched = Signal.new(longer, rate)
   surveyor = Surveyor.new(source, searched)
-  windows = search(surveyor, shorter, longer)
-  mismatches = mismatches_at_ends(surveyor, windows, shorter, longer)
+  surveyed = search(surveyor, shorter, longer)
+  ends = explore_ends(surveyor, surveyed, shorter, longer)
+  windows = surveyed + ends.windows
   Measurement {
     evidence: Evidence {
       matches: matches_in(windows).map(pair => oriented(pair, is_first_shorter)),
-      mismatches: mismatches.map(pair => oriented(pair, is_first_shorter).first),
+      mismatches: ends.mismatches.map(pair => oriented(pair, is_first_shorter).first),
       first_length: first.seconds(),
       second_length: second.seconds(),
     },
@@ -94,23 +99,52 @@ fn fine_survey(surveyor: Surveyor, overlap: Span, rough: Line) -> List<Window> {
   surveyor.survey(overlap, fine_sections, better.pace())
 }
 
-// Tries every window from each end of the overlap to the nearest match on the line.
-fn mismatches_at_ends(
-  surveyor: Surveyor,
-  windows: [Window],
-  shorter: Track,
-  longer: Track,
-) -> List<Match> {
+// What's found beyond the survey's outermost matches.
+type Ends { windows: List<Window> = [], mismatches: List<Match> = [] }
+
+// Compares every window from each end of the overlap to the nearest match on the line.
+fn explore_ends(surveyor: Surveyor, windows: [Window], shorter: Track, longer: Track) -> Ends {
   matches = matches_in(windows)
-  fitted = line.fit(matches, speakers_tolerance) else return []
+  fitted = line.fit(matches, speakers_tolerance) else return Ends {}
   times = fitted.agreeing(matches, speakers_tolerance).map(found => found.first)
-  (some(earliest), some(latest)) = (times.min(), times.max()) else return []
+  (some(earliest), some(latest)) = (times.min(), times.max()) else return Ends {}
   overlap = fitted.overlap(shorter.seconds(), longer.seconds())
 
   usual = Levels.of(surveyor, windows)
-  [Span { start: overlap.start, end: earliest }, Span { start: latest, end: overlap.end }]
-    .flat_map(span => compare.mismatches(surveyor, span, fitted, usual))
-    .map(time => Match { first: time, second: fitted.second_time(time) })
+  early = compare.along(surveyor, Span { start: overlap.start, end: earliest }, fitted, usual)
+  late = compare.along(surveyor, Span { start: latest, end: overlap.end }, fitted, usual)
+  Ends {
+    windows: [early, late.reversed()].filter_map(inward => {
+      outermost_match(surveyor, inward, windows, fitted.pace())
+    }),
+    mismatches: (early + late)
+      .filter(window => window.likeness is :different)
+      .map(window => Match { first: window.time, second: fitted.second_time(window.time) }),
+  }
+}
+
+// If the sound stops well before the overlap does, the survey's last match can be a whole section
+// short of that. A small gap in between would only show in a match that's beyond it.
+fn outermost_match(
+  surveyor: Surveyor,
+  inward: [Comparison],
+  surveyed: [Window],
+  pace: F64,
+) -> Window? {
+  // No sample is evidence twice.
+  taken = surveyed.filter(window => window.finding is :matched(_))
+  candidates = inward.filter(window => {
+    window.likeness is :same
+      and taken.all(other => (other.start - window.start).abs() >= surveyor.window_size)
+  })
+
+  stretcher = survey.stretcher(pace)
+  for candidate in candidates.first_items(outermost_tries) {
+    window = surveyor.examine(candidate.start, stretcher, pace)
+    if window.finding is :matched(_) { return window }
+  }
+
+  none
 }
 
 fn rough_line(matches: [Match]) -> Line? {

@@ -88,7 +88,8 @@ pub fn Surveyor.stretched(self, start: Int, resampler: Resampler, pace: F64) -> 
   })
 }
 
-fn Surveyor.examine(self, start: Int, resampler: Resampler, pace: F64) -> Window {
+// Looks for the window that starts here in the whole of the searched signal.
+pub fn Surveyor.examine(self, start: Int, resampler: Resampler, pace: F64) -> Window {
   rate = F64(@source.rate)
   half = F64(@window_size) / 2.0
   correlation = @correlator.slide(@stretched(start, resampler, pace))
