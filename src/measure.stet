@@ -44,6 +44,10 @@ spec fn is_from(found: Match, window: Window) -> Bool {
 }
 
 pub fn measure(first: Track, second: Track) -> Measurement {
+  // judge finds the ends of the overlap from these.
+  claim identical(result.evidence.first_length, F64(first.frames()) / F64(first.layout.rate))
+  claim identical(result.evidence.second_length, F64(second.frames()) / F64(second.layout.rate))
+
   // Windows come from the shorter track, since more of it is likely to be in the other.
   is_first_shorter = first.seconds() <= second.seconds()
   rate = signal.common_rate(first, second)
