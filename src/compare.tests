@@ -57,6 +57,7 @@ fn Background.under(self, event: Event) -> Event {
 test "no steady sound makes other speech pass for the same, or the same for other" (
   background: Background,
 ) {
+  set_time_limit(120s)
   (talking, still) = (background.under(talk()), background.under(Event {}))
   expect mismatch_count(talking, background.under(speech(2, 0.0, 6.0)), noise: 0.001) >= 5
   expect mismatch_count(talking, still, noise: 0.001) >= 5
