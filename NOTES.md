@@ -9,10 +9,21 @@
 - **What if only one microphone hears what's said at the start or the end?** That looks just like a
   recorder that was paused, so more than about three seconds of it is refused. The editor can cut
   that part from one track. Should there be an option to accept it?
+- **Should a quiet ending be checked as strictly as a loud one?** It isn't: after a pause, 40 s of
+  other speech was accepted because it was 12 dB quieter than the rest. Counting quieter windows
+  would catch that, but would also refuse a murmur that only one microphone hears. Choosing the
+  level needs real recordings.
+- **Must an alignment hold everywhere in the middle too?** SPEC.md only names the start and the end.
+  Only about 120 windows are examined, and a lone stray is forgiven, so a slip that's made up again
+  soon is accepted. So is a gap in a long stretch with no match, which can pass for drift. Comparing
+  every window, and asking for a match in every fifth, would refuse those, and more good tracks too.
+- **Should the editor be able to pick a channel?** Channels are averaged, so a pair in opposite
+  polarity, or from microphones a metre apart, can be refused as having too few windows. For now,
+  the editor has to extract one channel.
 
 ## Rules that must always hold
-1. Silence in either track, or a sound that matches in several places as a steady tone does, is never
-   evidence.
+1. Silence in either track, or a sound that matches in several places as a steady tone does, is
+   never evidence.
 2. Tracks are never aligned on too few trustworthy windows.
 3. A drift beyond my limit is never accepted.
 4. An accepted alignment holds at the end of the recording as well as at the start.
@@ -42,6 +53,10 @@
 - Sound that only one track has can match by chance. If that's the first or last match, it's refused
   as off the line.
 - A refusal leaves an existing output file as it was. An accepted run replaces it.
+- A run that's interrupted while it saves leaves a hidden `.NAME.*.saving~` beside the output. The
+  next save to that output removes it.
+- The report is printed after the track is saved. If it can't be, the track stays, and the exit code
+  is 101. `--out` has to be a file, and not a pipe or standard output.
 - A WAV, Wave64, CAF or AIFF file, a file that ends partway through a frame, and a float sample
   that's NaN or beyond ±1e12 are bad input. Any other header is taken for samples. An empty track
   is refused as having too few windows.

@@ -32,15 +32,15 @@ It's silent where the second recorder wasn't running, and leaves out what the fi
 | `--tolerance MS` | 1 | how far a match may be from the line. With a speaker at each microphone, allow 6 ms for each metre between them |
 
 It exits with 0 if it aligned the tracks, 1 if it refused, 2 for a bad option or input, and 3 if it
-couldn't write. Two three-hour mono tracks at 48 kHz take 20 s on four cores, and 3 GB of memory.
+couldn't write. Two three-hour mono tracks at 48 kHz take 35 s on four cores, and 3 GB of memory.
 
 ## How it decides
 Both tracks are reduced to mono at 4 kHz, with their spectra flattened. About 120 half-second
 windows of the shorter track, or as many as fit, are each slid along the whole of the other. A
-window is discarded if it's *silent* (it or its match is below -80 dBFS), *unmatched* (its best correlation is under
-0.2) or *ambiguous* (another match has 70% of the best one's strength). One more window is added
-at each end if the shared sound goes further. A line is fitted through those that aren't discarded,
-and it's accepted only if:
+window is discarded if it's *silent* (it or its match is below -80 dBFS), *unmatched* (its best
+correlation is under 0.2) or *ambiguous* (another match has 70% of the best one's strength). One
+more window is added at each end if the shared sound goes further. A line is fitted through those
+that aren't discarded, and it's accepted only if:
 
 - at least five matches are on it;
 - in the overlap, the first and last matches are on it, and those off it are lone strays, at most
@@ -58,7 +58,8 @@ Proved:
 - A window is trustworthy exactly when its measured power, its match's power, its strength and its
   rival pass the tests above. Measuring those four is only tested.
 - The matches that are judged are those of the trustworthy windows, and there are as many of them.
-  Where a match is, and which of its two times is which track's, is only tested.
+  They're judged with each track's own length. Which windows are examined and kept, where a match
+  is, and which of its two times is which track's, are only tested.
 - An accepted line meets every condition in the list above. The claims are in the terms of
   src/rules.stet, which shares no code with what it checks, so they cover working out the overlap
   and a match's distance from the line. Finding the windows where the tracks differ is only tested.
@@ -66,7 +67,8 @@ Proved:
   same moment of the first track. That the fit finds the right line, or any, is only tested.
 - A track is saved only for an accepted alignment of the two tracks that were measured, within
   `--max-drift` and by `--tolerance`, and to a file that was found to be neither recording. Nothing
-  else changes a file. What's in the saved track is only tested.
+  else changes a file. That each file is read by its own rate, format and channels is only tested,
+  and so is what's in the saved track.
 
 Checked at run time: no file but `--out` can be written, by the limits in package.stet.
 
@@ -76,12 +78,19 @@ Only tested, on synthetic recordings of up to an hour with a known offset and dr
 - That holds under a room's echo that's as loud as the direct sound. Two speakers a metre apart,
   one at each microphone, are refused by default, and aligned to within `--tolerance 6`.
 - Silence in either track, tones, loops, unrelated tracks, lost samples and a paused recorder are
-  refused, with the reason. Silence, hiss or a shared tone at the ends isn't taken for a pause.
+  refused, with the reason. That includes a pause under a mains buzz, and a gap of under 50 ms a few
+  seconds before a long silence at the end.
+- Silence, hiss, a shared tone or one track's hum at the ends isn't taken for a pause.
 - A link to a recording is never the output, and a crash or a failing disk never leaves part of a
-  track.
+  track at `--out`.
 
-Not checked at all: a pause in about the first or last three seconds may be missed, and so may one
-beyond the outermost matches where a track is silent or both are quiet. The report's `checked` line
-says how far the matches reach.
+Known to be missed, so that a track is saved with a part that's out of step:
+- a pause within about three seconds of where the sound begins or ends;
+- a pause beyond the outermost matches, where a track is silent or both are about 12 dB quieter than
+  usual. The report's `checked` line says how far the matches reach;
+- samples that are lost in the middle, and made up again before a second window sees it: up to about
+  40 s later, in an hour;
+- a small gap in a long stretch with no shared sound, if there's only a little of that at each end.
+  It's taken for drift.
 
 It hasn't been tried on real microphones' recordings.
