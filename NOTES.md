@@ -1,41 +1,30 @@
 # Notes
 
 ## Open questions
-- **How closely must an alignment hold?** SPEC.md doesn't say. It's 1 ms unless the editor gives
-  `--tolerance`. That's strict: sound takes 3 ms to travel a metre, so two speakers at different
-  distances from the two microphones can cause a refusal until the tolerance is raised.
-- **What if the recording ends in a long silence?** Nothing there can show that the alignment still
-  holds. If the first or last fifth of the shared time has no trustworthy window, it's refused.
-- **What if only one microphone hears what's said at the start or the end?** That looks just like a
-  recorder that was paused, so more than about three seconds of it is refused. The editor can cut
-  that part from one track. Should there be an option to accept it?
 - **Should a quiet ending be checked as strictly as a loud one?** It isn't: after a pause, 40 s of
   other speech was accepted because it was 12 dB quieter than the rest. Counting quieter windows
   would catch that, but would also refuse a murmur that only one microphone hears. Choosing the
   level needs real recordings.
-- **Must an alignment hold everywhere in the middle too?** SPEC.md only names the start and the end.
-  Only about 120 windows are examined, and a lone stray is forgiven, so a slip that's made up again
-  soon is accepted. So is a gap in a long stretch with no match, which can pass for drift. Comparing
-  every window, and asking for a match in every fifth, would refuse those, and more good tracks too.
-- **Should the editor be able to pick a channel?** Channels are averaged, so a pair in opposite
-  polarity, or from microphones a metre apart, can be refused as having too few windows. For now,
-  the editor has to extract one channel.
 
 ## Rules that must always hold
 1. Silence in either track, or a sound that matches in several places as a steady tone does, is
    never evidence.
 2. Tracks are never aligned on too few trustworthy windows.
 3. A drift beyond my limit is never accepted.
-4. An accepted alignment holds at the end of the recording as well as at the start.
+4. An accepted alignment, trimmed or not, holds at the end of the recording as well as at the start.
 5. A refusal tells me why, and writes no track.
 6. My recordings are never overwritten, and I never get half an aligned track.
+7. No sound is ever written from a part that the report calls trimmed.
+8. Silence in the channel that I chose is never evidence, whatever the other channels hold.
 
 ## Other rules
 - A drift of up to about 9,000 ppm can be measured, whatever `--max-drift` is. Beyond that, as with
   a wrong nominal rate, no windows match, and the refusal says that there are too few.
 - The tracks have to share about three seconds, or more at rates below 4 kHz.
 - Only sound from 80 to 1,680 Hz is compared, and less at rates below 4 kHz. Channels are averaged
-  for that, so two in opposite polarity cancel.
+  for that unless one is chosen, so two in opposite polarity cancel.
+- A refusal for too few windows suggests `--first-listen` or `--second-listen` for each track whose
+  channels were averaged. A float that isn't a sample is bad input in any channel, chosen or not.
 - A track in the opposite polarity is aligned, and keeps its polarity and level.
 - The line follows the strongest sound. So a speaker's distance from the microphones goes into the
   offset, and so does the delay of an echo that's much louder than the direct sound. With a raised
@@ -52,6 +41,10 @@
   doesn't come and go at the same times and pitches.
 - Sound that only one track has can match by chance. If that's the first or last match, it's refused
   as off the line.
+- A refusal for different sound at an end suggests `--trim-ends`. The fifths that need a match are
+  those of the whole overlap, so an end that differs for more than a fifth is refused even with it.
+- A trimmed part takes in the whole of the differing window nearest the matches. The report rounds
+  that edge into the silence, by less than 0.01 s.
 - A refusal leaves an existing output file as it was. An accepted run replaces it.
 - A run that's interrupted while it saves leaves a hidden `.NAME.*.saving~` beside the output. The
   next save to that output removes it.
