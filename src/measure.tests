@@ -185,6 +185,15 @@ test "so is one that was paused in a room with a buzz" {
   expect aligned(first, second) fails :end_differs(_, _)
 }
 
+test "so is one that was paused before talk that's 12 dB quieter" {
+  shared = speech(14, 0.0, 20.5)
+  (first, second) = either_way(
+    shared.plus(speech(19, 20.5, 25.0).scaled(0.25)),
+    shared.plus(speech(20, 20.5, 25.0).scaled(0.25)),
+  )
+  expect aligned(first, second) fails :end_differs(_, _)
+}
+
 test "a shout in the middle doesn't make the rest too quiet to count" {
   shared = speech(14, 0.0, 9.0)
     .plus(speech(17, 9.0, 11.0).scaled(2.5))
