@@ -1,10 +1,9 @@
 # Notes
 
 ## Open questions
-- **Should a quiet ending be checked as strictly as a loud one?** It isn't: after a pause, 40 s of
-  other speech was accepted because it was 12 dB quieter than the rest. Counting quieter windows
-  would catch that, but would also refuse a murmur that only one microphone hears. Choosing the
-  level needs real recordings.
+- **Should quiet talk count when steady sound covers it?** The limit is 20 dB below the usual level,
+  but talk that's no louder than the hiss or the buzz over it is seldom told from them, so a pause
+  there can be missed. Counting it would refuse good takes that end in hiss.
 
 ## Rules that must always hold
 1. Silence in either track, or a sound that matches in several places as a steady tone does, is
@@ -31,12 +30,15 @@
   `--tolerance`, a change of speaker can tilt the line within it, which shows as drift.
 - Lost samples are never mended. They're refused if they put a match off the line. The matches reach
   to about a second from where the tracks stop having the same sound, unless a loop comes after it.
-  Beyond them, a gap or a pause is only seen if it's over 50 ms, and leaves five loud windows that
+  Beyond them, a gap or a pause is only seen if it's over 50 ms, and leaves five windows that
   differ. That takes longer at rates below 1 kHz. So the report says which times were checked.
 - A window is loud if it has half of its track's usual power, or a tenth in sound that isn't steady.
   Only the band that's compared counts. So a long stretch of hiss at either end is refused if it's
   as loud as the speech, and a rumble or a hum below 80 Hz isn't. Where either track is silent, the
   two never differ.
+- Quieter sound that both tracks have counts in a window down to 23 dB below the usual power, so that
+  talk 20 dB down is caught. Tones that beat can count as coming and going. It's taken for the same
+  sound if its pitches change alike, even if hiss and echo keep it from matching.
 - Where a window's match is ambiguous, as under a buzz, the tracks differ if their loud sound
   doesn't come and go at the same times and pitches.
 - Sound that only one track has can match by chance. If that's the first or last match, it's refused

@@ -50,8 +50,10 @@ that aren't discarded, and it's accepted only if:
 - its drift is within the limit;
 - it has a match in the first fifth of the overlap, and one in the last fifth;
 - before its first match, and after its last, the tracks differ in at most four windows. Every
-  window there is tried, and they differ if one is loud and the other has something else. A tone or
-  a buzz that both have doesn't make the rest the same.
+  window there is tried, and they differ if one is loud and the other has something else. They also
+  differ if both have sound that comes and goes, down to **20 dB below their usual level**, and it
+  isn't the same sound. Quiet sound in just one track doesn't count, and nor does quiet, steady hiss.
+  A tone or a buzz that both have doesn't make the rest the same.
 
 ## What's proved, and what's tested
 Proved:
@@ -78,16 +80,17 @@ Only tested, on synthetic recordings of up to an hour with a known offset and dr
 - That holds under a room's echo that's as loud as the direct sound. Two speakers a metre apart,
   one at each microphone, are refused by default, and aligned to within `--tolerance 6`.
 - Silence in either track, tones, loops, unrelated tracks, lost samples and a paused recorder are
-  refused, with the reason. That includes a pause under a mains buzz, and a gap of under 50 ms a few
-  seconds before a long silence at the end.
+  refused, with the reason. That includes a pause under a mains buzz, one before talk that's up to
+  20 dB quieter, and a gap of under 50 ms a few seconds before a long silence at the end.
 - Silence, hiss, a shared tone or one track's hum at the ends isn't taken for a pause.
 - A link to a recording is never the output, and a crash or a failing disk never leaves part of a
   track at `--out`.
 
 Known to be missed, so that a track is saved with a part that's out of step:
 - a pause within about three seconds of where the sound begins or ends;
-- a pause beyond the outermost matches, where a track is silent or both are about 12 dB quieter than
-  usual. The report's `checked` line says how far the matches reach;
+- a pause beyond the outermost matches, where a track is silent, or both are quiet and one has no
+  sound that comes and goes within 20 dB of its usual level and above its hiss or buzz. The report's
+  `checked` line says how far the matches reach;
 - samples that are lost in the middle, and made up again before a second window sees it: up to about
   40 s later, in an hour;
 - a small gap in a long stretch with no shared sound, if there's only a little of that at each end.

@@ -17,11 +17,24 @@ const reach = 0.05
 const steady_share = 0.5
 const changing_share = 0.1
 
+// Quieter sound counts if both tracks have some that comes and goes, down to 20 dB below their
+// usual power. Talk at that level has many windows that are 3 dB lower still.
+const quiet_share = 0.005
+
+// Hiss wavers too, but each of its frequencies does so by itself. Its `unison` is about 3.5, and
+// over this in about one window in a thousand.
+const min_unison = 11.0
+
+// Notes are too narrow for unison. But between them the power falls to this share, as hiss's
+// doesn't.
+const lull_share = 0.1
+
 // A match this strong leaves no room for other sound, even if it's ambiguous.
 const whole_match = 0.85
 
 // Two windows change alike if their changes have at least this correlation.
 const min_agreement = 0.3
+const min_pitch_agreement = 0.2
 
 // The power that's usual for the event's sound in each signal. Here a power is only that of the
 // band that's compared, since a rumble or a hum below it says nothing about the event.
@@ -47,8 +60,8 @@ fn median_power(signal: Signal, starts: [Int], size: Size) -> F64 {
   starts.map(start => Sound.of(signal, start, size).power()).sorted()[starts.size / 2]
 }
 
-// It's :same if there's one clear match near the line, and :different if one signal is loud and the
-// other has something else.
+// It's :same if there's one clear match near the line. It's :different if one signal is loud and
+// the other has something else, or if each has its own sound that comes and goes.
 pub type Likeness = same | different | unknown
 
 // `start` and `time` are the source's, as in a Window.
@@ -81,17 +94,29 @@ pub fn along(surveyor: Surveyor, span: Span, fitted: Line, usual: Levels) -> Lis
 fn likeness(source: Sound, searched: Sound, usual: Levels, near: Correlation) -> Likeness {
   if near.best < survey.min_strength {
     is_loud = source.is_loud(usual.source) or searched.is_loud(usual.searched)
-    return if is_loud { :different } else { :unknown }
+    return if is_loud or has_own_sound_in_each(source, searched, usual) {
+      :different
+    } else {
+      :unknown
+    }
   }
 
   if near.rival < survey.rival_share * near.best { return :same }
+  if near.best >= whole_match { return :unknown }
 
   // A buzz matches at every cycle, whatever is said over it. So an ambiguous match only vouches for
   // the steady sound, and the rest has to come and go alike.
-  is_different = near.best < whole_match
-    and (source.is_changing(usual.source) or searched.is_changing(usual.searched))
-    and agreement(source.changes(), searched.changes()) < min_agreement
+  is_changing = source.is_changing(usual.source) or searched.is_changing(usual.searched)
+  is_different = (is_changing and agreement(source.changes(), searched.changes()) < min_agreement)
+    or has_own_sound_in_each(source, searched, usual)
   if is_different { :different } else { :unknown }
+}
+
+// Hiss and echo can keep a quiet sound from matching itself, but its pitches still change alike.
+fn has_own_sound_in_each(source: Sound, searched: Sound, usual: Levels) -> Bool {
+  source.comes_and_goes(usual.source)
+    and searched.comes_and_goes(usual.searched)
+    and agreement(source.pitch_changes(), searched.pitch_changes()) < min_pitch_agreement
 }
 
 // The power at each frequency, in each piece of a window.
@@ -108,9 +133,26 @@ fn Sound.is_loud(self, usual: F64) -> Bool {
 }
 
 // The steady part is taken to be the quietest piece.
+fn Sound.steady_power(self) -> F64 {
+  @pieces.map(piece => piece.sum()).min() else panic("there are pieces")
+}
+
 fn Sound.is_changing(self, usual: F64) -> Bool {
-  steady = @pieces.map(piece => piece.sum()).min() else panic("there are pieces")
-  @power() - steady >= changing_share * usual
+  @power() - @steady_power() >= changing_share * usual
+}
+
+// At this level, how much the power changes isn't enough to tell a sound from hiss.
+fn Sound.comes_and_goes(self, usual: F64) -> Bool {
+  @power() - @steady_power() >= quiet_share * usual
+    and (@unison() >= min_unison or @steady_power() <= lull_share * @power())
+}
+
+// How much the frequencies rise and fall together, against how much each does by itself. It's the
+// F ratio of an analysis of variance by piece.
+fn Sound.unison(self) -> F64 {
+  (together, apart) = (@swells(), @pitch_changes())
+  frequencies = F64(@pieces[0].size)
+  frequencies * (frequencies - 1.0) * math.dot(together, together) / math.dot(apart, apart)
 }
 
 // How far each frequency's level is from its mean, in each piece. Steady sound leaves nothing. A
@@ -124,6 +166,19 @@ fn Sound.changes(self) -> List<F64> {
   }
 
   changes
+}
+
+// For each piece, the mean of its frequencies' changes.
+fn Sound.swells(self) -> List<F64> {
+  var swells = List.filled(@pieces.size, 0.0)
+  for at, change in @changes() { swells[at % swells.size] += change / F64(@pieces[0].size) }
+  swells
+}
+
+// The changes without the swells, which two different sounds can have in common by chance.
+fn Sound.pitch_changes(self) -> List<F64> {
+  (changes, swells) = (@changes(), @swells())
+  List.filled_by(changes.size, at => changes[at] - swells[at % swells.size])
 }
 
 // It's 1 if two lists are in proportion, and about 0 if they're unrelated.
