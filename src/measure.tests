@@ -248,12 +248,38 @@ test "sound below the band neither makes the tracks differ, nor hides that they 
   expect counts[0] == 0 and counts[1] >= 5
 }
 
-// It may still be refused for a stray, since a window that has no true match can find a false one.
 test "a track that's padded with digital silence, as an aligned one is, has no mismatches" {
   shared = speech(14, 0.0, 20.5)
   (first, second) = either_way(shared.plus(speech(15, 20.5, 25.0)), shared, 0.0)
   evidence = measure(first, second).evidence
   expect evidence.matches.size > 30 and evidence.mismatches.is_empty()
+}
+
+// One of two tracks of 14 s of talk has zeros in place of its first or last 2 s, or both. The
+// windows come from whichever is shorter.
+type PaddedEnds = start | end | both
+data Padding { ends: PaddedEnds, is_first: Bool = false, is_shorter: Bool = false }
+
+fn expect_aligned_when_padded(seed: Int, padding: Padding, rate: pcm.Rate) {
+  talk = speech(seed, 0.0, 14.0)
+  recorder = Recorder { seconds: 14.0, rate, noise: 0.001 }
+  var samples =
+    Recorder { ..recorder, seconds: if padding.is_shorter { 13.9 } else { 14.1 } }.samples(talk)
+  if padding.ends is :start | :both { samples[..2 * rate].fill(0.0) }
+  if padding.ends is :end | :both { samples[12 * rate..].fill(0.0) }
+
+  (padded, whole) =
+    (Track.new(pcm.encode([samples], :s16), pcm.Layout { rate }), recorder.track(talk))
+  alignment = if padding.is_first { aligned(padded, whole) } else { aligned(whole, padded) }
+  expect alignment.line.offset.is_near(0.0, 1e-4)
+}
+
+test "a padded track is aligned, though a window that faces its silence has a false match" {
+  expect_aligned_when_padded(19, Padding { ends: :end }, 2000)
+}
+
+test "so is one whose false match is at the very edge of its sound" {
+  expect_aligned_when_padded(23, Padding { ends: :start, is_first: each(false, true) }, 4000)
 }
 
 test "a recorder that was paused for long, just after it started, is refused" {
