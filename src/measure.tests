@@ -282,6 +282,26 @@ test "so is one whose false match is at the very edge of its sound" {
   expect_aligned_when_padded(23, Padding { ends: :start, is_first: each(false, true) }, 4000)
 }
 
+type Seed = Int where 0 <= it < 100
+
+test "any talk is aligned, whichever track is padded, and at whichever end" (
+  seed: Seed,
+  padding: Padding,
+) {
+  set_time_limit(120s)
+  expect_aligned_when_padded(seed, padding, 2000)
+}
+
+test "sound that's out of step is still refused where the line says that its track is silent" {
+  // The second recorder is paused for 2 s near the end, and its track is then padded.
+  talk = speech(7, 0.0, 20.0)
+  resumed = each(0.6, 1.5)
+  cut_short = Event { grains: talk.grains.filter(grain => grain.time < 18.5 + resumed) }
+  second =
+    Recorder { seconds: each(19.9, 20.1), rate: 4000 }.track(with_dropout(cut_short, 16.5, 2.0))
+  expect aligned(Recorder { seconds: 20.0, rate: 4000 }.track(talk), second) fails :off_line(_, _)
+}
+
 test "a recorder that was paused for long, just after it started, is refused" {
   event = speech(7, 0.0, 22.0)
   second = Recorder { seconds: each(9.0, 16.0) }.track(with_dropout(event, 0.7, 5.0))
