@@ -45,7 +45,8 @@ that aren't discarded, and it's accepted only if:
 - at least five matches are on it;
 - in the overlap, the first and last matches are on it, and those off it are lone strays, at most
   one in ten;
-- outside the overlap, no two matches agree on another offset;
+- outside the overlap, no two matches agree on another offset. A match that's off the line counts as
+  outside if the line says that the other track is silent there, as it is where it's padded;
 - no match is before all of those on it in both tracks, or after them all in both;
 - its drift is within the limit;
 - it has a match in the first fifth of the overlap, and one in the last fifth;
@@ -82,7 +83,8 @@ Only tested, on synthetic recordings of up to an hour with a known offset and dr
 - Silence in either track, tones, loops, unrelated tracks, lost samples and a paused recorder are
   refused, with the reason. That includes a pause under a mains buzz, one before talk that's up to
   20 dB quieter, and a gap of under 50 ms a few seconds before a long silence at the end.
-- Silence, hiss, a shared tone or one track's hum at the ends isn't taken for a pause.
+- Silence, hiss, a shared tone or one track's hum at the ends isn't taken for a pause, and a track
+  that's padded with zeros is aligned.
 - A link to a recording is never the output, and a crash or a failing disk never leaves part of a
   track at `--out`.
 

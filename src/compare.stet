@@ -36,6 +36,8 @@ const whole_match = 0.85
 const min_agreement = 0.3
 const min_pitch_agreement = 0.2
 
+const silence_parts = 8
+
 // The power that's usual for the event's sound in each signal. Here a power is only that of the
 // band that's compared, since a rumble or a hum below it says nothing about the event.
 pub data Levels { source: F64, searched: F64 }
@@ -77,10 +79,10 @@ pub fn along(surveyor: Surveyor, span: Span, fitted: Line, usual: Levels) -> Lis
   stretcher = survey.stretcher(fitted.pace())
   parallel.map(surveyor.slots(span), start => {
     time = (F64(start) + half) / rate
-    lag = whole(fitted.second_time(time) * rate - half).clamp(0, searched.size() - size)
+    lag = lag_at(surveyor, fitted.second_time(time)).clamp(0, searched.size() - size)
 
     // Silence isn't evidence of a difference either: a microphone that's off would miss any sound.
-    if source.power(start, size) < signal.silence or searched.power(lag, size) < signal.silence {
+    if source.is_silent(start, size) or searched.is_silent(lag, size) {
       return Comparison { start, time, likeness: :unknown }
     }
 
@@ -89,6 +91,26 @@ pub fn along(surveyor: Surveyor, span: Span, fitted: Line, usual: Levels) -> Lis
     (here, there) = (Sound.of(source, start, size), Sound.of(searched, lag, size))
     Comparison { start, time, likeness: likeness(here, there, usual, near) }
   })
+}
+
+// Where a window starts, if its middle is at this time.
+fn lag_at(surveyor: Surveyor, time: F64) -> Int {
+  whole(time * F64(surveyor.source.rate) - F64(surveyor.window_size) / 2.0)
+}
+
+// Whether most of a window's sound falls on silence, if its middle is laid at this time of the
+// searched signal. It's weighed in parts, since a silence can begin partway through a window.
+pub fn falls_on_silence(surveyor: Surveyor, window: Window, time: F64) -> Bool {
+  lag = lag_at(surveyor, time)
+  size = surveyor.window_size / silence_parts
+  var total = 0.0, on_silence = 0.0
+  for part in 0..silence_parts {
+    power = surveyor.source.power(window.start + part * size, size)
+    total += power
+    if surveyor.searched.is_silent(lag + part * size, size) { on_silence += power }
+  }
+
+  on_silence > total / 2.0
 }
 
 fn likeness(source: Sound, searched: Sound, usual: Levels, near: Correlation) -> Likeness {

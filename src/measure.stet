@@ -56,12 +56,13 @@ pub fn measure(first: Track, second: Track) -> Measurement {
   searched = Signal.new(longer, rate)
   surveyor = Surveyor.new(source, searched)
   surveyed = search(surveyor, shorter, longer)
-  ends = explore_ends(surveyor, surveyed, shorter, longer)
-  windows = surveyed + ends.windows
+  findings = lay_together(surveyor, surveyed, shorter, longer)
+  windows = findings.windows
   Measurement {
     evidence: Evidence {
       matches: matches_in(windows).map(pair => oriented(pair, is_first_shorter)),
-      mismatches: ends.mismatches.map(pair => oriented(pair, is_first_shorter).first),
+      mismatches: findings.mismatches.map(pair => oriented(pair, is_first_shorter).first),
+      facing_silence: findings.facing_silence.map(pair => oriented(pair, is_first_shorter)),
       first_length: first.seconds(),
       second_length: second.seconds(),
     },
@@ -103,28 +104,49 @@ fn fine_survey(surveyor: Surveyor, overlap: Span, rough: Line) -> List<Window> {
   surveyor.survey(overlap, fine_sections, better.pace())
 }
 
-// What's found beyond the survey's outermost matches.
-type Ends { windows: List<Window> = [], mismatches: List<Match> = [] }
+// What's found by laying the tracks together.
+type Findings {
+  windows: List<Window>,  // the survey's that are kept, and up to one more at each end
+  mismatches: List<Match> = [],
+  facing_silence: List<Match> = [],
+}
 
-// Compares every window from each end of the overlap to the nearest match on the line.
-fn explore_ends(surveyor: Surveyor, windows: [Window], shorter: Track, longer: Track) -> Ends {
+// Compares every window from each end of the overlap to the nearest match on the line, and finds
+// the matches whose windows the line lays on silence.
+fn lay_together(surveyor: Surveyor, windows: [Window], shorter: Track, longer: Track) -> Findings {
   matches = matches_in(windows)
-  fitted = line.fit(matches, speakers_tolerance) else return Ends {}
+  fitted = line.fit(matches, speakers_tolerance) else return Findings { windows }
   times = fitted.agreeing(matches, speakers_tolerance).map(found => found.first)
-  (some(earliest), some(latest)) = (times.min(), times.max()) else return Ends {}
+  (some(earliest), some(latest)) = (times.min(), times.max()) else return Findings { windows }
   overlap = fitted.overlap(shorter.seconds(), longer.seconds())
 
   usual = Levels.of(surveyor, windows)
   early = compare.along(surveyor, Span { start: overlap.start, end: earliest }, fitted, usual)
   late = compare.along(surveyor, Span { start: latest, end: overlap.end }, fitted, usual)
-  Ends {
-    windows: [early, late.reversed()].filter_map(inward => {
+  kept = windows.filter(window => not is_drawn_to_an_edge(surveyor, window, fitted))
+  Findings {
+    windows: kept + [early, late.reversed()].filter_map(inward => {
       outermost_match(surveyor, inward, windows, fitted.pace())
     }),
     mismatches: (early + late)
       .filter(window => window.likeness is :different)
       .map(window => Match { first: window.time, second: fitted.second_time(window.time) }),
+    facing_silence: matches_in(kept.filter(window => faces_silence(surveyor, window, fitted))),
   }
+}
+
+// Such a window has no true match to find.
+fn faces_silence(surveyor: Surveyor, window: Window, fitted: Line) -> Bool {
+  compare.falls_on_silence(surveyor, window, fitted.second_time(window.time))
+}
+
+// The last instant of sound beside a silence draws false matches, as a click would. They come first
+// or last in both tracks, so they'd pass for a gap, though they're mostly a match with silence.
+fn is_drawn_to_an_edge(surveyor: Surveyor, window: Window, fitted: Line) -> Bool {
+  window.finding is :matched(time)
+    and fitted.miss(Match { first: window.time, second: time }) > speakers_tolerance
+    and faces_silence(surveyor, window, fitted)
+    and compare.falls_on_silence(surveyor, window, time)
 }
 
 // If the sound stops well before the overlap does, the survey's last match can be a whole section

@@ -43,12 +43,14 @@ pub spec fn ends_are_alike(fitted: Line, evidence: Evidence, tolerance: F64) -> 
     and evidence.mismatches.count(time => on_line.all(found => time > found.first)) <= 4
 }
 
-pub spec fn is_inside(fitted: Line, evidence: Evidence, found: Match) -> Bool {
+// A match that's off the line, where the other track is silent, counts as outside the overlap.
+pub spec fn is_inside(fitted: Line, evidence: Evidence, tolerance: F64, found: Match) -> Bool {
   overlap_start(fitted) <= found.first <= overlap_end(fitted, evidence)
+    and not (not is_on(fitted, found, tolerance) and evidence.facing_silence.has(found))
 }
 
-pub spec fn inside(fitted: Line, evidence: Evidence) -> [Match] {
-  evidence.matches.filter(found => is_inside(fitted, evidence, found))
+pub spec fn inside(fitted: Line, evidence: Evidence, tolerance: F64) -> [Match] {
+  evidence.matches.filter(found => is_inside(fitted, evidence, tolerance, found))
 }
 
 // At most one match in ten is off the line.
@@ -84,8 +86,8 @@ pub spec fn strays_are_apart(fitted: Line, matches: [Match], tolerance: F64) -> 
   }
 }
 
-pub spec fn outside(fitted: Line, evidence: Evidence) -> [Match] {
-  evidence.matches.filter(found => not is_inside(fitted, evidence, found))
+pub spec fn outside(fitted: Line, evidence: Evidence, tolerance: F64) -> [Match] {
+  evidence.matches.filter(found => not is_inside(fitted, evidence, tolerance, found))
 }
 
 // No two matches that are off the line agree on another offset, to 20 ms or the tolerance.
@@ -120,8 +122,8 @@ pub spec fn is_unbroken(fitted: Line, matches: [Match], tolerance: F64) -> Bool 
 
 pub spec fn is_uncontradicted(fitted: Line, evidence: Evidence, tolerance: F64) -> Bool {
   opaque
-  is_unbroken(fitted, inside(fitted, evidence), tolerance)
-    and has_no_rival(fitted, outside(fitted, evidence), tolerance)
+  is_unbroken(fitted, inside(fitted, evidence, tolerance), tolerance)
+    and has_no_rival(fitted, outside(fitted, evidence, tolerance), tolerance)
     and spans_every_match(fitted, evidence.matches, tolerance)
 }
 

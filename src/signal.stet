@@ -58,6 +58,11 @@ pub fn Signal.power(self, start: Int, size: Size) -> F64 {
   math.sum_of(stretch, sample => (F64(sample) - mean) * (F64(sample) - mean)) / F64(size)
 }
 
+// A stretch that isn't all in the signal is silent too.
+pub fn Signal.is_silent(self, start: Int, size: Size) -> Bool {
+  start < 0 or start + size > @size() or @power(start, size) < silence
+}
+
 // What the samples start..start + size hold of the band that's compared. For each of some
 // overlapping pieces, it has the power at each frequency, and these add up to the piece's power.
 pub fn Signal.spectra(self, start: Int, size: Size) -> List<List<F64>> {

@@ -27,9 +27,10 @@ pub data Limits {
 }
 
 pub data Evidence {
-  matches: List<Match>,        // those of the trustworthy windows
-  mismatches: List<F64> = [],  // the first track's times at which the second has other sound
-  first_length: F64,           // in seconds
+  matches: List<Match>,              // those of the trustworthy windows
+  mismatches: List<F64> = [],        // the first track's times at which the second has other sound
+  facing_silence: List<Match> = [],  // the matches of windows where the other track is silent
+  first_length: F64,                 // in seconds
   second_length: F64,
 }
 
@@ -113,14 +114,20 @@ fn contradiction(evidence: Evidence, fitted: Line, tolerance: F64) -> Match? {
     result is none
   }
 
-  overlap = fitted.overlap(evidence.first_length, evidence.second_length)
-  inside = evidence.matches.filter(found => overlap.has(found.first))
-  outside = evidence.matches.filter(found => not overlap.has(found.first))
-  prove identical(inside, rules.inside(fitted, evidence))
-  prove identical(outside, rules.outside(fitted, evidence))
+  inside = evidence.matches.filter(found => is_inside(found, evidence, fitted, tolerance))
+  outside = evidence.matches.filter(found => not is_inside(found, evidence, fitted, tolerance))
+  prove identical(inside, rules.inside(fitted, evidence, tolerance))
+  prove identical(outside, rules.outside(fitted, evidence, tolerance))
   break_in_line(inside, fitted, tolerance)
     else rival_alignment(outside, fitted, tolerance)
     else beyond_a_gap(evidence.matches, fitted, tolerance)
+}
+
+// A stray counts as outside the overlap wherever else its window had no true match to find.
+fn is_inside(found: Match, evidence: Evidence, fitted: Line, tolerance: F64) -> Bool {
+  overlap = fitted.overlap(evidence.first_length, evidence.second_length)
+  overlap.has(found.first)
+    and (fitted.miss(found) <= tolerance or not evidence.facing_silence.has(found))
 }
 
 // An echo or a beep can send one window astray, so a few lone strays are let off. Two in a row mean

@@ -94,6 +94,31 @@ test "outside the overlap, chance matches are let off, but two that agree are a 
   expect refused_at(evidence) == 1.0
 }
 
+test "a stray that faces silence is judged as one outside the overlap is" {
+  var evidence = with_strays([])
+  for found in [Match { first: 108.0, second: 30.0 }, Match { first: 109.0, second: 70.0 }] {
+    evidence.matches.push(found)
+    expect judge(evidence, limits) fails :off_line(_, _)
+    evidence.facing_silence.push(found)
+    expect judge(evidence, limits) succeeds
+  }
+
+  // One agrees with another, and one is after every match on the line in both tracks.
+  (found, time) = each(
+    (Match { first: 109.5, second: 31.5 }, 108.0),
+    (Match { first: 109.5, second: 98.0 }, 109.5),
+  )
+  evidence.matches.push(found)
+  evidence.facing_silence.push(found)
+  expect refused_at(evidence) == time
+}
+
+test "a match that's on the line counts as ever, though it faces silence" {
+  evidence = with_strays([1, 18])
+  facing_silence = [evidence.matches[0], evidence.matches[19]]
+  expect judge(Evidence { ..evidence, facing_silence }, limits) succeeds
+}
+
 test "matches that all point at one place have no line" {
   matches = List.filled_by(6, at => Match { first: F64(at), second: 3.0 })
   expect judge(Evidence { matches, first_length: 6.0, second_length: 6.0 }, limits) fails :no_line
