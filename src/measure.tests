@@ -292,6 +292,35 @@ test "any talk is aligned, whichever track is padded, and at whichever end" (
   expect_aligned_when_padded(seed, padding, 2000)
 }
 
+// The tracks overlap from 1 s to 12 s, so the fifths end at 3.2 s and begin at 9.8 s. The second
+// has sound for this many seconds of one of those, and is padded from there outward.
+fn padded_into_a_fifth(seconds: F64, is_at_end: Bool) -> (Track, Track) {
+  var rng = random.new(8)
+  sound = List.filled_by(14_000, _ => F32(0.07 * rng.normal()))
+  inside = (1000.0 * seconds).to_int() else panic("it's a few seconds")
+  var padded = copy sound[1000..]
+  if is_at_end { padded[8800 + inside..].fill(0.0) } else { padded[..2200 - inside].fill(0.0) }
+
+  layout = pcm.Layout { rate: 1000 }
+  (
+    Track.new(pcm.encode([sound[..12_000]], :s16), layout),
+    Track.new(pcm.encode([padded], :s16), layout),
+  )
+}
+
+test "padding that leaves any sound in a fifth is aligned, wherever the windows fall" {
+  (first, second) = padded_into_a_fifth(0.05 * F64(each(1..=14)), each(false, true))
+  expect aligned(first, second).line.offset.is_near(1.0, 1e-4)
+}
+
+test "a fifth that's all padding is refused" {
+  seconds = each(-0.05, -0.2, -0.5)
+  (first, late) = padded_into_a_fifth(seconds, false)
+  expect aligned(first, late) fails :start_unchecked(_, _)
+  (_, early) = padded_into_a_fifth(seconds, true)
+  expect aligned(first, early) fails :end_unchecked(_, _)
+}
+
 test "sound that's out of step is still refused where the line says that its track is silent" {
   // The second recorder is paused for 2 s near the end, and its track is then padded.
   talk = speech(7, 0.0, 20.0)
