@@ -44,6 +44,8 @@
 - Sound that only one track has can match by chance. If that's the first or last match, it's refused
   as off the line, unless most of its window's sound falls where the other track is silent or not
   running. If the match itself is then mostly on silence too, its window is left out of the report.
+- Padding may take up nearly all of the first or last fifth. A twentieth of a second of shared sound
+  there can be enough.
 - A refusal for different sound at an end suggests `--trim-ends`. The fifths that need a match are
   those of the whole overlap, so an end that differs for more than a fifth is refused even with it.
 - A trimmed part takes in the whole of the differing window nearest the matches. The report rounds

@@ -79,7 +79,7 @@ pub fn along(surveyor: Surveyor, span: Span, fitted: Line, usual: Levels) -> Lis
   stretcher = survey.stretcher(fitted.pace())
   parallel.map(surveyor.slots(span), start => {
     time = (F64(start) + half) / rate
-    lag = lag_at(surveyor, fitted.second_time(time)).clamp(0, searched.size() - size)
+    lag = surveyor.start_at(fitted.second_time(time)).clamp(0, searched.size() - size)
 
     // Silence isn't evidence of a difference either: a microphone that's off would miss any sound.
     if source.is_silent(start, size) or searched.is_silent(lag, size) {
@@ -93,15 +93,17 @@ pub fn along(surveyor: Surveyor, span: Span, fitted: Line, usual: Levels) -> Lis
   })
 }
 
-// Where a window starts, if its middle is at this time.
-fn lag_at(surveyor: Surveyor, time: F64) -> Int {
-  whole(time * F64(surveyor.source.rate) - F64(surveyor.window_size) / 2.0)
+// Whether either signal is silent for half a window, around this time of the source.
+pub fn is_either_silent(surveyor: Surveyor, time: F64, fitted: Line) -> Bool {
+  (size, inset) = (surveyor.window_size / 2, surveyor.window_size / 4)
+  surveyor.source.is_silent(surveyor.start_at(time) + inset, size)
+    or surveyor.searched.is_silent(surveyor.start_at(fitted.second_time(time)) + inset, size)
 }
 
 // Whether most of a window's sound falls on silence, if its middle is laid at this time of the
 // searched signal. It's weighed in parts, since a silence can begin partway through a window.
 pub fn falls_on_silence(surveyor: Surveyor, window: Window, time: F64) -> Bool {
-  lag = lag_at(surveyor, time)
+  lag = surveyor.start_at(time)
   size = surveyor.window_size / silence_parts
   var total = 0.0, on_silence = 0.0
   for part in 0..silence_parts {

@@ -123,11 +123,17 @@ fn lay_together(surveyor: Surveyor, windows: [Window], shorter: Track, longer: T
   usual = Levels.of(surveyor, windows)
   early = compare.along(surveyor, Span { start: overlap.start, end: earliest }, fitted, usual)
   late = compare.along(surveyor, Span { start: latest, end: overlap.end }, fitted, usual)
-  kept = windows.filter(window => not is_drawn_to_an_edge(surveyor, window, fitted))
+  var kept = windows.filter(window => not is_drawn_to_an_edge(surveyor, window, fitted))
+  kept += [early, late.reversed()].filter_map(inward => {
+    outermost_match(surveyor, inward, windows, fitted.pace())
+  })
+
+  for outward in [-1.0, 1.0] {
+    reach_padded_fifth(surveyor, edit kept, fitted, overlap, outward)
+  }
+
   Findings {
-    windows: kept + [early, late.reversed()].filter_map(inward => {
-      outermost_match(surveyor, inward, windows, fitted.pace())
-    }),
+    windows: kept,
     mismatches: (early + late)
       .filter(window => window.likeness is :different)
       .map(window => Match { first: window.time, second: fitted.second_time(window.time) }),
@@ -171,6 +177,36 @@ fn outermost_match(
   }
 
   none
+}
+
+// Where padding takes up nearly all of a fifth, what sound is left there can fall between two
+// windows' middles. So one is put just inside it, in place of those whose samples it shares.
+// `outward` is -1 for the first fifth, and 1 for the last.
+fn reach_padded_fifth(
+  surveyor: Surveyor,
+  edit windows: List<Window>,
+  fitted: Line,
+  overlap: Span,
+  outward: F64,
+) {
+  end = if outward < 0.0 { overlap.start } else { overlap.end }
+  fifth = end - outward * verdict.end_share * (overlap.end - overlap.start)
+  on_line = fitted.agreeing(matches_in(windows), speakers_tolerance)
+  if on_line.any(found => outward * (found.first - fifth) >= 0.0) { return }
+
+  // judge's own line may put the fifth a little further out.
+  time = fifth + outward * speakers_tolerance
+  step = outward * surveyor.window_seconds()
+  has_sound = not compare.is_either_silent(surveyor, time + 0.25 * step, fitted)
+  is_padded = overlap.has(time + 1.75 * step)
+    and compare.is_either_silent(surveyor, time + 1.5 * step, fitted)
+  if not (has_sound and is_padded) { return }
+
+  window = surveyor.examine(surveyor.start_at(time), survey.stretcher(fitted.pace()), fitted.pace())
+  if window.finding is :matched(_) {
+    windows.retain(other => (other.start - window.start).abs() >= surveyor.window_size)
+    windows.push(window)
+  }
 }
 
 fn rough_line(matches: [Match]) -> Line? {

@@ -78,6 +78,13 @@ pub fn Surveyor.slots(self, span: Span) -> List<Int> {
   slot_starts(start, end, @window_size)
 }
 
+pub fn Surveyor.window_seconds(self) -> F64 { F64(@window_size) / F64(@source.rate) }
+
+// Where a window starts, in either signal, if its middle is at this time.
+pub fn Surveyor.start_at(self, time: F64) -> Int {
+  whole(time * F64(@source.rate) - F64(@window_size) / 2.0)
+}
+
 pub fn stretcher(pace: F64) -> Resampler { Resampler.new(1.0 / pace, 16) }
 
 // The source's window that starts here, stretched about its middle by `stretcher(pace)`.

@@ -8,7 +8,7 @@ part proofs/strays
 pub const min_windows = 5
 
 // There has to be evidence within this share of the overlap from each of its ends.
-const end_share = 0.2
+pub const end_share = 0.2
 
 // In the overlap, at most one match in this many may be off the line.
 const matches_per_stray = 10
