@@ -28,6 +28,7 @@ It's silent where the second recorder wasn't running, and leaves out what the fi
 | `--first-rate`, `--second-rate` | required | nominal sample rates, from 100 to 1,000,000 Hz |
 | `--first-format`, `--second-format` | `s16` | or `s24`, `s32`, `f32` |
 | `--first-channels`, `--second-channels` | 1 | |
+| `--first-listen N`, `--second-listen N` | | measure only that track's channel N, counting from 1, and not the average of its channels. All of the second's are still written |
 | `--max-drift PPM` | 200 | a larger drift, either way, is refused |
 | `--tolerance MS` | 1 | how far a match may be from the line. With a speaker at each microphone, allow 6 ms for each metre between them |
 

@@ -20,9 +20,13 @@ data Options {
   second_format: Format = :s16,
   first_channels: Channels = 1,
   second_channels: Channels = 1,
+  first_listen: Channels?,        // measure only this channel of FIRST, counting from 1
+  second_listen: Channels?,       // the same for SECOND, whose channels are all still written
   max_drift: Ppm = 200.0,         // refuse a drift beyond this, in parts per million
   tolerance: Milliseconds = 1.0,  // how far a window's match may be from the fitted line
 }
+  where pcm.has_channel(first_channels, first_listen), "--first-listen is above --first-channels",
+    pcm.has_channel(second_channels, second_listen), "--second-listen is above --second-channels"
 
 type Ppm = F64 where it >= 0.0, "can't be negative"
 type Milliseconds = F64 where it > 0.0, "has to be above 0"
@@ -93,6 +97,11 @@ fn run(options: Options) {
     any measure.measure(a, b) returned _ { identical(a, reference) and identical(b, retimed) }
   }
 
+  // Each track is measured by the channel that was chosen for it.
+  claim before measure.measure(a, b) {
+    a.layout.listen == options.first_listen and b.layout.listen == options.second_listen
+  }
+
   // It goes to a file that was found to be neither recording.
   claim before save(out, _, _, _) {
     io.is_same_file(out, options.first.path()) returned false
@@ -109,18 +118,20 @@ fn run(options: Options) {
     rate: options.first_rate,
     channels: options.first_channels,
     format: options.first_format,
+    listen: options.first_listen,
   })
 
   second = read_track(options.second.path(), options.second.text(), Layout {
     rate: options.second_rate,
     channels: options.second_channels,
     format: options.second_format,
+    listen: options.second_listen,
   })
 
   limits = Limits { max_drift_ppm: options.max_drift, tolerance: options.tolerance / 1000.0 }
   measurement = measure.measure(first, second)
   alignment = verdict.judge(measurement.evidence, limits) catch refusal {
-    fail Failure.refused(report.refused(refusal, measurement, limits))
+    fail Failure.refused(report.refused(refusal, measurement, limits, first.layout, second.layout))
   }
 
   save(options.out.path(), first, second, alignment)

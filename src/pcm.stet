@@ -9,7 +9,17 @@ pub table Format | width: Size {
 
 pub type Rate = Int where 100 <= it <= 1_000_000
 pub type Channels = Int where 1 <= it <= 1024
-pub data Layout { rate: Rate, channels: Channels = 1, format: Format = :s16 }
+
+pub data Layout {
+  rate: Rate,
+  channels: Channels = 1,
+  format: Format = :s16,
+  listen: Channels? = none,  // the one channel that's measured, counting from 1
+} where has_channel(channels, listen)
+
+pub fn has_channel(channels: Channels, listen: Channels?) -> Bool {
+  if listen is some(number) { number <= channels } else { true }
+}
 
 // A frame is one sample of each channel.
 pub fn Layout.frame_bytes(self) -> Int { @channels * @format.width }
@@ -67,8 +77,11 @@ pub fn Track.channel(self, channel: Size, start: Int, end: Int) -> List<F32> {
   samples
 }
 
-// Like `channel`, for the average of all the channels.
+// Like `channel`, for the one that's listened to, or else the average of them all.
 pub fn Track.mono(self, start: Int, end: Int) -> List<F32> {
+  claim if @layout.listen is some(number) { identical(result, @channel(number - 1, start, end)) }
+
+  if @layout.listen is some(number) { return @channel(number - 1, start, end) }
   var mix = @channel(0, start, end)
   for channel in 1..@layout.channels {
     for at, sample in @channel(channel, start, end) { mix[at] += sample }

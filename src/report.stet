@@ -1,5 +1,6 @@
 // What the editor reads. Times are in seconds on the first track.
 import ./measure { Measurement }
+import ./pcm { Layout }
 import ./verdict { Alignment, Limits, Refusal }
 
 pub fn accepted(alignment: Alignment, measurement: Measurement) -> Text {
@@ -17,8 +18,15 @@ pub fn accepted(alignment: Alignment, measurement: Measurement) -> Text {
     """
 }
 
-pub fn refused(refusal: Refusal, measurement: Measurement, limits: Limits) -> Text {
-  "refused: {reason(refusal, limits)}\n{windows(measurement)}\nNo aligned track was written."
+pub fn refused(refusal: Refusal, measurement: Measurement, limits: Limits, first: Layout, second: Layout) -> Text {
+  advice = if refusal is :too_few_windows { channel_advice("first", first) + channel_advice("second", second) } else { "" }
+  "refused: {reason(refusal, limits)}\n{advice}{windows(measurement)}\nNo aligned track was written."
+}
+
+// A line for a track whose channels were averaged, and nothing for any other.
+fn channel_advice(track: Str, layout: Layout) -> Text {
+  if layout.channels == 1 or layout.listen is some(_) { return "" }
+  "The {track} track's {layout.channels} channels were averaged. To measure just one, give --{track}-listen N.\n"
 }
 
 fn reason(refusal: Refusal, limits: Limits) -> Text {
