@@ -17,6 +17,8 @@ pub fn Line.pace(self) -> F64 { 1.0 + @drift_ppm / 1e6 }
 
 pub fn Line.second_time(self, first_time: F64) -> F64 { (first_time - @offset) * @pace() }
 
+pub fn Line.first_time(self, second_time: F64) -> F64 { @offset + second_time / @pace() }
+
 // How many seconds a match is from the line.
 pub fn Line.miss(self, found: Match) -> F64 { (found.second - @second_time(found.first)).abs() }
 

@@ -63,6 +63,7 @@ pub fn measure(first: Track, second: Track) -> Measurement {
       matches: matches_in(windows).map(pair => oriented(pair, is_first_shorter)),
       mismatches: findings.mismatches.map(pair => oriented(pair, is_first_shorter).first),
       facing_silence: findings.facing_silence.map(pair => oriented(pair, is_first_shorter)),
+      window_length: surveyor.window_seconds(),
       first_length: first.seconds(),
       second_length: second.seconds(),
     },

@@ -18,14 +18,25 @@ pub fn accepted(alignment: Alignment, measurement: Measurement) -> Text {
     """
 }
 
-pub fn refused(refusal: Refusal, measurement: Measurement, limits: Limits, first: Layout, second: Layout) -> Text {
-  advice = if refusal is :too_few_windows { channel_advice("first", first) + channel_advice("second", second) } else { "" }
+pub fn refused(
+  refusal: Refusal,
+  measurement: Measurement,
+  limits: Limits,
+  first: Layout,
+  second: Layout,
+) -> Text {
+  advice = if refusal is :too_few_windows {
+    channel_advice("first", first) + channel_advice("second", second)
+  } else {
+    ""
+  }
+
   "refused: {reason(refusal, limits)}\n{advice}{windows(measurement)}\nNo aligned track was written."
 }
 
 // A line for a track whose channels were averaged, and nothing for any other.
 fn channel_advice(track: Str, layout: Layout) -> Text {
-  if layout.channels == 1 or layout.listen is some(_) { return "" }
+  if layout.channels == 1 or layout.listen is not none { return "" }
   "The {track} track's {layout.channels} channels were averaged. To measure just one, give --{track}-listen N.\n"
 }
 

@@ -1,6 +1,7 @@
 // The terms of the claims on `verdict.judge`. They're written from README.md, and call none of the
 // code that they check, so that one slip can't change both. Don't merge them with it.
 import ./line { Line, Match }
+import ./survey { Span }
 import ./verdict { Evidence, Limits }
 
 // The match is within the tolerance of where the line puts that moment in the second track.
@@ -43,10 +44,45 @@ pub spec fn ends_are_alike(fitted: Line, evidence: Evidence, tolerance: F64) -> 
     and evidence.mismatches.count(time => on_line.all(found => time > found.first)) <= 4
 }
 
-// A match that's off the line, where the other track is silent, counts as outside the overlap.
+// Each end where they differ in more, from the overlap's edge to the far side of the differing
+// window that's nearest the matches, and on to the next hundredth of a second.
+pub spec fn differing_ends(fitted: Line, evidence: Evidence, tolerance: F64) -> [Span] {
+  on_line = support(fitted, evidence, tolerance)
+  early = evidence.mismatches.filter(time => on_line.all(found => time < found.first))
+  late = evidence.mismatches.filter(time => on_line.all(found => time > found.first))
+  half = evidence.window_length / 2.0
+  (if early.size > 4 and early.max() is some(time) {
+    [Span { start: overlap_start(fitted), end: ((time + half) * 100.0).ceil() / 100.0 }]
+  } else {
+    []
+  })
+    + (if late.size > 4 and late.min() is some(time) {
+      [Span { start: ((time - half) * 100.0).floor() / 100.0, end: overlap_end(fitted, evidence) }]
+    } else {
+      []
+    })
+}
+
+// Either of the match's two moments is in one of those ends.
+pub spec fn is_in_a_differing_end(
+  fitted: Line,
+  evidence: Evidence,
+  tolerance: F64,
+  found: Match,
+) -> Bool {
+  by_second = fitted.offset + found.second / (1.0 + fitted.drift_ppm / 1e6)
+  differing_ends(fitted, evidence, tolerance).any(part => {
+    part.start <= found.first <= part.end or part.start <= by_second <= part.end
+  })
+}
+
+// A match that's off the line counts as outside the overlap where the other track is silent, and in
+// an end where the tracks differ.
 pub spec fn is_inside(fitted: Line, evidence: Evidence, tolerance: F64, found: Match) -> Bool {
   overlap_start(fitted) <= found.first <= overlap_end(fitted, evidence)
-    and not (not is_on(fitted, found, tolerance) and evidence.facing_silence.has(found))
+    and (is_on(fitted, found, tolerance)
+      or not (evidence.facing_silence.has(found)
+        or is_in_a_differing_end(fitted, evidence, tolerance, found)))
 }
 
 pub spec fn inside(fitted: Line, evidence: Evidence, tolerance: F64) -> [Match] {
@@ -142,5 +178,5 @@ pub spec fn is_acceptable(fitted: Line, evidence: Evidence, limits: Limits) -> B
     and is_uncontradicted(fitted, evidence, limits.tolerance)
     and -limits.max_drift_ppm <= fitted.drift_ppm <= limits.max_drift_ppm
     and reaches_both_ends(fitted, evidence, limits.tolerance)
-    and ends_are_alike(fitted, evidence, limits.tolerance)
+    and (limits.trims_ends or ends_are_alike(fitted, evidence, limits.tolerance))
 }

@@ -23,13 +23,15 @@ const rival_tolerance = 0.02
 
 pub data Limits {
   max_drift_ppm: F64,
-  tolerance: F64,  // how many seconds a match may be from the line
+  tolerance: F64,            // how many seconds a match may be from the line
+  trims_ends: Bool = false,  // whether an end where the tracks differ is trimmed, and not refused
 }
 
 pub data Evidence {
   matches: List<Match>,              // those of the trustworthy windows
   mismatches: List<F64> = [],        // the first track's times at which the second has other sound
   facing_silence: List<Match> = [],  // the matches of windows where the other track is silent
+  window_length: F64,                // a mismatch's time is the middle of its window
   first_length: F64,                 // in seconds
   second_length: F64,
 }
@@ -50,6 +52,7 @@ pub type Alignment {
   pub readonly line: Line,
   pub readonly overlap: Span,
   pub readonly support: List<Match>,  // the matches that are on the line
+  pub readonly trimmed: List<Span>,   // the ends that are to be silent, earliest first
 }
 
 pub fn judge(evidence: Evidence, limits: Limits) -> Alignment {
@@ -72,8 +75,12 @@ pub fn judge(evidence: Evidence, limits: Limits) -> Alignment {
     rules.reaches_both_ends(result.line, evidence, limits.tolerance)
   }
 
+  claim if succeeds and not limits.trims_ends {
+    rules.ends_are_alike(result.line, evidence, limits.tolerance) and result.trimmed.is_empty()
+  }
+
   claim if succeeds {
-    rules.ends_are_alike(result.line, evidence, limits.tolerance)
+    identical(result.trimmed, rules.differing_ends(result.line, evidence, limits.tolerance))
   }
 
   claim if succeeds {
@@ -90,32 +97,39 @@ pub fn judge(evidence: Evidence, limits: Limits) -> Alignment {
   if evidence.matches.size < min_windows { fail Refusal.too_few_windows }
   fitted = line.fit(evidence.matches, limits.tolerance) else fail Refusal.no_line
   overlap = fitted.overlap(evidence.first_length, evidence.second_length)
-  if contradiction(evidence, fitted, limits.tolerance) is some(stray) {
+  support = fitted.agreeing(evidence.matches, limits.tolerance)
+  prove identical(support, rules.support(fitted, evidence, limits.tolerance))
+
+  // These are found even if they won't be trimmed, so that a false match in one can't hide the real
+  // reason for the refusal.
+  differing = differing_ends(support, evidence, overlap)
+  if contradiction(evidence, fitted, differing, limits.tolerance) is some(stray) {
     fail Refusal.off_line(stray.first, fitted.miss(stray))
   }
 
-  support = fitted.agreeing(evidence.matches, limits.tolerance)
-  prove identical(support, rules.support(fitted, evidence, limits.tolerance))
   if support.size < min_windows { fail Refusal.too_few_windows }
   if not (-limits.max_drift_ppm <= fitted.drift_ppm <= limits.max_drift_ppm) {
     fail Refusal.too_much_drift(fitted.drift_ppm)
   }
 
   check_ends(support, overlap)
-  check_beyond(support, evidence.mismatches)
-  Alignment { line: fitted, overlap, support }
+  if not limits.trims_ends { check_beyond(support, evidence.mismatches) }
+  Alignment { line: fitted, overlap, support, trimmed: differing }
 }
 
 // Returns a match that shows the line to be wrong.
-fn contradiction(evidence: Evidence, fitted: Line, tolerance: F64) -> Match? {
+fn contradiction(evidence: Evidence, fitted: Line, differing: [Span], tolerance: F64) -> Match? {
+  proved require identical(differing, rules.differing_ends(fitted, evidence, tolerance))
   claim if result is none { rules.is_uncontradicted(fitted, evidence, tolerance) }
   claim if rules.has_no_ties(evidence.matches)
       and rules.is_uncontradicted(fitted, evidence, tolerance) {
     result is none
   }
 
-  inside = evidence.matches.filter(found => is_inside(found, evidence, fitted, tolerance))
-  outside = evidence.matches.filter(found => not is_inside(found, evidence, fitted, tolerance))
+  inside =
+    evidence.matches.filter(found => is_inside(found, evidence, fitted, differing, tolerance))
+  outside =
+    evidence.matches.filter(found => not is_inside(found, evidence, fitted, differing, tolerance))
   prove identical(inside, rules.inside(fitted, evidence, tolerance))
   prove identical(outside, rules.outside(fitted, evidence, tolerance))
   break_in_line(inside, fitted, tolerance)
@@ -123,11 +137,19 @@ fn contradiction(evidence: Evidence, fitted: Line, tolerance: F64) -> Match? {
     else beyond_a_gap(evidence.matches, fitted, tolerance)
 }
 
-// A stray counts as outside the overlap wherever else its window had no true match to find.
-fn is_inside(found: Match, evidence: Evidence, fitted: Line, tolerance: F64) -> Bool {
+// A stray counts as outside the overlap wherever else its window had no true match to find. The
+// window may have come from either track.
+fn is_inside(
+  found: Match,
+  evidence: Evidence,
+  fitted: Line,
+  differing: [Span],
+  tolerance: F64,
+) -> Bool {
   overlap = fitted.overlap(evidence.first_length, evidence.second_length)
-  overlap.has(found.first)
-    and (fitted.miss(found) <= tolerance or not evidence.facing_silence.has(found))
+  has_no_true_match = evidence.facing_silence.has(found)
+    or differing.any(end => end.has(found.first) or end.has(fitted.first_time(found.second)))
+  overlap.has(found.first) and (fitted.miss(found) <= tolerance or not has_no_true_match)
 }
 
 // An echo or a beep can send one window astray, so a few lone strays are let off. Two in a row mean
@@ -226,10 +248,36 @@ fn check_ends(support: [Match], overlap: Span) {
 fn check_beyond(support: [Match], mismatches: [F64]) {
   require support.size > 0
 
-  early = mismatches.count(time => support.all(found => time < found.first))
+  early = before_all(support, mismatches).size
   if early > max_mismatches { fail Refusal.start_differs(extent(support).start, early) }
-  late = mismatches.count(time => support.all(found => time > found.first))
+  late = after_all(support, mismatches).size
   if late > max_mismatches { fail Refusal.end_differs(extent(support).end, late) }
+}
+
+// Each end that `check_beyond` would refuse, from the differing window that's nearest the matches.
+// That edge is moved inward to a hundredth of a second, so that the report gives it exactly.
+fn differing_ends(support: [Match], evidence: Evidence, overlap: Span) -> List<Span> {
+  (early, late) =
+    (before_all(support, evidence.mismatches), after_all(support, evidence.mismatches))
+  half = evidence.window_length / 2.0
+  var ends = List<Span>()
+  if early.size > max_mismatches and early.max() is some(time) {
+    ends.push(Span { start: overlap.start, end: ((time + half) * 100.0).ceil() / 100.0 })
+  }
+
+  if late.size > max_mismatches and late.min() is some(time) {
+    ends.push(Span { start: ((time - half) * 100.0).floor() / 100.0, end: overlap.end })
+  }
+
+  ends
+}
+
+fn before_all(support: [Match], times: [F64]) -> List<F64> {
+  times.filter(time => support.all(found => time < found.first))
+}
+
+fn after_all(support: [Match], times: [F64]) -> List<F64> {
+  times.filter(time => support.all(found => time > found.first))
 }
 
 // From the earliest match to the latest.

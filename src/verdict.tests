@@ -6,7 +6,7 @@ fn evidence_at(times: [Int], drift_ppm: F64 = 20.0) -> Evidence {
     Match { first: F64(time), second: (F64(time) - 10.0) * (1.0 + drift_ppm / 1e6) }
   })
 
-  Evidence { matches, first_length: 110.0, second_length: 200.0 }
+  Evidence { matches, window_length: 0.5, first_length: 110.0, second_length: 200.0 }
 }
 
 // Twenty matches, from 12 s to 107 s, with those at some indexes 50 ms late.
@@ -61,6 +61,60 @@ test "four mismatches beyond each outermost match are let off, and five aren't" 
   expect refused_at(Evidence { ..good, mismatches: early + [20.0] }) == 29.0
   expect judge(Evidence { ..good, mismatches: late + [97.0] }, limits) fails :end_differs(_, 5)
   expect refused_at(Evidence { ..good, mismatches: late + [97.0] }) == 91.0
+}
+
+const trimming = Limits { ..limits, trims_ends: true }
+const early_five: List<F64> = [11.0, 20.123, 12.0, 13.0, 14.0]
+const late_five: List<F64> = [99.0, 95.127, 100.0, 101.0, 109.0]
+
+fn with_both_ends_differing() -> Evidence {
+  Evidence { ..evidence_at([29, 40, 60, 80, 91]), mismatches: late_five + [50.0] + early_five }
+}
+
+fn trimmed_text(evidence: Evidence) -> Text {
+  judge(evidence, trimming).trimmed.map(part => "{part.start.round_to(6)} to {part.end}").join(", ")
+}
+
+test "each end that differs is trimmed, from the far side of the window nearest the matches" {
+  both = with_both_ends_differing()
+  expect trimmed_text(both) == "10 to 20.38, 94.87 to 110"
+  expect trimmed_text(Evidence { ..both, mismatches: early_five + late_five[1..] }) == "10 to 20.38"
+  expect trimmed_text(Evidence { ..both, mismatches: early_five[1..] + late_five })
+    == "94.87 to 110"
+  expect trimmed_text(Evidence { ..both, mismatches: early_five[1..] + late_five[1..] }) == ""
+}
+
+test "a stray in a trimmed part is judged as one outside the overlap is" {
+  // Its window is in the trimmed part of the first track, or of the second.
+  var evidence = with_both_ends_differing()
+  evidence.matches.push(
+    each(Match { first: 100.0, second: 40.0 }, Match { first: 50.0, second: 90.0 })
+  )
+  expect judge(evidence, trimming) succeeds
+  expect judge(evidence, limits) fails :start_differs(_, _)
+
+  stray = evidence.matches[5]
+  rival = Match { first: stray.first + 2.0, second: stray.second + 2.0 }
+  evidence.matches.push(each(rival, Match { first: 105.0, second: 99.0 }))
+  expect judge(evidence, trimming) fails :off_line(_, _)
+}
+
+test "trimming lifts no other refusal" {
+  both = with_both_ends_differing()
+  with_matches = [
+    evidence_at([29, 40, 80, 91]),
+    evidence_at([29, 40, 60, 80, 91], 101.0),
+    evidence_at([31, 40, 60, 80, 91]),
+    evidence_at([29, 40, 60, 80, 89]),
+  ].map(other => Evidence { ..both, matches: other.matches })
+  expect judge(with_matches[0], trimming) fails :too_few_windows
+  expect judge(with_matches[1], trimming) fails :too_much_drift(_)
+  expect judge(with_matches[2], trimming) fails :start_unchecked(_, _)
+  expect judge(with_matches[3], trimming) fails :end_unchecked(_, _)
+
+  // This stray is between the last match and the trimmed part.
+  matches = both.matches + [Match { first: 93.0, second: 40.0 }]
+  expect judge(Evidence { ..both, matches }, trimming) fails :off_line(_, _)
 }
 
 test "a few lone strays are left out" {
@@ -121,7 +175,10 @@ test "a match that's on the line counts as ever, though it faces silence" {
 
 test "matches that all point at one place have no line" {
   matches = List.filled_by(6, at => Match { first: F64(at), second: 3.0 })
-  expect judge(Evidence { matches, first_length: 6.0, second_length: 6.0 }, limits) fails :no_line
+  expect judge(
+    Evidence { matches, window_length: 0.5, first_length: 6.0, second_length: 6.0 },
+    limits,
+  ) fails :no_line
 }
 
 // A match for each error, which moves it by up to 0.25 ms, at even steps through the overlap.
@@ -133,7 +190,7 @@ fn evidence_for(truth: Line, length: F64, errors: [i8]) -> Evidence {
     Match { first, second: second + F64(errors[at]) / 128.0 * 0.00025 }
   })
 
-  Evidence { matches, first_length: length, second_length: length }
+  Evidence { matches, window_length: 0.5, first_length: length, second_length: length }
 }
 
 type Errors = List<i8> where 5 <= it.size <= 40
