@@ -75,7 +75,7 @@ fn check_not_an_input(out: Path, input: Path) {
 }
 
 fn save(out: Path, first: Track, second: Track, alignment: Alignment) {
-  io.save_with(out, add => retime.retime(first, second, alignment.line, add)) catch e {
+  io.save_with(out, add => retime.retime(first, second, alignment.line, alignment.trimmed, add)) catch e {
     fail Failure.write_failed("couldn't write the aligned track: {e}")
   }
 }

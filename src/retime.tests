@@ -1,8 +1,8 @@
 import ./events { Event, Recorder, speech }
 
-fn retimed(first: Track, second: Track, fitted: Line) -> Track {
+fn retimed(first: Track, second: Track, fitted: Line, trimmed: [Span] = []) -> Track {
   var bytes = List<u8>()
-  retime(first, second, fitted, piece => bytes.extend(piece))
+  retime(first, second, fitted, trimmed, piece => bytes.extend(piece))
   Track.new(bytes, pcm.Layout { ..second.layout, rate: first.layout.rate })
 }
 
@@ -39,4 +39,46 @@ test "the result has the first track's length, whatever the two rates" {
   first = Recorder { seconds: 0.05, rate: first_rate }.track(Event {})
   second = Recorder { seconds: 0.03, rate: second_rate }.track(Event {})
   expect retimed(first, second, Line { offset: 0.01, drift_ppm: 5.0 }).frames() == first.frames()
+}
+
+type Hundredths = Int where 1 <= it <= 150
+type LowRate = Int where 100 <= it <= 3000
+
+fn hiss(seconds: Int, rate: LowRate) -> List<F32> {
+  Recorder { seconds: F64(seconds), rate, noise: 0.2 }.samples(Event {})
+}
+
+test "nothing that's trimmed is written, whatever it holds, and the rest is retimed as usual" (
+  rates: (LowRate, LowRate),
+  offset: i8,
+  drift: i8,
+  cuts: (Hundredths, Hundredths),
+) {
+  layout = pcm.Layout { rate: rates.1, channels: 2, format: :f32 }
+  first = Recorder { seconds: 8.0, rate: rates.0 }.track(Event {})
+  fitted = Line { offset: F64(offset) / 131.0, drift_ppm: 50.0 * F64(drift) }
+  overlap = fitted.overlap(8.0, 8.0)
+  (from, to) = (F64(200 + cuts.0) / 100.0, F64(450 + cuts.1) / 100.0)
+  trimmed = [Span { start: overlap.start, end: from }, Span { start: to, end: overlap.end }]
+
+  // The second channel differs from the first only in what's trimmed.
+  sound = hiss(8, rates.1)
+  other = List.filled_by(sound.size, at => {
+    time = fitted.offset + F64(at) / F64(rates.1) / fitted.pace()
+    if from - 1e-9 < time < to + 1e-9 { sound[at] } else { F32(1) }
+  })
+
+  second = Track.new(pcm.encode([sound, other], :f32), layout)
+  (result, usual) = (retimed(first, second, fitted, trimmed), retimed(first, second, fitted))
+  expect result.frames() == first.frames()
+  written = result.channel(0, 0, first.frames())
+  expect result.channel(1, 0, first.frames()) == written
+
+  // The interpolation reaches this many seconds.
+  reach = 34.0 / F64(min(rates.0, rates.1))
+  for at, sample in usual.channel(0, 0, first.frames()) {
+    time = F64(at) / F64(rates.0)
+    if time <= from or time >= to { expect written[at].bits() == 0 }
+    if from + reach < time < to - reach { expect written[at] == sample }
+  }
 }
