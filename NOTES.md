@@ -48,8 +48,8 @@
   there can be enough.
 - A refusal for different sound at an end suggests `--trim-ends`. The fifths that need a match are
   those of the whole overlap, so an end that differs for more than a fifth is refused even with it.
-- A trimmed part takes in the whole of the differing window nearest the matches. The report rounds
-  that edge into the silence, by less than 0.01 s.
+- A trimmed part takes in the whole of the differing window nearest the matches. That edge is moved
+  on to a hundredth of a second, so the report gives it exactly. It's a hard cut, with no fade.
 - A refusal leaves an existing output file as it was. An accepted run replaces it.
 - A run that's interrupted while it saves leaves a hidden `.NAME.*.saving~` beside the output. The
   next save to that output removes it.

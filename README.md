@@ -31,6 +31,11 @@ It's silent where the second recorder wasn't running, and leaves out what the fi
 | `--first-listen N`, `--second-listen N` | | measure only that track's channel N, counting from 1, and not the average of its channels. All of the second's are still written |
 | `--max-drift PPM` | 200 | a larger drift, either way, is refused |
 | `--tolerance MS` | 1 | how far a match may be from the line. With a speaker at each microphone, allow 6 ms for each metre between them |
+| `--trim-ends` | | an end where the tracks differ is made silent, and isn't refused |
+
+With `--trim-ends`, the aligned track keeps its length, and is digital silence from the differing
+window nearest the matches out to that end. The report ends with a line for each such end, as in
+`trimmed: 560.21 s to 600.00 s`. An end that would pass anyway isn't trimmed.
 
 It exits with 0 if it aligned the tracks, 1 if it refused, 2 for a bad option or input, and 3 if it
 couldn't write. Two three-hour mono tracks at 48 kHz take 35 s on four cores, and 3 GB of memory.
@@ -47,11 +52,13 @@ that aren't discarded, and it's accepted only if:
 - in the overlap, the first and last matches are on it, and those off it are lone strays, at most
   one in ten;
 - outside the overlap, no two matches agree on another offset. A match that's off the line counts as
-  outside if the line says that the other track is silent there, as it is where it's padded;
+  outside if the line says that the other track is silent there, as it is where it's padded, or if
+  it's in a trimmed part;
 - no match is before all of those on it in both tracks, or after them all in both;
 - its drift is within the limit;
 - it has a match in the first fifth of the overlap, and one in the last fifth;
-- before its first match, and after its last, the tracks differ in at most four windows. Every
+- before its first match, and after its last, the tracks differ in at most four windows, or that end
+  is trimmed. Every
   window there is tried, and they differ if one is loud and the other has something else. They also
   differ if both have sound that comes and goes, down to **20 dB below their usual level**, and it
   isn't the same sound. Quiet sound in just one track doesn't count, and nor does quiet, steady hiss.

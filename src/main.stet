@@ -24,6 +24,7 @@ data Options {
   second_listen: Channels?,       // the same for SECOND, whose channels are all still written
   max_drift: Ppm = 200.0,         // refuse a drift beyond this, in parts per million
   tolerance: Milliseconds = 1.0,  // how far a window's match may be from the fitted line
+  trim_ends: Bool,                // silence an end where the tracks differ, instead of refusing
 }
   where pcm.has_channel(first_channels, first_listen), "--first-listen is above --first-channels",
     pcm.has_channel(second_channels, second_listen), "--second-listen is above --second-channels"
@@ -75,7 +76,10 @@ fn check_not_an_input(out: Path, input: Path) {
 }
 
 fn save(out: Path, first: Track, second: Track, alignment: Alignment) {
-  io.save_with(out, add => retime.retime(first, second, alignment.line, alignment.trimmed, add)) catch e {
+  io.save_with(
+    out,
+    add => retime.retime(first, second, alignment.line, alignment.trimmed, add),
+  ) catch e {
     fail Failure.write_failed("couldn't write the aligned track: {e}")
   }
 }
@@ -128,7 +132,12 @@ fn run(options: Options) {
     listen: options.second_listen,
   })
 
-  limits = Limits { max_drift_ppm: options.max_drift, tolerance: options.tolerance / 1000.0 }
+  limits = Limits {
+    max_drift_ppm: options.max_drift,
+    tolerance: options.tolerance / 1000.0,
+    trims_ends: options.trim_ends,
+  }
+
   measurement = measure.measure(first, second)
   alignment = verdict.judge(measurement.evidence, limits) catch refusal {
     fail Failure.refused(report.refused(refusal, measurement, limits, first.layout, second.layout))

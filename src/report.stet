@@ -8,6 +8,7 @@ pub fn accepted(alignment: Alignment, measurement: Measurement) -> Text {
   misses = alignment.support.map(found => alignment.line.miss(found))
   worst_miss = misses.max() else panic("an alignment has support")
   strays = measurement.evidence.matches.size - alignment.support.size
+  trimmed = alignment.trimmed.map(part => "\ntrimmed: {seconds(part.start)} to {seconds(part.end)}")
   """
     offset:  {signed(alignment.line.offset, 6)} s
     drift:   {signed(alignment.line.drift_ppm, 2)} ppm
@@ -16,6 +17,7 @@ pub fn accepted(alignment: Alignment, measurement: Measurement) -> Text {
     {windows(measurement)}
     used:    {alignment.support.size}, leaving out {strays} off the line
     """
+    + trimmed.join("")
 }
 
 pub fn refused(
@@ -64,12 +66,12 @@ fn reason(refusal: Refusal, limits: Limits) -> Text {
     :start_differs(time, count) => """
       the tracks have different sound at the start.
       The first trustworthy window is at {seconds(time)}, and {count} windows before it differ.
-      A recorder may have been paused. If not, cut that part from one of the tracks.
+      A recorder may have been paused. To silence that part and align the rest, give --trim-ends.
       """
     :end_differs(time, count) => """
       the tracks have different sound at the end.
       The last trustworthy window is at {seconds(time)}, and {count} windows after it differ.
-      A recorder may have been paused. If not, cut that part from one of the tracks.
+      A recorder may have been paused. To silence that part and align the rest, give --trim-ends.
       """
   }
 }
