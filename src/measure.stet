@@ -107,7 +107,7 @@ fn fine_survey(surveyor: Surveyor, overlap: Span, rough: Line) -> List<Window> {
 
 // What's found by laying the tracks together.
 type Findings {
-  windows: List<Window>,  // the survey's that are kept, and up to one more at each end
+  windows: List<Window>,  // the survey's that are kept, and those that are added at the ends
   mismatches: List<Match> = [],
   facing_silence: List<Match> = [],
 }
@@ -125,9 +125,9 @@ fn lay_together(surveyor: Surveyor, windows: [Window], shorter: Track, longer: T
   early = compare.along(surveyor, Span { start: overlap.start, end: earliest }, fitted, usual)
   late = compare.along(surveyor, Span { start: latest, end: overlap.end }, fitted, usual)
   var kept = windows.filter(window => not is_drawn_to_an_edge(surveyor, window, fitted))
-  kept += [early, late.reversed()].filter_map(inward => {
-    outermost_match(surveyor, inward, windows, fitted.pace())
-  })
+  for inward in [early, late.reversed()] {
+    kept += matches_at_an_end(surveyor, inward, windows, fitted)
+  }
 
   for outward in [-1.0, 1.0] {
     reach_padded_fifth(surveyor, edit kept, fitted, overlap, outward)
@@ -154,6 +154,30 @@ fn is_drawn_to_an_edge(surveyor: Surveyor, window: Window, fitted: Line) -> Bool
     and fitted.miss(Match { first: window.time, second: time }) > speakers_tolerance
     and faces_silence(surveyor, window, fitted)
     and compare.falls_on_silence(surveyor, window, time)
+}
+
+// An end that differs may be trimmed, and what's left has to be checked to its own end. So if the
+// search ends in that part with nothing on the line, it starts again from the part's inner edge.
+fn matches_at_an_end(
+  surveyor: Surveyor,
+  inward: [Comparison],
+  surveyed: [Window],
+  fitted: Line,
+) -> List<Window> {
+  var found = List<Window>()
+  if outermost_match(surveyor, inward, surveyed, fitted.pace()) is some(window) {
+    found.push(window)
+  }
+
+  if inward.count(window => window.likeness is :different) > verdict.max_mismatches
+      and fitted.agreeing(matches_in(found), speakers_tolerance).is_empty()
+      and inward.find_last_where(window => window.likeness is :different) is some(edge)
+      and outermost_match(surveyor, inward[edge + 1..], surveyed + found, fitted.pace())
+        is some(window) {
+    found.push(window)
+  }
+
+  found
 }
 
 // If the sound stops well before the overlap does, the survey's last match can be a whole section

@@ -350,3 +350,34 @@ test "a recorder that lost 20 ms just before a long silence is refused" {
   second = Track.new(pcm.encode([sound[..kept] + sound[kept + 10..] + silence], :s16), layout)
   expect aligned(first, second) fails :off_line(_, _)
 }
+
+test "so is one that lost them just before an end that would be trimmed" {
+  set_time_limit(120s)
+  var rng = random.new(1)
+  layout = pcm.Layout { rate: 500 }
+  sound =
+    List.filled_by(500 * 480, at => F32(rng.normal() * if at < 500 * 478 { 0.2 } else { 0.1 }))
+
+  // Each has 20 s of its own sound, and then a loop that's the same but is no evidence.
+  bar = List.filled_by(500, _ => F32(rng.normal() * 0.2))
+  endings = List.filled_by(2, _ => {
+    List.filled_by(500 * 60, at => if at < 500 * 20 {
+      F32(rng.normal() * 0.2)
+    } else {
+      bar[at % 500]
+    })
+  })
+
+  first = Track.new(pcm.encode([sound + endings[0]], :s16), layout)
+  evidence = [0, 10].map(lost => {
+    second = Track.new(
+      pcm.encode([sound[..500 * 478] + sound[500 * 478 + lost..] + endings[1]], :s16),
+      layout,
+    )
+    measure(first, second).evidence
+  })
+
+  trimming = Limits { max_drift_ppm: 200.0, tolerance: 0.001, trims_ends: true }
+  expect verdict.judge(evidence[0], trimming).trimmed is [part] and part.start.is_near(480.0, 0.6)
+  expect verdict.judge(evidence[1], trimming) fails :off_line(_, _)
+}

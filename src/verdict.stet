@@ -15,7 +15,7 @@ const matches_per_stray = 10
 
 // Beyond the outermost match, this many mismatches are let off, for the bump of a hand that starts
 // or stops a recorder.
-const max_mismatches = 4
+pub const max_mismatches = 4
 
 // False matches are scattered over the whole track, so they're seldom within this many seconds of
 // one line. A rival's matches can be further from it than the tolerance, as its drift isn't fitted.
