@@ -76,6 +76,10 @@ fn check_not_an_input(out: Path, input: Path) {
 }
 
 fn save(out: Path, first: Track, second: Track, alignment: Alignment) {
+  claim before retime.retime(_, _, fitted, trimmed, _) {
+    identical(fitted, alignment.line) and identical(trimmed, alignment.trimmed)
+  }
+
   io.save_with(
     out,
     add => retime.retime(first, second, alignment.line, alignment.trimmed, add),
@@ -99,6 +103,12 @@ fn run(options: Options) {
 
   claim before save(_, reference, retimed, _) {
     any measure.measure(a, b) returned _ { identical(a, reference) and identical(b, retimed) }
+  }
+
+  // Nothing is trimmed unless the editor asked, and what's reported is what was saved.
+  claim before save(_, _, _, alignment) { options.trim_ends or alignment.trimmed.is_empty() }
+  claim before report.accepted(reported, _) {
+    any save(_, _, _, alignment) returned _ { identical(alignment, reported) }
   }
 
   // Each track is measured by the channel that was chosen for it.

@@ -54,6 +54,15 @@ pub fn retime<E>(
 
 // The samples are a track's, from frame `start` on.
 fn silenced(take samples: List<F32>, start: Int, rate: Rate, parts: [Span]) -> List<F32> {
+  claim result.size == (old samples).size
+  claim every at, sample in result {
+    time = F64(start + at) / F64(rate)
+    identical(
+      sample,
+      if parts.any(part => part.start <= time <= part.end) { 0.0 } else { (old samples)[at] },
+    )
+  }
+
   for part in parts {
     for at, edit sample in samples {
       if part.has(F64(start + at) / F64(rate)) { sample = 0.0 }

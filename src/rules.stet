@@ -63,6 +63,31 @@ pub spec fn differing_ends(fitted: Line, evidence: Evidence, tolerance: F64) -> 
     })
 }
 
+// However the ends were trimmed, the track that's written has at most four differing windows before
+// its first match, and four after its last.
+pub spec fn leaves_no_end_differing(
+  fitted: Line,
+  evidence: Evidence,
+  tolerance: F64,
+  trimmed: [Span],
+) -> Bool {
+  on_line = support(fitted, evidence, tolerance)
+  early = evidence.mismatches.filter(time => on_line.all(found => time < found.first))
+  late = evidence.mismatches.filter(time => on_line.all(found => time > found.first))
+  (early.size <= 4 or early.all(time => is_unwritten(fitted, evidence, trimmed, time)))
+    and (late.size <= 4 or late.all(time => is_unwritten(fitted, evidence, trimmed, time)))
+}
+
+spec fn is_unwritten(fitted: Line, evidence: Evidence, trimmed: [Span], time: F64) -> Bool {
+  not (overlap_start(fitted) <= time <= overlap_end(fitted, evidence))
+    or trimmed.any(part => part.start <= time <= part.end)
+}
+
+// Windows are half a second long, or up to 2.56 s at a low rate.
+pub spec fn is_ordinary(evidence: Evidence) -> Bool {
+  0.1 <= evidence.window_length <= 10.0 and evidence.mismatches.all(time => -1e6 <= time <= 1e6)
+}
+
 // Either of the match's two moments is in one of those ends.
 pub spec fn is_in_a_differing_end(
   fitted: Line,

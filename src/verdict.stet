@@ -83,6 +83,10 @@ pub fn judge(evidence: Evidence, limits: Limits) -> Alignment {
     identical(result.trimmed, rules.differing_ends(result.line, evidence, limits.tolerance))
   }
 
+  claim if succeeds and rules.is_ordinary(evidence) {
+    rules.leaves_no_end_differing(result.line, evidence, limits.tolerance, result.trimmed)
+  }
+
   claim if succeeds {
     rules.is_uncontradicted(result.line, evidence, limits.tolerance)
   }
@@ -102,7 +106,7 @@ pub fn judge(evidence: Evidence, limits: Limits) -> Alignment {
 
   // These are found even if they won't be trimmed, so that a false match in one can't hide the real
   // reason for the refusal.
-  differing = differing_ends(support, evidence, overlap)
+  differing = differing_ends(evidence, fitted, limits.tolerance)
   if contradiction(evidence, fitted, differing, limits.tolerance) is some(stray) {
     fail Refusal.off_line(stray.first, fitted.miss(stray))
   }
@@ -256,21 +260,45 @@ fn check_beyond(support: [Match], mismatches: [F64]) {
 
 // Each end that `check_beyond` would refuse, from the differing window that's nearest the matches.
 // That edge is moved inward to a hundredth of a second, so that the report gives it exactly.
-fn differing_ends(support: [Match], evidence: Evidence, overlap: Span) -> List<Span> {
+fn differing_ends(evidence: Evidence, fitted: Line, tolerance: F64) -> List<Span> {
+  claim identical(result, rules.differing_ends(fitted, evidence, tolerance))
+  claim result.is_empty() == rules.ends_are_alike(fitted, evidence, tolerance)
+  claim if rules.is_ordinary(evidence) {
+    rules.leaves_no_end_differing(fitted, evidence, tolerance, result)
+  }
+
+  support = fitted.agreeing(evidence.matches, tolerance)
+  prove identical(support, rules.support(fitted, evidence, tolerance))
+  overlap = fitted.overlap(evidence.first_length, evidence.second_length)
   (early, late) =
     (before_all(support, evidence.mismatches), after_all(support, evidence.mismatches))
   half = evidence.window_length / 2.0
+  prove early.size == evidence.mismatches.count(time => support.all(found => time < found.first))
+  prove late.size == evidence.mismatches.count(time => support.all(found => time > found.first))
   var ends = List<Span>()
   if early.size > max_mismatches and early.max() is some(time) {
-    ends.push(Span { start: overlap.start, end: ((time + half) * 100.0).ceil() / 100.0 })
+    ends.push(Span { start: overlap.start, end: round_up(time + half) })
+    prove if rules.is_ordinary(evidence) {
+      -1e6 <= time <= 1e6 and early.all(other => other <= time)
+    }
+
+    prove if rules.is_ordinary(evidence) { time <= round_up(time + half) }
   }
 
   if late.size > max_mismatches and late.min() is some(time) {
-    ends.push(Span { start: ((time - half) * 100.0).floor() / 100.0, end: overlap.end })
+    ends.push(Span { start: round_down(time - half), end: overlap.end })
+    prove if rules.is_ordinary(evidence) {
+      -1e6 <= time <= 1e6 and late.all(other => other >= time)
+    }
+
+    prove if rules.is_ordinary(evidence) { time >= round_down(time - half) }
   }
 
   ends
 }
+
+fn round_up(time: F64) -> F64 { (time * 100.0).ceil() / 100.0 }
+fn round_down(time: F64) -> F64 { (time * 100.0).floor() / 100.0 }
 
 fn before_all(support: [Match], times: [F64]) -> List<F64> {
   times.filter(time => support.all(found => time < found.first))
