@@ -4,6 +4,11 @@
 - **Should quiet talk count when steady sound covers it?** The limit is 20 dB below the usual level,
   but talk that's no louder than the hiss or the buzz over it is seldom told from them, so a pause
   there can be missed. Counting it would refuse good takes that end in hiss.
+- **Should `--trim-ends` let off every false match near a trimmed part?** As the ticket has it, one
+  that's beyond all the others in both tracks is still refused, and so is one from the window that
+  holds the pause, just short of the trimmed part. That was 2 of 60 generated takes.
+- **Should a trimmed part reach back to the last match?** It begins at the nearest differing window,
+  so the wrong sound is kept from the pause up to there. README.md says how much that can be.
 
 ## Rules that must always hold
 1. Silence in either track, or a sound that matches in several places as a steady tone does, is
@@ -29,9 +34,9 @@
   offset, and so does the delay of an echo that's much louder than the direct sound. With a raised
   `--tolerance`, a change of speaker can tilt the line within it, which shows as drift.
 - Lost samples are never mended. They're refused if they put a match off the line. The matches reach
-  to about a second from where the tracks stop having the same sound, unless a loop comes after it.
-  Beyond them, a gap or a pause is only seen if it's over 50 ms, and leaves five windows that
-  differ. That takes longer at rates below 1 kHz. So the report says which times were checked.
+  to about a second from where the tracks stop having the same sound, unless an untrimmed loop comes
+  after it. Beyond them, a gap or a pause is only seen if it's over 50 ms, and leaves five windows
+  that differ. That takes longer at rates below 1 kHz. So the report says which times were checked.
 - A window is loud if it has half of its track's usual power, or a tenth in sound that isn't steady.
   Only the band that's compared counts. So a long stretch of hiss at either end is refused if it's
   as loud as the speech, and a rumble or a hum below 80 Hz isn't. Where either track is silent, the
@@ -44,6 +49,7 @@
 - Sound that only one track has can match by chance. If that's the first or last match, it's refused
   as off the line, unless most of its window's sound falls where the other track is silent or not
   running. If the match itself is then mostly on silence too, its window is left out of the report.
+  In an end that differs, the refusal is for that difference.
 - Padding may take up nearly all of the first or last fifth. A twentieth of a second of shared sound
   there can be enough.
 - A refusal for different sound at an end suggests `--trim-ends`. The fifths that need a match are

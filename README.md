@@ -58,11 +58,12 @@ that aren't discarded, and it's accepted only if:
 - its drift is within the limit;
 - it has a match in the first fifth of the overlap, and one in the last fifth;
 - before its first match, and after its last, the tracks differ in at most four windows, or that end
-  is trimmed. Every
-  window there is tried, and they differ if one is loud and the other has something else. They also
-  differ if both have sound that comes and goes, down to **20 dB below their usual level**, and it
-  isn't the same sound. Quiet sound in just one track doesn't count, and nor does quiet, steady hiss.
-  A tone or a buzz that both have doesn't make the rest the same.
+  is trimmed.
+
+Every window beyond those matches is tried. The tracks differ there if one is loud and the other has
+something else. They also differ if both have sound that comes and goes, down to **20 dB below their
+usual level**, and it isn't the same sound. Quiet sound in just one track doesn't count, and nor does
+steady hiss that isn't loud. A tone or a buzz that both have doesn't make the rest the same.
 
 ## What's proved, and what's tested
 Proved:
@@ -73,7 +74,14 @@ Proved:
   is, and which of its two times is which track's, are only tested.
 - An accepted line meets every condition in the list above. The claims are in the terms of
   src/rules.stet, which shares no code with what it checks, so they cover working out the overlap
-  and a match's distance from the line. Finding the windows where the tracks differ is only tested.
+  and a match's distance from the line. Finding the windows where the tracks differ, and those that
+  face silence, is only tested.
+- Nothing is trimmed without `--trim-ends`. With it, just the ends with over four differing windows
+  are, from the window nearest the matches. The report and the retiming are given the same parts, and
+  the step that silences them zeroes exactly the samples at those times. That every piece of the
+  track goes through that step, and how the report prints the times, are only tested.
+- Each track is measured with the channel that was chosen for it, and its mono sound is then that
+  channel's samples alone. That the measuring reads nothing but the mono sound is only tested.
 - If the fitted line meets them all, it's accepted, provided that no two matches are at exactly the
   same moment of the first track. That the fit finds the right line, or any, is only tested.
 - A track is saved only for an accepted alignment of the two tracks that were measured, within
@@ -93,6 +101,9 @@ Only tested, on synthetic recordings of up to an hour with a known offset and dr
   20 dB quieter, and a gap of under 50 ms a few seconds before a long silence at the end.
 - Silence, hiss, a shared tone or one track's hum at the ends isn't taken for a pause, and a track
   that's padded with zeros is aligned.
+- A trimmed part is digital silence, and none of its sound reaches the rest. A gap just before it is
+  still refused.
+- A chosen channel gets the verdict and the report that it would alone, and all channels are written.
 - A link to a recording is never the output, and a crash or a failing disk never leaves part of a
   track at `--out`.
 
@@ -101,6 +112,9 @@ Known to be missed, so that a track is saved with a part that's out of step:
 - a pause beyond the outermost matches, where a track is silent, or both are quiet and one has no
   sound that comes and goes within 20 dB of its usual level and above its hiss or buzz. The report's
   `checked` line says how far the matches reach;
+- with `--trim-ends`, what lies between a pause and the first window that's seen to differ. That's
+  under a second of loud talk, a few seconds of talk near the 20 dB limit, and all of a stretch that
+  the line above covers;
 - samples that are lost in the middle, and made up again before a second window sees it: up to about
   40 s later, in an hour;
 - a small gap in a long stretch with no shared sound, if there's only a little of that at each end.
