@@ -1,14 +1,9 @@
 # Notes
 
 ## Open questions
-- **Should quiet talk count when steady sound covers it?** The limit is 20 dB below the usual level,
-  but talk that's no louder than the hiss or the buzz over it is seldom told from them, so a pause
-  there can be missed. Counting it would refuse good takes that end in hiss.
-- **Should `--trim-ends` let off every false match near a trimmed part?** As the ticket has it, one
-  that's beyond all the others in both tracks is still refused, and so is one from the window that
-  holds the pause, just short of the trimmed part. That was 2 of 60 generated takes.
-- **Should a trimmed part reach back to the last match?** It begins at the nearest differing window,
-  so the wrong sound is kept from the pause up to there. README.md says how much that can be.
+- **Should fewer voices win even where more fit far more closely?** The ticket asks for as few as
+  fit. But a wrong drift can fold three small gaps, or one speaker and two remarks, into two voices
+  that span everything, which would break rules 9 to 11. So there the closer fit is taken.
 
 ## Rules that must always hold
 1. Silence in either track, or a sound that matches in several places as a steady tone does, is
@@ -20,6 +15,9 @@
 6. My recordings are never overwritten, and I never get half an aligned track.
 7. No sound is ever written from a part that the report calls trimmed.
 8. Silence in the channel that I chose is never evidence, whatever the other channels hold.
+9. With `--spacing`, a step in timing that no voice spans is always refused or trimmed.
+10. The followed voice is in step at the end as well as the start.
+11. Dividing matches into voices never hides a drift beyond my limit.
 
 ## Other rules
 - A drift of up to about 9,000 ppm can be measured, whatever `--max-drift` is. Beyond that, as with
@@ -33,6 +31,15 @@
 - The line follows the strongest sound. So a speaker's distance from the microphones goes into the
   offset, and so does the delay of an echo that's much louder than the direct sound. With a raised
   `--tolerance`, a change of speaker can tilt the line within it, which shows as drift.
+- Without `--spacing`, a refusal for a match up to 48 ms off the line suggests it. With it, every
+  refusal for a stray names it, and gives the distance from the nearest voice's line.
+- A voice's offset is the mean of its matches', moved only as far as it takes to have them all within
+  the tolerance. It's never moved to fit the span. If the offsets span too much, the voices that hold
+  the most matches within the span stay, and the others' matches are strays.
+- A split is in the first or last fifth if both of its times are. Only then does its refusal suggest
+  `--trim-ends`, and only if the kept matches pass the other rules. They're fitted again by
+  themselves, and their fifths are still those of the whole overlap.
+- The matches of a trimmed voice are among those that the report leaves out as off the line.
 - Lost samples are never mended. They're refused if they put a match off the line. The matches reach
   to about a second from where the tracks stop having the same sound, unless an untrimmed loop comes
   after it. Beyond them, a gap or a pause is only seen if it's over 50 ms, and leaves five windows
@@ -43,19 +50,22 @@
   two never differ.
 - Quieter sound that both tracks have counts in a window down to 23 dB below the usual power, so that
   talk 20 dB down is caught. Tones that beat can count as coming and going. It's taken for the same
-  sound if its pitches change alike, even if hiss and echo keep it from matching.
+  sound if its pitches change alike, even if hiss and echo keep it from matching. Talk that's no
+  louder than the hiss or buzz over it needn't be seen.
 - Where a window's match is ambiguous, as under a buzz, the tracks differ if their loud sound
   doesn't come and go at the same times and pitches.
 - Sound that only one track has can match by chance. If that's the first or last match, it's refused
   as off the line, unless most of its window's sound falls where the other track is silent or not
   running. If the match itself is then mostly on silence too, its window is left out of the report.
-  In an end that differs, the refusal is for that difference.
+  In an end that differs, the refusal is for that difference. Even with `--trim-ends`, a false match
+  is refused if it's beyond all the others in both tracks, or just short of the trimmed part.
 - Padding may take up nearly all of the first or last fifth. A twentieth of a second of shared sound
   there can be enough.
 - A refusal for different sound at an end suggests `--trim-ends`. The fifths that need a match are
   those of the whole overlap, so an end that differs for more than a fifth is refused even with it.
-- A trimmed part takes in the whole of the differing window nearest the matches. That edge is moved
-  on to a hundredth of a second, so the report gives it exactly. It's a hard cut, with no fade.
+- A trimmed part takes in the whole of the differing window nearest the matches, and doesn't reach
+  back to the last match. At a split it ends at the nearest kept match's window. That edge is moved
+  inward to a hundredth of a second, so the report gives it exactly. It's a hard cut, with no fade.
 - A refusal leaves an existing output file as it was. An accepted run replaces it.
 - A run that's interrupted while it saves leaves a hidden `.NAME.*.saving~` beside the output. The
   next save to that output removes it.
