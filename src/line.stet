@@ -2,7 +2,7 @@
 import ./survey { Span }
 
 // Windows couldn't match at this drift, so a steeper line only joins unrelated matches.
-const steepest_ppm = 100_000.0
+pub const steepest_ppm = 100_000.0
 
 // One moment of the event, in seconds by each track's clock.
 pub data Match { first: F64, second: F64 }
@@ -74,6 +74,9 @@ fn least_squares(matches: [Match]) -> Line? {
   pace = matches.sum(found => (found.first - mean_first) * (found.second - mean_second)) / spread
 
   drift_ppm = (pace - 1.0) * 1e6
-  is_plausible = drift_ppm.abs() <= steepest_ppm  // It's false if there's no spread, too.
-  if is_plausible { Line { offset: mean_first - mean_second / pace, drift_ppm } } else { none }
+  if not is_plausible(drift_ppm) { return none }
+  Line { offset: mean_first - mean_second / pace, drift_ppm }
 }
+
+// It's false for the drift of matches that are all at one moment, too.
+pub fn is_plausible(drift_ppm: F64) -> Bool { drift_ppm.abs() <= steepest_ppm }
