@@ -5,7 +5,7 @@ import ./verdict { Alignment, Limits, Refusal }
 
 pub fn accepted(alignment: Alignment, measurement: Measurement) -> Text {
   times = alignment.support.map(found => found.first).sorted()
-  misses = alignment.support.map(found => alignment.line.miss(found))
+  misses = alignment.support.map(found => alignment.voices.miss(found))
   worst_miss = misses.max() else panic("an alignment has support")
   strays = measurement.evidence.matches.size - alignment.support.size
   trimmed = alignment.trimmed.map(part => "\ntrimmed: {seconds(part.start)} to {seconds(part.end)}")

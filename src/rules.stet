@@ -3,10 +3,16 @@
 import ./line { Line, Match }
 import ./survey { Span }
 import ./verdict { Evidence, Limits }
+import ./voices { Voices }
 
 // The match is within the tolerance of where the line puts that moment in the second track.
-pub spec fn is_on(fitted: Line, found: Match, tolerance: F64) -> Bool {
+pub spec fn is_on_line(fitted: Line, found: Match, tolerance: F64) -> Bool {
   (found.second - (found.first - fitted.offset) * (1.0 + fitted.drift_ppm / 1e6)).abs() <= tolerance
+}
+
+// It's on one of the voices' lines. Without --spacing there's just one.
+pub spec fn is_on(voiced: Voices, found: Match) -> Bool {
+  voiced.kept.any(voice => is_on_line(voice.line, found, voiced.tolerance))
 }
 
 // The overlap runs from when the later recorder starts until either one stops.
@@ -19,17 +25,13 @@ pub spec fn overlap_end(fitted: Line, evidence: Evidence) -> F64 {
   )
 }
 
-pub spec fn support(fitted: Line, evidence: Evidence, tolerance: F64) -> [Match] {
-  evidence.matches.filter(found => is_on(fitted, found, tolerance))
+pub spec fn support(evidence: Evidence, voiced: Voices) -> [Match] {
+  evidence.matches.filter(found => is_on(voiced, found))
 }
 
 // The line has a match in the first fifth of the overlap, and one in the last.
-pub spec fn reaches_both_ends(fitted: Line, evidence: Evidence, tolerance: F64) -> Bool {
-  is_near_both_ends(
-    support(fitted, evidence, tolerance),
-    overlap_start(fitted),
-    overlap_end(fitted, evidence),
-  )
+pub spec fn reaches_both_ends(fitted: Line, evidence: Evidence, voiced: Voices) -> Bool {
+  is_near_both_ends(support(evidence, voiced), overlap_start(fitted), overlap_end(fitted, evidence))
 }
 
 pub spec fn is_near_both_ends(on_line: [Match], start: F64, end: F64) -> Bool {
@@ -38,16 +40,16 @@ pub spec fn is_near_both_ends(on_line: [Match], start: F64, end: F64) -> Bool {
 }
 
 // The tracks differ in at most four windows before the line's first match, and four after its last.
-pub spec fn ends_are_alike(fitted: Line, evidence: Evidence, tolerance: F64) -> Bool {
-  on_line = support(fitted, evidence, tolerance)
+pub spec fn ends_are_alike(evidence: Evidence, voiced: Voices) -> Bool {
+  on_line = support(evidence, voiced)
   evidence.mismatches.count(time => on_line.all(found => time < found.first)) <= 4
     and evidence.mismatches.count(time => on_line.all(found => time > found.first)) <= 4
 }
 
 // Each end where they differ in more, from the overlap's edge to the far side of the differing
 // window that's nearest the matches, and on to the next hundredth of a second.
-pub spec fn differing_ends(fitted: Line, evidence: Evidence, tolerance: F64) -> [Span] {
-  on_line = support(fitted, evidence, tolerance)
+pub spec fn differing_ends(fitted: Line, evidence: Evidence, voiced: Voices) -> [Span] {
+  on_line = support(evidence, voiced)
   early = evidence.mismatches.filter(time => on_line.all(found => time < found.first))
   late = evidence.mismatches.filter(time => on_line.all(found => time > found.first))
   half = evidence.window_length / 2.0
@@ -68,10 +70,10 @@ pub spec fn differing_ends(fitted: Line, evidence: Evidence, tolerance: F64) -> 
 pub spec fn leaves_no_end_differing(
   fitted: Line,
   evidence: Evidence,
-  tolerance: F64,
+  voiced: Voices,
   trimmed: [Span],
 ) -> Bool {
-  on_line = support(fitted, evidence, tolerance)
+  on_line = support(evidence, voiced)
   early = evidence.mismatches.filter(time => on_line.all(found => time < found.first))
   late = evidence.mismatches.filter(time => on_line.all(found => time > found.first))
   (early.size <= 4 or early.all(time => is_unwritten(fitted, evidence, trimmed, time)))
@@ -92,71 +94,65 @@ pub spec fn is_ordinary(evidence: Evidence) -> Bool {
 pub spec fn is_in_a_differing_end(
   fitted: Line,
   evidence: Evidence,
-  tolerance: F64,
+  voiced: Voices,
   found: Match,
 ) -> Bool {
   by_second = fitted.offset + found.second / (1.0 + fitted.drift_ppm / 1e6)
-  differing_ends(fitted, evidence, tolerance).any(part => {
+  differing_ends(fitted, evidence, voiced).any(part => {
     part.start <= found.first <= part.end or part.start <= by_second <= part.end
   })
 }
 
 // A match that's off the line counts as outside the overlap where the other track is silent, and in
 // an end where the tracks differ.
-pub spec fn is_inside(fitted: Line, evidence: Evidence, tolerance: F64, found: Match) -> Bool {
+pub spec fn is_inside(fitted: Line, evidence: Evidence, voiced: Voices, found: Match) -> Bool {
   overlap_start(fitted) <= found.first <= overlap_end(fitted, evidence)
-    and (is_on(fitted, found, tolerance)
+    and (is_on(voiced, found)
       or not (evidence.facing_silence.has(found)
-        or is_in_a_differing_end(fitted, evidence, tolerance, found)))
+        or is_in_a_differing_end(fitted, evidence, voiced, found)))
 }
 
-pub spec fn inside(fitted: Line, evidence: Evidence, tolerance: F64) -> [Match] {
-  evidence.matches.filter(found => is_inside(fitted, evidence, tolerance, found))
+pub spec fn inside(fitted: Line, evidence: Evidence, voiced: Voices) -> [Match] {
+  evidence.matches.filter(found => is_inside(fitted, evidence, voiced, found))
 }
 
 // At most one match in ten is off the line.
-pub spec fn strays_are_few(fitted: Line, matches: [Match], tolerance: F64) -> Bool {
-  10 * matches.count(found => not is_on(fitted, found, tolerance)) <= matches.size
+pub spec fn strays_are_few(matches: [Match], voiced: Voices) -> Bool {
+  10 * matches.count(found => not is_on(voiced, found)) <= matches.size
 }
 
 // Every match that's off the line has one on it before it, and one after it. So the track didn't
 // jump away from the line for good, as it does if it has lost samples.
-pub spec fn strays_are_enclosed(fitted: Line, matches: [Match], tolerance: F64) -> Bool {
+pub spec fn strays_are_enclosed(matches: [Match], voiced: Voices) -> Bool {
   every stray in matches {
-    if not is_on(fitted, stray, tolerance) {
-      (any found in matches {
-        is_on(fitted, found, tolerance) and found.first <= stray.first
-      })
-        and (any found in matches {
-          is_on(fitted, found, tolerance) and found.first >= stray.first
-        })
+    if not is_on(voiced, stray) {
+      (any found in matches { is_on(voiced, found) and found.first <= stray.first })
+        and (any found in matches { is_on(voiced, found) and found.first >= stray.first })
     }
   }
 }
 
 // Any two matches that are off the line have one on it between them.
-pub spec fn strays_are_apart(fitted: Line, matches: [Match], tolerance: F64) -> Bool {
+pub spec fn strays_are_apart(matches: [Match], voiced: Voices) -> Bool {
   every a in matches {
     every b in matches {
-      if a.first < b.first and not is_on(fitted, a, tolerance) and not is_on(fitted, b, tolerance) {
-        any found in matches {
-          is_on(fitted, found, tolerance) and a.first <= found.first <= b.first
-        }
+      if a.first < b.first and not is_on(voiced, a) and not is_on(voiced, b) {
+        any found in matches { is_on(voiced, found) and a.first <= found.first <= b.first }
       }
     }
   }
 }
 
-pub spec fn outside(fitted: Line, evidence: Evidence, tolerance: F64) -> [Match] {
-  evidence.matches.filter(found => not is_inside(fitted, evidence, tolerance, found))
+pub spec fn outside(fitted: Line, evidence: Evidence, voiced: Voices) -> [Match] {
+  evidence.matches.filter(found => not is_inside(fitted, evidence, voiced, found))
 }
 
 // No two matches that are off the line agree on another offset, to 20 ms or the tolerance.
-pub spec fn has_no_rival(fitted: Line, matches: [Match], tolerance: F64) -> Bool {
+pub spec fn has_no_rival(fitted: Line, matches: [Match], voiced: Voices) -> Bool {
   every a in matches {
     every b in matches {
-      if a.first < b.first and not is_on(fitted, a, tolerance) and not is_on(fitted, b, tolerance) {
-        not is_on(through(a, fitted.drift_ppm), b, max(tolerance, 0.02))
+      if a.first < b.first and not is_on(voiced, a) and not is_on(voiced, b) {
+        not is_on_line(through(a, fitted.drift_ppm), b, max(voiced.tolerance, 0.02))
       }
     }
   }
@@ -167,25 +163,25 @@ pub spec fn through(found: Match, drift_ppm: F64) -> Line {
 }
 
 // No match comes before all those on the line in both tracks, or after them all in both.
-pub spec fn spans_every_match(fitted: Line, matches: [Match], tolerance: F64) -> Bool {
-  on_line = matches.filter(found => is_on(fitted, found, tolerance))
+pub spec fn spans_every_match(matches: [Match], voiced: Voices) -> Bool {
+  on_line = matches.filter(found => is_on(voiced, found))
   every stray in matches {
     on_line.any(found => not (stray.first < found.first and stray.second < found.second))
       and on_line.any(found => not (found.first < stray.first and found.second < stray.second))
   }
 }
 
-pub spec fn is_unbroken(fitted: Line, matches: [Match], tolerance: F64) -> Bool {
-  strays_are_few(fitted, matches, tolerance)
-    and strays_are_enclosed(fitted, matches, tolerance)
-    and strays_are_apart(fitted, matches, tolerance)
+pub spec fn is_unbroken(matches: [Match], voiced: Voices) -> Bool {
+  strays_are_few(matches, voiced)
+    and strays_are_enclosed(matches, voiced)
+    and strays_are_apart(matches, voiced)
 }
 
-pub spec fn is_uncontradicted(fitted: Line, evidence: Evidence, tolerance: F64) -> Bool {
+pub spec fn is_uncontradicted(fitted: Line, evidence: Evidence, voiced: Voices) -> Bool {
   opaque
-  is_unbroken(fitted, inside(fitted, evidence, tolerance), tolerance)
-    and has_no_rival(fitted, outside(fitted, evidence, tolerance), tolerance)
-    and spans_every_match(fitted, evidence.matches, tolerance)
+  is_unbroken(inside(fitted, evidence, voiced), voiced)
+    and has_no_rival(fitted, outside(fitted, evidence, voiced), voiced)
+    and spans_every_match(evidence.matches, voiced)
 }
 
 // No two matches are at the same moment of the first track. If two were, neither would be "first".
@@ -198,10 +194,15 @@ pub spec fn has_no_ties(matches: [Match]) -> Bool {
 }
 
 // All that README.md asks of a line.
-pub spec fn is_acceptable(fitted: Line, evidence: Evidence, limits: Limits) -> Bool {
-  support(fitted, evidence, limits.tolerance).size >= 5
-    and is_uncontradicted(fitted, evidence, limits.tolerance)
+pub spec fn is_acceptable(
+  fitted: Line,
+  evidence: Evidence,
+  voiced: Voices,
+  limits: Limits,
+) -> Bool {
+  support(evidence, voiced).size >= 5
+    and is_uncontradicted(fitted, evidence, voiced)
     and -limits.max_drift_ppm <= fitted.drift_ppm <= limits.max_drift_ppm
-    and reaches_both_ends(fitted, evidence, limits.tolerance)
-    and (limits.trims_ends or ends_are_alike(fitted, evidence, limits.tolerance))
+    and reaches_both_ends(fitted, evidence, voiced)
+    and (limits.trims_ends or ends_are_alike(evidence, voiced))
 }

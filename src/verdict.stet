@@ -2,6 +2,7 @@
 import ./line { Line, Match }
 import ./rules
 import ./survey { Span }
+import ./voices { Voices }
 
 part proofs/strays
 
@@ -49,9 +50,10 @@ pub type Refusal =
 
 // Only this module can make one, and saving a track takes one.
 pub type Alignment {
-  pub readonly line: Line,
+  pub readonly line: Line,  // the followed voice's
+  pub readonly voices: Voices,
   pub readonly overlap: Span,
-  pub readonly support: List<Match>,  // the matches that are on the line
+  pub readonly support: List<Match>,  // the matches that are on the voices' lines
   pub readonly trimmed: List<Span>,   // the ends that are to be silent, earliest first
 }
 
@@ -61,9 +63,15 @@ pub fn judge(evidence: Evidence, limits: Limits) -> Alignment {
     -limits.max_drift_ppm <= result.line.drift_ppm <= limits.max_drift_ppm
   }
 
+  claim if succeeds {
+    identical(result.voices.tolerance, limits.tolerance)
+      and result.voices.kept is [only]
+      and identical(only.line, result.line)
+  }
+
   claim if succeeds { result.support.size >= 5 }
   claim if succeeds {
-    identical(result.support, rules.support(result.line, evidence, limits.tolerance))
+    identical(result.support, rules.support(evidence, result.voices))
   }
 
   claim if succeeds {
@@ -72,43 +80,49 @@ pub fn judge(evidence: Evidence, limits: Limits) -> Alignment {
   }
 
   claim if succeeds {
-    rules.reaches_both_ends(result.line, evidence, limits.tolerance)
+    rules.reaches_both_ends(result.line, evidence, result.voices)
   }
 
   claim if succeeds and not limits.trims_ends {
-    rules.ends_are_alike(result.line, evidence, limits.tolerance) and result.trimmed.is_empty()
+    rules.ends_are_alike(evidence, result.voices) and result.trimmed.is_empty()
   }
 
   claim if succeeds {
-    identical(result.trimmed, rules.differing_ends(result.line, evidence, limits.tolerance))
+    identical(result.trimmed, rules.differing_ends(result.line, evidence, result.voices))
   }
 
   claim if succeeds and rules.is_ordinary(evidence) {
-    rules.leaves_no_end_differing(result.line, evidence, limits.tolerance, result.trimmed)
+    rules.leaves_no_end_differing(result.line, evidence, result.voices, result.trimmed)
   }
 
   claim if succeeds {
-    rules.is_uncontradicted(result.line, evidence, limits.tolerance)
+    rules.is_uncontradicted(result.line, evidence, result.voices)
   }
 
   // It refuses for no other reason: the fitted line is accepted if it meets all those rules.
   claim if line.fit(evidence.matches, limits.tolerance) is some(best)
       and rules.has_no_ties(evidence.matches)
-      and rules.is_acceptable(best, evidence, limits) {
+      and rules.is_acceptable(
+        best,
+        evidence,
+        Voices.single(best, evidence.matches, limits.tolerance),
+        limits,
+      ) {
     succeeds and identical(result.line, best)
   }
 
   if evidence.matches.size < min_windows { fail Refusal.too_few_windows }
   fitted = line.fit(evidence.matches, limits.tolerance) else fail Refusal.no_line
+  voiced = Voices.single(fitted, evidence.matches, limits.tolerance)
   overlap = fitted.overlap(evidence.first_length, evidence.second_length)
-  support = fitted.agreeing(evidence.matches, limits.tolerance)
-  prove identical(support, rules.support(fitted, evidence, limits.tolerance))
+  support = voiced.agreeing(evidence.matches)
+  prove identical(support, rules.support(evidence, voiced))
 
   // These are found even if they won't be trimmed, so that a false match in one can't hide the real
   // reason for the refusal.
-  differing = differing_ends(evidence, fitted, limits.tolerance)
-  if contradiction(evidence, fitted, differing, limits.tolerance) is some(stray) {
-    fail Refusal.off_line(stray.first, fitted.miss(stray))
+  differing = differing_ends(evidence, fitted, voiced)
+  if contradiction(evidence, fitted, differing, voiced) is some(stray) {
+    fail Refusal.off_line(stray.first, voiced.miss(stray))
   }
 
   if support.size < min_windows { fail Refusal.too_few_windows }
@@ -118,27 +132,26 @@ pub fn judge(evidence: Evidence, limits: Limits) -> Alignment {
 
   check_ends(support, overlap)
   if not limits.trims_ends { check_beyond(support, evidence.mismatches) }
-  Alignment { line: fitted, overlap, support, trimmed: differing }
+  Alignment { line: fitted, voices: voiced, overlap, support, trimmed: differing }
 }
 
 // Returns a match that shows the line to be wrong.
-fn contradiction(evidence: Evidence, fitted: Line, differing: [Span], tolerance: F64) -> Match? {
-  proved require identical(differing, rules.differing_ends(fitted, evidence, tolerance))
-  claim if result is none { rules.is_uncontradicted(fitted, evidence, tolerance) }
+fn contradiction(evidence: Evidence, fitted: Line, differing: [Span], voiced: Voices) -> Match? {
+  proved require identical(differing, rules.differing_ends(fitted, evidence, voiced))
+  claim if result is none { rules.is_uncontradicted(fitted, evidence, voiced) }
   claim if rules.has_no_ties(evidence.matches)
-      and rules.is_uncontradicted(fitted, evidence, tolerance) {
+      and rules.is_uncontradicted(fitted, evidence, voiced) {
     result is none
   }
 
-  inside =
-    evidence.matches.filter(found => is_inside(found, evidence, fitted, differing, tolerance))
+  inside = evidence.matches.filter(found => is_inside(found, evidence, fitted, differing, voiced))
   outside =
-    evidence.matches.filter(found => not is_inside(found, evidence, fitted, differing, tolerance))
-  prove identical(inside, rules.inside(fitted, evidence, tolerance))
-  prove identical(outside, rules.outside(fitted, evidence, tolerance))
-  break_in_line(inside, fitted, tolerance)
-    else rival_alignment(outside, fitted, tolerance)
-    else beyond_a_gap(evidence.matches, fitted, tolerance)
+    evidence.matches.filter(found => not is_inside(found, evidence, fitted, differing, voiced))
+  prove identical(inside, rules.inside(fitted, evidence, voiced))
+  prove identical(outside, rules.outside(fitted, evidence, voiced))
+  break_in_line(inside, voiced)
+    else rival_alignment(outside, fitted, voiced)
+    else beyond_a_gap(evidence.matches, voiced)
 }
 
 // A stray counts as outside the overlap wherever else its window had no true match to find. The
@@ -148,31 +161,29 @@ fn is_inside(
   evidence: Evidence,
   fitted: Line,
   differing: [Span],
-  tolerance: F64,
+  voiced: Voices,
 ) -> Bool {
   overlap = fitted.overlap(evidence.first_length, evidence.second_length)
   has_no_true_match = evidence.facing_silence.has(found)
     or differing.any(end => end.has(found.first) or end.has(fitted.first_time(found.second)))
-  overlap.has(found.first) and (fitted.miss(found) <= tolerance or not has_no_true_match)
+  overlap.has(found.first) and (voiced.has(found) or not has_no_true_match)
 }
 
 // An echo or a beep can send one window astray, so a few lone strays are let off. Two in a row mean
 // a gap in a track, and so may the first or last, which has nothing beyond it to vouch for the
 // line.
-fn break_in_line(matches: [Match], fitted: Line, tolerance: F64) -> Match? {
+fn break_in_line(matches: [Match], voiced: Voices) -> Match? {
   proved require every found in matches { not found.first.is_nan() }
-  claim if result is none { rules.is_unbroken(fitted, matches, tolerance) }
-  claim if rules.has_no_ties(matches) and rules.is_unbroken(fitted, matches, tolerance) {
-    result is none
-  }
+  claim if result is none { rules.is_unbroken(matches, voiced) }
+  claim if rules.has_no_ties(matches) and rules.is_unbroken(matches, voiced) { result is none }
 
   inside = matches.sorted_by(found => found.first)
-  is_stray = inside.map(found => not (fitted.miss(found) <= tolerance))
+  is_stray = inside.map(found => not voiced.has(found))
   are_many = is_stray.count(stray => stray) * matches_per_stray > inside.size
-  prove if rules.has_no_ties(matches) and rules.is_unbroken(fitted, matches, tolerance) {
-    strays_are_lone(fitted, inside, tolerance)
+  prove if rules.has_no_ties(matches) and rules.is_unbroken(matches, voiced) {
+    strays_are_lone(inside, voiced)
   } by {
-    strays_that_keep_the_rules_are_lone(fitted, matches, inside, tolerance)
+    strays_that_keep_the_rules_are_lone(matches, inside, voiced)
   }
 
   for at, found in inside {
@@ -186,21 +197,20 @@ fn break_in_line(matches: [Match], fitted: Line, tolerance: F64) -> Match? {
     if is_stray[at] and (are_many or is_outermost or is_stray[at + 1]) { return found }
   }
 
-  proof lone_strays_keep_the_rules(fitted, matches, inside, tolerance)
+  proof lone_strays_keep_the_rules(matches, inside, voiced)
   none
 }
 
 // Outside the overlap a window has no true match, and now and then it finds a false one. But two
 // that agree on another offset are no accident.
-fn rival_alignment(outside: [Match], fitted: Line, tolerance: F64) -> Match? {
-  claim if result is none { rules.has_no_rival(fitted, outside, tolerance) }
-  claim if rules.has_no_ties(outside) and rules.has_no_rival(fitted, outside, tolerance) {
+fn rival_alignment(outside: [Match], fitted: Line, voiced: Voices) -> Match? {
+  claim if result is none { rules.has_no_rival(fitted, outside, voiced) }
+  claim if rules.has_no_ties(outside) and rules.has_no_rival(fitted, outside, voiced) {
     result is none
   }
 
-  strays =
-    outside.filter(found => not (fitted.miss(found) <= tolerance)).sorted_by(found => found.first)
-  spec is_good = rules.has_no_ties(outside) and rules.has_no_rival(fitted, outside, tolerance)
+  strays = outside.filter(found => not voiced.has(found)).sorted_by(found => found.first)
+  spec is_good = rules.has_no_ties(outside) and rules.has_no_rival(fitted, outside, voiced)
   prove if is_good { rules.has_no_ties(strays) }
   prove if is_good {
     every j in 0..strays.size {
@@ -208,10 +218,10 @@ fn rival_alignment(outside: [Match], fitted: Line, tolerance: F64) -> Match? {
     }
   }
 
-  prove if is_good { rules.has_no_rival(fitted, strays, tolerance) }
+  prove if is_good { rules.has_no_rival(fitted, strays, voiced) }
   for at, found in strays {
     rival = Line { ..fitted, offset: found.first - found.second / fitted.pace() }
-    if strays[at + 1..].any(other => rival.miss(other) <= max(tolerance, rival_tolerance)) {
+    if strays[at + 1..].any(other => rival.miss(other) <= max(voiced.tolerance, rival_tolerance)) {
       return found
     }
   }
@@ -221,10 +231,10 @@ fn rival_alignment(outside: [Match], fitted: Line, tolerance: F64) -> Match? {
 
 // A long gap near an end can leave just one match beyond it, which the line puts outside the
 // overlap. It comes first or last in both tracks, which a false match seldom does.
-fn beyond_a_gap(matches: [Match], fitted: Line, tolerance: F64) -> Match? {
-  claim (result is none) == rules.spans_every_match(fitted, matches, tolerance)
+fn beyond_a_gap(matches: [Match], voiced: Voices) -> Match? {
+  claim (result is none) == rules.spans_every_match(matches, voiced)
 
-  support = fitted.agreeing(matches, tolerance)
+  support = voiced.agreeing(matches)
   matches.first_where(stray => {
     support.all(found => is_before(stray, found)) or support.all(found => is_before(found, stray))
   })
@@ -260,15 +270,15 @@ fn check_beyond(support: [Match], mismatches: [F64]) {
 
 // Each end that `check_beyond` would refuse, from the differing window that's nearest the matches.
 // That edge is moved inward to a hundredth of a second, so that the report gives it exactly.
-fn differing_ends(evidence: Evidence, fitted: Line, tolerance: F64) -> List<Span> {
-  claim identical(result, rules.differing_ends(fitted, evidence, tolerance))
-  claim result.is_empty() == rules.ends_are_alike(fitted, evidence, tolerance)
+fn differing_ends(evidence: Evidence, fitted: Line, voiced: Voices) -> List<Span> {
+  claim identical(result, rules.differing_ends(fitted, evidence, voiced))
+  claim result.is_empty() == rules.ends_are_alike(evidence, voiced)
   claim if rules.is_ordinary(evidence) {
-    rules.leaves_no_end_differing(fitted, evidence, tolerance, result)
+    rules.leaves_no_end_differing(fitted, evidence, voiced, result)
   }
 
-  support = fitted.agreeing(evidence.matches, tolerance)
-  prove identical(support, rules.support(fitted, evidence, tolerance))
+  support = voiced.agreeing(evidence.matches)
+  prove identical(support, rules.support(evidence, voiced))
   overlap = fitted.overlap(evidence.first_length, evidence.second_length)
   (early, late) =
     (before_all(support, evidence.mismatches), after_all(support, evidence.mismatches))
