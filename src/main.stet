@@ -25,12 +25,14 @@ data Options {
   max_drift: Ppm = 200.0,         // refuse a drift beyond this, in parts per million
   tolerance: Milliseconds = 1.0,  // how far a window's match may be from the fitted line
   trim_ends: Bool,                // silence an end where the tracks differ, instead of refusing
+  spacing: Metres?,               // the distance between the microphones, if the speakers sit apart
 }
   where pcm.has_channel(first_channels, first_listen), "--first-listen is above --first-channels",
     pcm.has_channel(second_channels, second_listen), "--second-listen is above --second-channels"
 
 type Ppm = F64 where it >= 0.0, "can't be negative"
 type Milliseconds = F64 where it > 0.0, "has to be above 0"
+type Metres = F64 where 0.0 < it <= 8.0, "has to be above 0, and at most 8"
 
 Options is cli.Cli {
   first as "FIRST",
@@ -41,7 +43,8 @@ Options is cli.Cli {
   first_format as "--first-format",
   second_format as "--second-format",
   max_drift as "--max-drift PPM",
-  tolerance as "--tolerance MS"
+  tolerance as "--tolerance MS",
+  spacing as "--spacing METRES"
 }
 
 // Each holds the message for the editor.
@@ -107,7 +110,7 @@ fn run(options: Options) {
 
   // Nothing is trimmed unless the editor asked, and what's reported is what was saved.
   claim before save(_, _, _, alignment) { options.trim_ends or alignment.trimmed.is_empty() }
-  claim before report.accepted(reported, _) {
+  claim before report.accepted(reported, _, _) {
     any save(_, _, _, alignment) returned _ { identical(alignment, reported) }
   }
 
@@ -146,6 +149,7 @@ fn run(options: Options) {
     max_drift_ppm: options.max_drift,
     tolerance: options.tolerance / 1000.0,
     trims_ends: options.trim_ends,
+    spacing: options.spacing,
   }
 
   measurement = measure.measure(first, second)
@@ -154,7 +158,7 @@ fn run(options: Options) {
   }
 
   save(options.out.path(), first, second, alignment)
-  Console.print(report.accepted(alignment, measurement))
+  Console.print(report.accepted(alignment, measurement, limits))
 }
 
 fn main() -> u8 {

@@ -221,6 +221,7 @@ test "a gap is refused, unless it's within the tolerance" with scenarios {
       the trustworthy windows don't agree on one offset and drift.
       The one at 5.10 s is 5.000 ms off the best line, and --tolerance is 1.000 ms.
       A track may have a gap or an edit, or the sound may have moved between the microphones.
+      If the speakers sit apart, give the distance between the microphones as --spacing METRES.
       windows: 10 of 11 trustworthy (0 silent, 1 ambiguous, 0 unmatched)
       """)
     expect read_file_bytes("out") is none
@@ -433,5 +434,122 @@ test "whatever fails, the output is whole or absent" with scenarios {
   file = Recorder { seconds: 4.0, rate: 1000 }.file(talk())
   scenarios.run(main, autostart: false, files: [("a", file), ("b", file)], () => {
     check_all_or_nothing("a b --first-rate 1000 --second-rate 1000 -o out")
+  })
+}
+
+// A speaker's offset, and when each of their turns starts and ends.
+data Speaker { offset: F64, turns: List<(F64, F64)> }
+
+const asker = Speaker {
+  offset: 0.997,
+  turns: [(0.0, 4.0), (9.7, 12.2), (19.0, 21.2), (27.0, 32.0)],
+}
+
+const answerer = Speaker { offset: 1.004, turns: [(4.0, 9.7), (12.2, 19.0), (21.2, 27.0)] }
+const interview = "a b --first-rate 4000 --second-rate 4000 -o out"
+
+// Runs a scene on 31 s of talk. The second recorder starts 1 s late, and runs 100 ppm fast.
+fn with_interview(speakers: [Speaker], scene: fn()) {
+  var at_first = Event {}, at_second = Event {}, seed = 0
+  for speaker in speakers {
+    for (start, end) in speaker.turns {
+      seed += 1
+      at_first = at_first.plus(speech(seed, start, end))
+      at_second = at_second.plus(speech(seed, start, end).delayed(1.0 - speaker.offset))
+    }
+  }
+
+  a = Recorder { seconds: 31.0, rate: 4000 }.file(at_first)
+  b = Recorder { start: 1.0, seconds: 30.0, rate: 4000, drift_ppm: 100.0 }.file(at_second)
+  scenarios.run(main, autostart: false, files: [("a", a), ("b", b)], scene)
+}
+
+// Whether the saved track matches the first for the second that starts at this time.
+fn is_in_step(time: Int) -> Bool {
+  [first, out] = ["a", "out"].map(name => {
+    saved(name, Layout { rate: 4000 }).mono(4000 * time, 4000 * time + 4000)
+  }) else panic("there are two")
+
+  mismatch(first, out) < 0.05
+}
+
+test "speakers who sit apart are refused, with the advice to give --spacing" with scenarios {
+  with_interview([asker, answerer], () => {
+    result = run_command(interview)
+    expect result.exit_code == 1 and result.stderr.contains("--spacing METRES")
+  })
+}
+
+test "that advice is only for a match up to 48 ms off the line" with scenarios {
+  with_recordings(talk(), () => {
+    (lost, is_advised) = each((380, true), (388, false))
+    samples = Recorder { seconds: 6.0 }.samples(talk())
+    write_file("b", pcm.encode([samples[..36_000] + samples[36_000 + lost..]], :s16))
+    explanation = run_command(command).stderr
+    expect explanation.contains("off the best line")
+    expect explanation.contains("--spacing") == is_advised
+  })
+}
+
+test "with --spacing each voice is reported, and the busiest is in step throughout" with scenarios {
+  with_interview([asker, answerer], () => {
+    expect run_command("{interview} --spacing 1.5") == CommandResult {
+      stdout: """
+        offset:  +1.004005 s
+        drift:   +100.12 ppm
+        overlap: 1.00 s to 31.00 s
+        checked: 1.37 s to 30.62 s, within 0.031 ms
+        windows: 58 of 59 trustworthy (0 silent, 1 ambiguous, 0 unmatched)
+        used:    58, leaving out 0 off the line
+        voice 1: +0.997001 s, 23 used, 1.37 s to 30.62 s
+        voice 2: +1.004005 s, 35 used, 4.41 s to 26.59 s
+        """
+        + "\n",
+    }
+
+    expect is_in_step(5) and is_in_step(25) and not is_in_step(2)
+  })
+}
+
+test "voices are refused for their drift, or if they're too far apart for --spacing"
+    with scenarios {
+  with_interview([asker, answerer], () => {
+    drifting = run_command("{interview} --spacing 1.5 --max-drift 50")
+    expect drifting.exit_code == 1 and drifting.stderr.contains("--max-drift")
+    expect run_command("{interview} --spacing 0.5") == refusal("""
+      the trustworthy windows don't agree on one offset and drift.
+      The one at 1.37 s is 7.005 ms off the best line, and --tolerance is 1.000 ms.
+      A track may have a gap or an edit, or the sound may have moved between the microphones.
+      The voices' offsets may span 3.000 ms. If the microphones were further apart, raise --spacing.
+      windows: 58 of 59 trustworthy (0 silent, 1 ambiguous, 0 unmatched)
+      """)
+    expect read_file_bytes("out") is none
+  })
+}
+
+test "4 ms that are lost between two voices' turns aren't taken for more speakers" with scenarios {
+  with_interview([asker, answerer], () => {
+    samples = saved("b", Layout { rate: 4000 }).mono(0, 120_000)
+    write_file("b", pcm.encode([samples[..58_000] + samples[58_016..]], :s16))
+    expect run_command("{interview} --spacing 3") == refusal("""
+      the timing steps between 14.99 s and 16.00 s, and no voice is heard on both sides of that.
+      There may be a gap in a track, or one speaker may have taken over from another for good.
+      windows: 57 of 59 trustworthy (0 silent, 2 ambiguous, 0 unmatched)
+      """)
+    expect read_file_bytes("out") is none
+  })
+}
+
+test "a spacing that's out of range exits with 2, and the option is named" with scenarios {
+  with_recordings(talk(), () => {
+    for metres in ["0", "-1", "8.01", "nan", "far"] {
+      result = run_command("{command} --spacing {metres}")
+      expect result.exit_code == 2 and result.stderr.contains("--spacing")
+    }
+
+    expect read_file_bytes("out") is none
+    alone = run_command(command).stdout
+    expect run_command("{command} --spacing {each("8", "0.001")}").stdout
+      == alone + "voice 1: +0.750001 s, 9 used, 1.13 s to 5.62 s\n"
   })
 }

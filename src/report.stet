@@ -2,8 +2,12 @@
 import ./measure { Measurement }
 import ./pcm { Layout }
 import ./verdict { Alignment, Limits, Refusal }
+import ./voices { Voice, extent }
 
-pub fn accepted(alignment: Alignment, measurement: Measurement) -> Text {
+// The voices' span at the largest --spacing, in seconds.
+const widest_span = 0.048
+
+pub fn accepted(alignment: Alignment, measurement: Measurement, limits: Limits) -> Text {
   times = alignment.support.map(found => found.first).sorted()
   misses = alignment.support.map(found => alignment.voices.miss(found))
   worst_miss = misses.max() else panic("an alignment has support")
@@ -17,7 +21,20 @@ pub fn accepted(alignment: Alignment, measurement: Measurement) -> Text {
     {windows(measurement)}
     used:    {alignment.support.size}, leaving out {strays} off the line
     """
+    + (if limits.spacing is none { "" } else { voice_lines(alignment.voices.kept) })
     + trimmed.join("")
+}
+
+// Each begins with a line break.
+fn voice_lines(kept: [Voice]) -> Text {
+  var lines = ""
+  for at, voice in kept {
+    heard = extent(voice.matches)
+    lines.add("\nvoice {at + 1}: {signed(voice.line.offset, 6)} s, {voice.matches.size} used, ")
+    lines.add("{seconds(heard.start)} to {seconds(heard.end)}")
+  }
+
+  lines
 }
 
 pub fn refused(
@@ -54,6 +71,13 @@ fn reason(refusal: Refusal, limits: Limits) -> Text {
       The one at {seconds(time)} is {milliseconds(miss)} off the best line, and --tolerance is {milliseconds(limits.tolerance)}.
       A track may have a gap or an edit, or the sound may have moved between the microphones.
       """
+      + spacing_advice(miss, limits)
+    :split(between) => """
+      the timing steps between {seconds(between.start)} and {seconds(between.end)}, and no voice is heard on both sides of that.
+      There may be a gap in a track, or one speaker may have taken over from another for good.
+      """
+    :cannot_follow(kept) =>
+      "the voice to follow needs at least {verdict.min_windows} matches." + voice_lines(kept)
     :too_much_drift(drift_ppm) => "the drift is {signed(drift_ppm, 2)} ppm, which exceeds the limit of {limits.max_drift_ppm} ppm (--max-drift)."
     :start_unchecked(overlap, time) => """
       nothing shows that the alignment holds at the start.
@@ -73,6 +97,17 @@ fn reason(refusal: Refusal, limits: Limits) -> Text {
       The last trustworthy window is at {seconds(time)}, and {count} windows after it differ.
       A recorder may have been paused. To silence that part and align the rest, give --trim-ends.
       """
+  }
+}
+
+// A line on a match that's this many seconds off, or nothing if no speaker could explain that.
+fn spacing_advice(miss: F64, limits: Limits) -> Text {
+  if limits.bounds() is some(bounds) {
+    "\nThe voices' offsets may span {milliseconds(bounds.span)}. If the microphones were further apart, raise --spacing."
+  } else if miss <= widest_span {
+    "\nIf the speakers sit apart, give the distance between the microphones as --spacing METRES."
+  } else {
+    ""
   }
 }
 

@@ -1,8 +1,9 @@
 // Decides whether the evidence is good enough to align by.
 import ./line { Line, Match }
+import ./parallels { Bounds }
 import ./rules
 import ./survey { Span }
-import ./voices { Voices }
+import ./voices { Voice, Voices, extent }
 
 part proofs/strays
 
@@ -22,10 +23,19 @@ pub const max_mismatches = 4
 // one line. A rival's matches can be further from it than the tolerance, as its drift isn't fitted.
 const rival_tolerance = 0.02
 
+// Sound takes nearly 3 ms to cross a metre, and it may reach either microphone first.
+const seconds_per_metre = 0.006
+
 pub data Limits {
   max_drift_ppm: F64,
   tolerance: F64,            // how many seconds a match may be from the line
   trims_ends: Bool = false,  // whether an end where the tracks differ is trimmed, and not refused
+  spacing: F64? = none,      // the metres between the microphones, if there may be several voices
+}
+
+// What the voices have to keep within, if there may be several.
+pub fn Limits.bounds(self) -> Bounds? {
+  @spacing.map(metres => Bounds { tolerance: @tolerance, span: seconds_per_metre * metres })
 }
 
 pub data Evidence {
@@ -42,6 +52,8 @@ pub type Refusal =
   | too_few_windows
   | no_line
   | off_line(time: F64, miss: F64)
+  | split(between: Span)
+  | cannot_follow(voices: List<Voice>)
   | too_much_drift(drift_ppm: F64)
   | start_unchecked(overlap: Span, time: F64)
   | end_unchecked(overlap: Span, time: F64)
@@ -63,10 +75,10 @@ pub fn judge(evidence: Evidence, limits: Limits) -> Alignment {
     -limits.max_drift_ppm <= result.line.drift_ppm <= limits.max_drift_ppm
   }
 
-  claim if succeeds {
-    identical(result.voices.tolerance, limits.tolerance)
-      and result.voices.kept is [only]
-      and identical(only.line, result.line)
+  claim if succeeds { identical(result.voices.tolerance, limits.tolerance) }
+
+  claim if succeeds and limits.spacing is none {
+    result.voices.kept is [only] and identical(only.line, result.line)
   }
 
   claim if succeeds { result.support.size >= 5 }
@@ -100,7 +112,8 @@ pub fn judge(evidence: Evidence, limits: Limits) -> Alignment {
   }
 
   // It refuses for no other reason: the fitted line is accepted if it meets all those rules.
-  claim if line.fit(evidence.matches, limits.tolerance) is some(best)
+  claim if limits.spacing is none
+      and line.fit(evidence.matches, limits.tolerance) is some(best)
       and rules.has_no_ties(evidence.matches)
       and rules.is_acceptable(
         best,
@@ -112,8 +125,9 @@ pub fn judge(evidence: Evidence, limits: Limits) -> Alignment {
   }
 
   if evidence.matches.size < min_windows { fail Refusal.too_few_windows }
-  fitted = line.fit(evidence.matches, limits.tolerance) else fail Refusal.no_line
-  voiced = Voices.single(fitted, evidence.matches, limits.tolerance)
+  voiced = voices_in(evidence, limits) else fail Refusal.no_line
+  followed = voiced.busiest()
+  fitted = followed.line
   overlap = fitted.overlap(evidence.first_length, evidence.second_length)
   support = voiced.agreeing(evidence.matches)
   prove identical(support, rules.support(evidence, voiced))
@@ -126,13 +140,21 @@ pub fn judge(evidence: Evidence, limits: Limits) -> Alignment {
   }
 
   if support.size < min_windows { fail Refusal.too_few_windows }
+  if voiced.splits().first() is some(between) { fail Refusal.split(between) }
   if not (-limits.max_drift_ppm <= fitted.drift_ppm <= limits.max_drift_ppm) {
     fail Refusal.too_much_drift(fitted.drift_ppm)
   }
 
   check_ends(support, overlap)
   if not limits.trims_ends { check_beyond(support, evidence.mismatches) }
+  if followed.matches.size < min_windows { fail Refusal.cannot_follow(voiced.kept) }
   Alignment { line: fitted, voices: voiced, overlap, support, trimmed: differing }
+}
+
+fn voices_in(evidence: Evidence, limits: Limits) -> Voices? {
+  if limits.bounds() is some(bounds) { return Voices.find(evidence.matches, bounds) }
+  fitted = try line.fit(evidence.matches, limits.tolerance)
+  Voices.single(fitted, evidence.matches, limits.tolerance)
 }
 
 // Returns a match that shows the line to be wrong.
@@ -316,13 +338,4 @@ fn before_all(support: [Match], times: [F64]) -> List<F64> {
 
 fn after_all(support: [Match], times: [F64]) -> List<F64> {
   times.filter(time => support.all(found => time > found.first))
-}
-
-// From the earliest match to the latest.
-fn extent(support: [Match]) -> Span {
-  times = support.map(found => found.first)
-  Span {
-    start: times.min() else panic("there's a match"),
-    end: times.max() else panic("there's a match"),
-  }
 }

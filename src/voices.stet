@@ -1,16 +1,31 @@
 // The matches that lie on each speaker's line.
 import ./line { Line, Match }
+import ./parallels { Bounds }
+import ./survey { Span }
 
 pub data Voice { line: Line, matches: List<Match> }
 
 pub data Voices {
-  kept: List<Voice>,
-  tolerance: F64,  // how many seconds a match may be from its voice's line
+  kept: List<Voice>,  // in the order of their first matches
+  tolerance: F64,     // how many seconds a match may be from its voice's line
 }
 
 // Without --spacing, all the matches have to be on one line.
 pub fn Voices.single(fitted: Line, matches: [Match], tolerance: F64) -> Voices {
   Voices { kept: [Voice { line: fitted, matches: fitted.agreeing(matches, tolerance) }], tolerance }
+}
+
+// Returns none if no two matches are on a plausible line.
+pub fn Voices.find(matches: [Match], bounds: Bounds) -> Voices? {
+  lines = parallels.fit(matches, bounds)
+  all = List.filled_by(lines.size, at => Voice {
+    line: lines[at],
+    matches: lines[at].agreeing(matches, bounds.tolerance)
+      .filter(found => { lines.find_min_by(other => other.miss(found)) == at }),
+  })
+
+  kept = all.filter(voice => voice.matches.size > 0).sorted_by(voice => extent(voice.matches).start)
+  if kept.is_empty() { none } else { Voices { kept, tolerance: bounds.tolerance } }
 }
 
 pub fn Voices.has(self, found: Match) -> Bool {
@@ -24,4 +39,31 @@ pub fn Voices.agreeing(self, matches: [Match]) -> List<Match> {
 // How many seconds a match is from the nearest line.
 pub fn Voices.miss(self, found: Match) -> F64 {
   @kept.map(voice => voice.line.miss(found)).min() else panic("there's a voice")
+}
+
+// The one with the most matches, or the earlier in a tie.
+pub fn Voices.busiest(self) -> Voice {
+  @kept.max_by(voice => voice.matches.size) else panic("there's a voice")
+}
+
+// Each stretch between two neighbouring matches that no voice has a match on each side of, in
+// order. A new speaker looks just like lost samples, until an earlier one is heard again.
+pub fn Voices.splits(self) -> List<Span> {
+  times = @kept.flat_map(voice => voice.matches).map(found => found.first).sorted_by(time => time)
+  times
+    .filter(time => not @kept.any(voice => voice.spans(time)))
+    .filter_map(start => times.first_where(time => time > start).map(end => Span { start, end }))
+}
+
+fn Voice.spans(self, time: F64) -> Bool {
+  @matches.any(found => found.first <= time) and @matches.any(found => found.first > time)
+}
+
+// From the earliest match to the latest.
+pub fn extent(matches: [Match]) -> Span {
+  times = matches.map(found => found.first)
+  Span {
+    start: times.min() else panic("there's a match"),
+    end: times.max() else panic("there's a match"),
+  }
 }
