@@ -26,13 +26,16 @@ data Options {
   tolerance: Milliseconds = 1.0,  // how far a window's match may be from the fitted line
   trim_ends: Bool,                // silence an end where the tracks differ, instead of refusing
   spacing: Metres?,               // the distance between the microphones, if the speakers sit apart
+  follow: VoiceNumber?,           // retime by this voice, and not by the one with the most matches
 }
   where pcm.has_channel(first_channels, first_listen), "--first-listen is above --first-channels",
-    pcm.has_channel(second_channels, second_listen), "--second-listen is above --second-channels"
+    pcm.has_channel(second_channels, second_listen), "--second-listen is above --second-channels",
+    follow is none or spacing is not none, "--follow needs --spacing"
 
 type Ppm = F64 where it >= 0.0, "can't be negative"
 type Milliseconds = F64 where it > 0.0, "has to be above 0"
 type Metres = F64 where 0.0 < it <= 8.0, "has to be above 0, and at most 8"
+type VoiceNumber = Int where it >= 1, "has to be 1 or more"
 
 Options is cli.Cli {
   first as "FIRST",
@@ -150,6 +153,7 @@ fn run(options: Options) {
     tolerance: options.tolerance / 1000.0,
     trims_ends: options.trim_ends,
     spacing: options.spacing,
+    follow: options.follow,
   }
 
   measurement = measure.measure(first, second)

@@ -511,6 +511,42 @@ test "with --spacing each voice is reported, and the busiest is in step througho
   })
 }
 
+test "--follow puts another voice in step, or lists the voices if it can't" with scenarios {
+  with_interview([asker, answerer], () => {
+    expect run_command("{interview} --spacing 1.5 --follow 3") == refusal("""
+      there's no voice 3 to follow (--follow).
+      voice 1: +0.997001 s, 23 used, 1.37 s to 30.62 s
+      voice 2: +1.004005 s, 35 used, 4.41 s to 26.59 s
+      windows: 58 of 59 trustworthy (0 silent, 1 ambiguous, 0 unmatched)
+      """)
+    expect read_file_bytes("out") is none
+
+    printed = run_command("{interview} --spacing 1.5 --follow 1").stdout
+    expect printed.starts_with("offset:  +0.997001 s\n")
+    expect is_in_step(2) and is_in_step(29) and not is_in_step(5)
+  })
+}
+
+test "a voice with under five matches can't be followed" with scenarios {
+  most = Speaker { ..asker, turns: [(0.0, 15.0), (16.5, 32.0)] }
+  with_interview([most, Speaker { ..answerer, turns: [(15.0, 16.5)] }], () => {
+    result = run_command("{interview} --spacing 1.5 --follow 2")
+    expect result.exit_code == 1 and result.stderr.contains("voice 2 doesn't have the 5 matches")
+    expect result.stderr.contains("\nvoice 1: ") and result.stderr.contains("\nvoice 2: ")
+  })
+}
+
+test "--follow exits with 2 without --spacing, or with no voice's number" with scenarios {
+  with_recordings(talk(), () => {
+    for choice in ["1", "0 --spacing 1", "-1 --spacing 1", "1.5 --spacing 1"] {
+      result = run_command("{command} --follow {choice}")
+      expect result.exit_code == 2 and result.stderr.contains("--follow")
+    }
+
+    expect read_file_bytes("out") is none
+  })
+}
+
 test "voices are refused for their drift, or if they're too far apart for --spacing"
     with scenarios {
   with_interview([asker, answerer], () => {

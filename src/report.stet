@@ -76,8 +76,7 @@ fn reason(refusal: Refusal, limits: Limits) -> Text {
       the timing steps between {seconds(between.start)} and {seconds(between.end)}, and no voice is heard on both sides of that.
       There may be a gap in a track, or one speaker may have taken over from another for good.
       """
-    :cannot_follow(kept) =>
-      "the voice to follow needs at least {verdict.min_windows} matches." + voice_lines(kept)
+    :cannot_follow(kept) => why_not_followed(limits.follow, kept.size) + voice_lines(kept)
     :too_much_drift(drift_ppm) => "the drift is {signed(drift_ppm, 2)} ppm, which exceeds the limit of {limits.max_drift_ppm} ppm (--max-drift)."
     :start_unchecked(overlap, time) => """
       nothing shows that the alignment holds at the start.
@@ -97,6 +96,15 @@ fn reason(refusal: Refusal, limits: Limits) -> Text {
       The last trustworthy window is at {seconds(time)}, and {count} windows after it differ.
       A recorder may have been paused. To silence that part and align the rest, give --trim-ends.
       """
+  }
+}
+
+fn why_not_followed(follow: Int?, voice_count: Int) -> Text {
+  needed = "the {verdict.min_windows} matches that it takes to follow"
+  match follow {
+    none => "no voice has {needed} one."
+    some(number) if number > voice_count => "there's no voice {number} to follow (--follow)."
+    some(number) => "voice {number} doesn't have {needed} it (--follow)."
   }
 }
 

@@ -31,6 +31,7 @@ pub data Limits {
   tolerance: F64,            // how many seconds a match may be from the line
   trims_ends: Bool = false,  // whether an end where the tracks differ is trimmed, and not refused
   spacing: F64? = none,      // the metres between the microphones, if there may be several voices
+  follow: Int? = none,       // the number of the voice to retime by, if it isn't the busiest
 }
 
 // What the voices have to keep within, if there may be several.
@@ -113,6 +114,7 @@ pub fn judge(evidence: Evidence, limits: Limits) -> Alignment {
 
   // It refuses for no other reason: the fitted line is accepted if it meets all those rules.
   claim if limits.spacing is none
+      and limits.follow is none
       and line.fit(evidence.matches, limits.tolerance) is some(best)
       and rules.has_no_ties(evidence.matches)
       and rules.is_acceptable(
@@ -126,8 +128,10 @@ pub fn judge(evidence: Evidence, limits: Limits) -> Alignment {
 
   if evidence.matches.size < min_windows { fail Refusal.too_few_windows }
   voiced = voices_in(evidence, limits) else fail Refusal.no_line
-  followed = voiced.busiest()
-  fitted = followed.line
+
+  // If there's no such voice, a refusal that no choice would mend comes first.
+  followed = voiced.chosen(limits.follow)
+  fitted = (followed else voiced.busiest()).line
   overlap = fitted.overlap(evidence.first_length, evidence.second_length)
   support = voiced.agreeing(evidence.matches)
   prove identical(support, rules.support(evidence, voiced))
@@ -147,7 +151,10 @@ pub fn judge(evidence: Evidence, limits: Limits) -> Alignment {
 
   check_ends(support, overlap)
   if not limits.trims_ends { check_beyond(support, evidence.mismatches) }
-  if followed.matches.size < min_windows { fail Refusal.cannot_follow(voiced.kept) }
+  if not (followed is some(voice) and voice.matches.size >= min_windows) {
+    fail Refusal.cannot_follow(voiced.kept)
+  }
+
   Alignment { line: fitted, voices: voiced, overlap, support, trimmed: differing }
 }
 

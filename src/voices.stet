@@ -46,6 +46,12 @@ pub fn Voices.busiest(self) -> Voice {
   @kept.max_by(voice => voice.matches.size) else panic("there's a voice")
 }
 
+// The voice with this number, counting from 1, or the busiest if there's no number.
+pub fn Voices.chosen(self, number: Int?) -> Voice? {
+  wanted = number else return @busiest()
+  if 1 <= wanted <= @kept.size { @kept[wanted - 1] } else { none }
+}
+
 // Each stretch between two neighbouring matches that no voice has a match on each side of, in
 // order. A new speaker looks just like lost samples, until an earlier one is heard again.
 pub fn Voices.splits(self) -> List<Span> {

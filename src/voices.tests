@@ -43,6 +43,13 @@ test "the followed voice needs five matches" {
   expect verdict.judge(heard("0011220011220"), limits) succeeds
 }
 
+test "a voice is followed by its number, if it's there and has five matches" {
+  evidence = heard("22200011100002210000002")
+  alignment = verdict.judge(evidence, Limits { ..limits, follow: 1 })
+  expect digit_of(alignment.line) == 2.0 and alignment.overlap.start == alignment.line.offset
+  expect verdict.judge(evidence, Limits { ..limits, follow: each(3, 4) }) fails :cannot_follow(_)
+}
+
 test "any voice's match serves for a fifth, and for finding the ends that differ" {
   evidence = heard("11111000000000001111")
   five: List<F64> = [12.0, 13.5, 14.0, 15.5, 16.0]
