@@ -20,13 +20,13 @@ data Options {
   second_format: Format = :s16,
   first_channels: Channels = 1,
   second_channels: Channels = 1,
-  first_listen: Channels?,        // measure only this channel of FIRST, counting from 1
-  second_listen: Channels?,       // the same for SECOND, whose channels are all still written
-  max_drift: Ppm = 200.0,         // refuse a drift beyond this, in parts per million
+  first_listen: Channels?,  // measure only this channel of FIRST, counting from 1
+  second_listen: Channels?,  // the same for SECOND, whose channels are all still written
+  max_drift: Ppm = 200.0,  // refuse a drift beyond this, in parts per million
   tolerance: Milliseconds = 1.0,  // how far a window's match may be from the fitted line
-  trim_ends: Bool,                // silence an end where the tracks differ, instead of refusing
-  spacing: Metres?,               // the distance between the microphones, if the speakers sit apart
-  follow: VoiceNumber?,           // retime by this voice, and not by the one with the most matches
+  trim_ends: Bool,  // silence an end that differs or is split off, instead of refusing
+  spacing: Metres?,  // the distance between the microphones, if the speakers sit apart
+  follow: VoiceNumber?,  // retime by this voice, and not by the one with the most matches
 }
   where pcm.has_channel(first_channels, first_listen), "--first-listen is above --first-channels",
     pcm.has_channel(second_channels, second_listen), "--second-listen is above --second-channels",

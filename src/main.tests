@@ -576,6 +576,34 @@ test "4 ms that are lost between two voices' turns aren't taken for more speaker
   })
 }
 
+test "crew who talk before the interview are refused, or trimmed if that's asked for"
+    with scenarios {
+  crew = Speaker { offset: 0.99, turns: [(0.0, 4.0)] }
+  asks = Speaker { ..asker, turns: [(4.0, 7.0), (12.7, 15.4), (21.7, 24.2), (29.0, 32.0)] }
+  answers = Speaker { ..answerer, turns: [(7.0, 12.7), (15.4, 21.7), (24.2, 29.0)] }
+  with_interview([crew, asks, answers], () => {
+    refused = run_command("{interview} --spacing 3")
+    expect refused.exit_code == 1 and refused.stderr.contains("may be a gap")
+    expect refused.stderr.contains("--trim-ends") and read_file_bytes("out") is none
+
+    expect run_command("{interview} --spacing 3 --trim-ends").stdout
+      == """
+        offset:  +1.004001 s
+        drift:   +100.05 ppm
+        overlap: 1.00 s to 31.00 s
+        checked: 4.40 s to 30.62 s, within 0.016 ms
+        windows: 58 of 59 trustworthy (0 silent, 1 ambiguous, 0 unmatched)
+        used:    53, leaving out 5 off the line
+        voice 1: +0.997000 s, 20 used, 4.40 s to 30.62 s
+        voice 2: +1.004001 s, 33 used, 7.43 s to 28.61 s
+        trimmed: 1.00 s to 4.15 s
+        """
+        + "\n"
+    expect saved("out", Layout { rate: 4000 }).mono(0, 16_000).all(sample => sample == 0.0)
+    expect is_in_step(8) and is_in_step(27)
+  })
+}
+
 test "a spacing that's out of range exits with 2, and the option is named" with scenarios {
   with_recordings(talk(), () => {
     for metres in ["0", "-1", "8.01", "nan", "far"] {

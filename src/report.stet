@@ -1,6 +1,7 @@
 // What the editor reads. Times are in seconds on the first track.
 import ./measure { Measurement }
 import ./pcm { Layout }
+import ./survey { Span }
 import ./verdict { Alignment, Limits, Refusal }
 import ./voices { Voice, extent }
 
@@ -72,10 +73,9 @@ fn reason(refusal: Refusal, limits: Limits) -> Text {
       A track may have a gap or an edit, or the sound may have moved between the microphones.
       """
       + spacing_advice(miss, limits)
-    :split(between) => """
-      the timing steps between {seconds(between.start)} and {seconds(between.end)}, and no voice is heard on both sides of that.
-      There may be a gap in a track, or one speaker may have taken over from another for good.
-      """
+    :split(between) => split_reason(between)
+    :split_near_an_end(between) => split_reason(between)
+      + "\nCrew who talk before or after the interview do that too. To silence that end and align the rest, give --trim-ends."
     :cannot_follow(kept) => why_not_followed(limits.follow, kept.size) + voice_lines(kept)
     :too_much_drift(drift_ppm) => "the drift is {signed(drift_ppm, 2)} ppm, which exceeds the limit of {limits.max_drift_ppm} ppm (--max-drift)."
     :start_unchecked(overlap, time) => """
@@ -97,6 +97,13 @@ fn reason(refusal: Refusal, limits: Limits) -> Text {
       A recorder may have been paused. To silence that part and align the rest, give --trim-ends.
       """
   }
+}
+
+fn split_reason(between: Span) -> Text {
+  """
+    the timing steps between {seconds(between.start)} and {seconds(between.end)}, and no voice is heard on both sides of that.
+    There may be a gap in a track, or one speaker may have taken over from another for good.
+    """
 }
 
 fn why_not_followed(follow: Int?, voice_count: Int) -> Text {

@@ -10,9 +10,20 @@ pub spec fn is_on_line(fitted: Line, found: Match, tolerance: F64) -> Bool {
   (found.second - (found.first - fitted.offset) * (1.0 + fitted.drift_ppm / 1e6)).abs() <= tolerance
 }
 
-// It's on one of the voices' lines. Without --spacing there's just one.
+// It's on one of the kept voices' lines, and isn't beyond a split that's trimmed.
 pub spec fn is_on(voiced: Voices, found: Match) -> Bool {
   voiced.kept.any(voice => is_on_line(voice.line, found, voiced.tolerance))
+    and not (voiced.early_split is some(early) and found.first < early.end)
+    and not (voiced.late_split is some(late) and found.first > late.start)
+}
+
+// Without --spacing, a match is "on" just when it's on this line.
+pub spec fn is_one_line(voiced: Voices, fitted: Line) -> Bool {
+  voiced.kept is [only]
+    and identical(only.line, fitted)
+    and voiced.early_split is none
+    and voiced.late_split is none
+    and voiced.crew.is_empty()
 }
 
 // The overlap runs from when the later recorder starts until either one stops.
@@ -47,22 +58,45 @@ pub spec fn ends_are_alike(evidence: Evidence, voiced: Voices) -> Bool {
 }
 
 // Each end where they differ in more, from the overlap's edge to the far side of the differing
-// window that's nearest the matches, and on to the next hundredth of a second.
-pub spec fn differing_ends(fitted: Line, evidence: Evidence, voiced: Voices) -> [Span] {
+// window that's nearest the matches, and on to the next hundredth of a second. An end beyond a
+// split goes up to the nearest kept match's window, and one that's both gets the longer.
+pub spec fn trimmed_ends(fitted: Line, evidence: Evidence, voiced: Voices) -> [Span] {
   on_line = support(evidence, voiced)
   early = evidence.mismatches.filter(time => on_line.all(found => time < found.first))
   late = evidence.mismatches.filter(time => on_line.all(found => time > found.first))
   half = evidence.window_length / 2.0
-  (if early.size > 4 and early.max() is some(time) {
-    [Span { start: overlap_start(fitted), end: ((time + half) * 100.0).ceil() / 100.0 }]
+  start_differs_to: F64? = if early.size > 4 {
+    early.max().map(time => ((time + half) * 100.0).ceil() / 100.0)
+  } else {
+    none
+  }
+
+  end_differs_from: F64? = if late.size > 4 {
+    late.min().map(time => ((time - half) * 100.0).floor() / 100.0)
+  } else {
+    none
+  }
+
+  crew_to = voiced.early_split.map(split => ((split.end - half) * 100.0).ceil() / 100.0)
+  crew_from = voiced.late_split.map(split => ((split.start + half) * 100.0).floor() / 100.0)
+  (if later(start_differs_to, crew_to) is some(end) {
+    [Span { start: overlap_start(fitted), end }]
   } else {
     []
   })
-    + (if late.size > 4 and late.min() is some(time) {
-      [Span { start: ((time - half) * 100.0).floor() / 100.0, end: overlap_end(fitted, evidence) }]
+    + (if earlier(end_differs_from, crew_from) is some(start) {
+      [Span { start, end: overlap_end(fitted, evidence) }]
     } else {
       []
     })
+}
+
+spec fn later(a: F64?, b: F64?) -> F64? {
+  if a is some(one) and not (b is some(other) and other > one) { a } else { b }
+}
+
+spec fn earlier(a: F64?, b: F64?) -> F64? {
+  if a is some(one) and not (b is some(other) and other < one) { a } else { b }
 }
 
 // However the ends were trimmed, the track that's written has at most four differing windows before
@@ -91,25 +125,25 @@ pub spec fn is_ordinary(evidence: Evidence) -> Bool {
 }
 
 // Either of the match's two moments is in one of those ends.
-pub spec fn is_in_a_differing_end(
+pub spec fn is_in_a_trimmed_end(
   fitted: Line,
   evidence: Evidence,
   voiced: Voices,
   found: Match,
 ) -> Bool {
   by_second = fitted.offset + found.second / (1.0 + fitted.drift_ppm / 1e6)
-  differing_ends(fitted, evidence, voiced).any(part => {
+  trimmed_ends(fitted, evidence, voiced).any(part => {
     part.start <= found.first <= part.end or part.start <= by_second <= part.end
   })
 }
 
 // A match that's off the line counts as outside the overlap where the other track is silent, and in
-// an end where the tracks differ.
+// an end that's trimmed.
 pub spec fn is_inside(fitted: Line, evidence: Evidence, voiced: Voices, found: Match) -> Bool {
   overlap_start(fitted) <= found.first <= overlap_end(fitted, evidence)
     and (is_on(voiced, found)
       or not (evidence.facing_silence.has(found)
-        or is_in_a_differing_end(fitted, evidence, voiced, found)))
+        or is_in_a_trimmed_end(fitted, evidence, voiced, found)))
 }
 
 pub spec fn inside(fitted: Line, evidence: Evidence, voiced: Voices) -> [Match] {
@@ -143,8 +177,11 @@ pub spec fn strays_are_apart(matches: [Match], voiced: Voices) -> Bool {
   }
 }
 
+// A trimmed voice's matches agree with each other, but they're no rival.
 pub spec fn outside(fitted: Line, evidence: Evidence, voiced: Voices) -> [Match] {
-  evidence.matches.filter(found => not is_inside(fitted, evidence, voiced, found))
+  evidence.matches.filter(
+    found => not is_inside(fitted, evidence, voiced, found) and not voiced.crew.has(found)
+  )
 }
 
 // No two matches that are off the line agree on another offset, to 20 ms or the tolerance.
@@ -162,9 +199,10 @@ pub spec fn through(found: Match, drift_ppm: F64) -> Line {
   Line { offset: found.first - found.second / (1.0 + drift_ppm / 1e6), drift_ppm }
 }
 
-// No match comes before all those on the line in both tracks, or after them all in both.
+// No match comes before all the voices', kept or trimmed, in both tracks, or after them all in
+// both.
 pub spec fn spans_every_match(matches: [Match], voiced: Voices) -> Bool {
-  on_line = matches.filter(found => is_on(voiced, found))
+  on_line = matches.filter(found => is_on(voiced, found) or voiced.crew.has(found))
   every stray in matches {
     on_line.any(found => not (stray.first < found.first and stray.second < found.second))
       and on_line.any(found => not (found.first < stray.first and found.second < stray.second))
@@ -204,5 +242,8 @@ pub spec fn is_acceptable(
     and is_uncontradicted(fitted, evidence, voiced)
     and -limits.max_drift_ppm <= fitted.drift_ppm <= limits.max_drift_ppm
     and reaches_both_ends(fitted, evidence, voiced)
-    and (limits.trims_ends or ends_are_alike(evidence, voiced))
+    and (limits.trims_ends
+      or (ends_are_alike(evidence, voiced)
+        and voiced.early_split is none
+        and voiced.late_split is none))
 }

@@ -28,10 +28,11 @@ const seconds_per_metre = 0.006
 
 pub data Limits {
   max_drift_ppm: F64,
-  tolerance: F64,            // how many seconds a match may be from the line
-  trims_ends: Bool = false,  // whether an end where the tracks differ is trimmed, and not refused
-  spacing: F64? = none,      // the metres between the microphones, if there may be several voices
-  follow: Int? = none,       // the number of the voice to retime by, if it isn't the busiest
+  tolerance: F64,  // how many seconds a match may be from the line
+  // whether an end that differs or is split off is trimmed, and not refused
+  trims_ends: Bool = false,
+  spacing: F64? = none,  // the metres between the microphones, if there may be several voices
+  follow: Int? = none,   // the number of the voice to retime by, if it isn't the busiest
 }
 
 // What the voices have to keep within, if there may be several.
@@ -54,6 +55,7 @@ pub type Refusal =
   | no_line
   | off_line(time: F64, miss: F64)
   | split(between: Span)
+  | split_near_an_end(between: Span)
   | cannot_follow(voices: List<Voice>)
   | too_much_drift(drift_ppm: F64)
   | start_unchecked(overlap: Span, time: F64)
@@ -78,9 +80,7 @@ pub fn judge(evidence: Evidence, limits: Limits) -> Alignment {
 
   claim if succeeds { identical(result.voices.tolerance, limits.tolerance) }
 
-  claim if succeeds and limits.spacing is none {
-    result.voices.kept is [only] and identical(only.line, result.line)
-  }
+  claim if succeeds and limits.spacing is none { rules.is_one_line(result.voices, result.line) }
 
   claim if succeeds { result.support.size >= 5 }
   claim if succeeds {
@@ -101,7 +101,7 @@ pub fn judge(evidence: Evidence, limits: Limits) -> Alignment {
   }
 
   claim if succeeds {
-    identical(result.trimmed, rules.differing_ends(result.line, evidence, result.voices))
+    identical(result.trimmed, rules.trimmed_ends(result.line, evidence, result.voices))
   }
 
   claim if succeeds and rules.is_ordinary(evidence) {
@@ -138,8 +138,8 @@ pub fn judge(evidence: Evidence, limits: Limits) -> Alignment {
 
   // These are found even if they won't be trimmed, so that a false match in one can't hide the real
   // reason for the refusal.
-  differing = differing_ends(evidence, fitted, voiced)
-  if contradiction(evidence, fitted, differing, voiced) is some(stray) {
+  trimmed = trimmed_ends(evidence, fitted, voiced)
+  if contradiction(evidence, fitted, trimmed, voiced) is some(stray) {
     fail Refusal.off_line(stray.first, voiced.miss(stray))
   }
 
@@ -150,32 +150,45 @@ pub fn judge(evidence: Evidence, limits: Limits) -> Alignment {
   }
 
   check_ends(support, overlap)
-  if not limits.trims_ends { check_beyond(support, evidence.mismatches) }
+  if not limits.trims_ends {
+    if (voiced.early_split else voiced.late_split) is some(between) {
+      fail Refusal.split_near_an_end(between)
+    }
+
+    check_beyond(support, evidence.mismatches)
+  }
+
   if not (followed is some(voice) and voice.matches.size >= min_windows) {
     fail Refusal.cannot_follow(voiced.kept)
   }
 
-  Alignment { line: fitted, voices: voiced, overlap, support, trimmed: differing }
+  Alignment { line: fitted, voices: voiced, overlap, support, trimmed }
 }
 
 fn voices_in(evidence: Evidence, limits: Limits) -> Voices? {
-  if limits.bounds() is some(bounds) { return Voices.find(evidence.matches, bounds) }
-  fitted = try line.fit(evidence.matches, limits.tolerance)
-  Voices.single(fitted, evidence.matches, limits.tolerance)
+  bounds = limits.bounds() else {
+    fitted = try line.fit(evidence.matches, limits.tolerance)
+    return Voices.single(fitted, evidence.matches, limits.tolerance)
+  }
+
+  all = try Voices.find(evidence.matches, bounds)
+  overlap = all.busiest().line.overlap(evidence.first_length, evidence.second_length)
+  all.without_crew(evidence.matches, bounds, overlap, end_share * (overlap.end - overlap.start))
 }
 
 // Returns a match that shows the line to be wrong.
-fn contradiction(evidence: Evidence, fitted: Line, differing: [Span], voiced: Voices) -> Match? {
-  proved require identical(differing, rules.differing_ends(fitted, evidence, voiced))
+fn contradiction(evidence: Evidence, fitted: Line, trimmed: [Span], voiced: Voices) -> Match? {
+  proved require identical(trimmed, rules.trimmed_ends(fitted, evidence, voiced))
   claim if result is none { rules.is_uncontradicted(fitted, evidence, voiced) }
   claim if rules.has_no_ties(evidence.matches)
       and rules.is_uncontradicted(fitted, evidence, voiced) {
     result is none
   }
 
-  inside = evidence.matches.filter(found => is_inside(found, evidence, fitted, differing, voiced))
-  outside =
-    evidence.matches.filter(found => not is_inside(found, evidence, fitted, differing, voiced))
+  inside = evidence.matches.filter(found => is_inside(found, evidence, fitted, trimmed, voiced))
+  outside = evidence.matches.filter(
+    found => not is_inside(found, evidence, fitted, trimmed, voiced) and not voiced.crew.has(found)
+  )
   prove identical(inside, rules.inside(fitted, evidence, voiced))
   prove identical(outside, rules.outside(fitted, evidence, voiced))
   break_in_line(inside, voiced)
@@ -189,12 +202,12 @@ fn is_inside(
   found: Match,
   evidence: Evidence,
   fitted: Line,
-  differing: [Span],
+  trimmed: [Span],
   voiced: Voices,
 ) -> Bool {
   overlap = fitted.overlap(evidence.first_length, evidence.second_length)
   has_no_true_match = evidence.facing_silence.has(found)
-    or differing.any(end => end.has(found.first) or end.has(fitted.first_time(found.second)))
+    or trimmed.any(end => end.has(found.first) or end.has(fitted.first_time(found.second)))
   overlap.has(found.first) and (voiced.has(found) or not has_no_true_match)
 }
 
@@ -263,7 +276,7 @@ fn rival_alignment(outside: [Match], fitted: Line, voiced: Voices) -> Match? {
 fn beyond_a_gap(matches: [Match], voiced: Voices) -> Match? {
   claim (result is none) == rules.spans_every_match(matches, voiced)
 
-  support = voiced.agreeing(matches)
+  support = matches.filter(found => voiced.has(found) or voiced.crew.has(found))
   matches.first_where(stray => {
     support.all(found => is_before(stray, found)) or support.all(found => is_before(found, stray))
   })
@@ -297,11 +310,16 @@ fn check_beyond(support: [Match], mismatches: [F64]) {
   if late > max_mismatches { fail Refusal.end_differs(extent(support).end, late) }
 }
 
-// Each end that `check_beyond` would refuse, from the differing window that's nearest the matches.
-// That edge is moved inward to a hundredth of a second, so that the report gives it exactly.
-fn differing_ends(evidence: Evidence, fitted: Line, voiced: Voices) -> List<Span> {
-  claim identical(result, rules.differing_ends(fitted, evidence, voiced))
-  claim result.is_empty() == rules.ends_are_alike(evidence, voiced)
+// Each end that `check_beyond` would refuse, from the differing window that's nearest the matches,
+// and each that's beyond a split, up to the nearest kept match's window. An end that's both gets
+// the longer. The edge is moved inward to a hundredth of a second, so that the report gives it
+// exactly.
+fn trimmed_ends(evidence: Evidence, fitted: Line, voiced: Voices) -> List<Span> {
+  claim identical(result, rules.trimmed_ends(fitted, evidence, voiced))
+  claim result.is_empty()
+    == (rules.ends_are_alike(evidence, voiced)
+      and voiced.early_split is none
+      and voiced.late_split is none)
   claim if rules.is_ordinary(evidence) {
     rules.leaves_no_end_differing(fitted, evidence, voiced, result)
   }
@@ -314,9 +332,10 @@ fn differing_ends(evidence: Evidence, fitted: Line, voiced: Voices) -> List<Span
   half = evidence.window_length / 2.0
   prove early.size == evidence.mismatches.count(time => support.all(found => time < found.first))
   prove late.size == evidence.mismatches.count(time => support.all(found => time > found.first))
-  var ends = List<Span>()
+  var early_edge = voiced.early_split.map(split => round_up(split.end - half))
   if early.size > max_mismatches and early.max() is some(time) {
-    ends.push(Span { start: overlap.start, end: round_up(time + half) })
+    edge = round_up(time + half)
+    if not (early_edge is some(other) and other > edge) { early_edge = edge }
     prove if rules.is_ordinary(evidence) {
       -1e6 <= time <= 1e6 and early.all(other => other <= time)
     }
@@ -324,8 +343,10 @@ fn differing_ends(evidence: Evidence, fitted: Line, voiced: Voices) -> List<Span
     prove if rules.is_ordinary(evidence) { time <= round_up(time + half) }
   }
 
+  var late_edge = voiced.late_split.map(split => round_down(split.start + half))
   if late.size > max_mismatches and late.min() is some(time) {
-    ends.push(Span { start: round_down(time - half), end: overlap.end })
+    edge = round_down(time - half)
+    if not (late_edge is some(other) and other < edge) { late_edge = edge }
     prove if rules.is_ordinary(evidence) {
       -1e6 <= time <= 1e6 and late.all(other => other >= time)
     }
@@ -333,6 +354,9 @@ fn differing_ends(evidence: Evidence, fitted: Line, voiced: Voices) -> List<Span
     prove if rules.is_ordinary(evidence) { time >= round_down(time - half) }
   }
 
+  var ends = List<Span>()
+  if early_edge is some(end) { ends.push(Span { start: overlap.start, end }) }
+  if late_edge is some(start) { ends.push(Span { start, end: overlap.end }) }
   ends
 }
 

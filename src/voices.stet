@@ -6,8 +6,11 @@ import ./survey { Span }
 pub data Voice { line: Line, matches: List<Match> }
 
 pub data Voices {
-  kept: List<Voice>,  // in the order of their first matches
-  tolerance: F64,     // how many seconds a match may be from its voice's line
+  kept: List<Voice>,          // in the order of their first matches
+  tolerance: F64,             // how many seconds a match may be from its voice's line
+  early_split: Span? = none,  // the start is to be trimmed up to this split
+  late_split: Span? = none,   // and the end from this one
+  crew: List<Match> = [],     // the matches of the voices beyond those splits
 }
 
 // Without --spacing, all the matches have to be on one line.
@@ -28,8 +31,36 @@ pub fn Voices.find(matches: [Match], bounds: Bounds) -> Voices? {
   if kept.is_empty() { none } else { Voices { kept, tolerance: bounds.tolerance } }
 }
 
+// Leaves out the voices beyond each split that's within `reach` seconds of an end of the overlap.
+// The rest are found again by themselves, so that their drift owes nothing to what's trimmed.
+pub fn Voices.without_crew(
+  self,
+  matches: [Match],
+  bounds: Bounds,
+  overlap: Span,
+  reach: F64,
+) -> Voices? {
+  splits = @splits()
+  early_split = splits.last_where(split => split.end <= overlap.start + reach)
+  late_split = splits.first_where(split => split.start >= overlap.end - reach)
+  if early_split is none and late_split is none { return self }
+
+  rest =
+    try Voices.find(matches.filter(found => not is_beyond(found, early_split, late_split)), bounds)
+
+  crew = @agreeing(matches).filter(found => is_beyond(found, early_split, late_split))
+  Voices { ..rest, early_split, late_split, crew }
+}
+
+fn is_beyond(found: Match, early_split: Span?, late_split: Span?) -> Bool {
+  (early_split is some(early) and found.first < early.end)
+    or (late_split is some(late) and found.first > late.start)
+}
+
+// Whether a match is a kept voice's.
 pub fn Voices.has(self, found: Match) -> Bool {
-  @kept.any(voice => voice.line.miss(found) <= @tolerance)
+  not is_beyond(found, @early_split, @late_split)
+    and @kept.any(voice => voice.line.miss(found) <= @tolerance)
 }
 
 pub fn Voices.agreeing(self, matches: [Match]) -> List<Match> {

@@ -107,6 +107,65 @@ test "a match that's within the tolerance of two lines doesn't join them" {
   expect verdict.judge(evidence, limits) fails :split(_)
 }
 
+const trimming = Limits { ..limits, trims_ends: true }
+
+fn trimmed_text(evidence: Evidence) -> Text {
+  parts = verdict.judge(evidence, trimming).trimmed
+  parts.map(part => "{part.start.round_to(6)} to {part.end}").join(", ")
+}
+
+test "a split in the first or last fifth is refused as such, or trimmed to the nearest kept window" {
+  (turns, start, parts) = each(
+    ("44400220002200220020", 15.0, "10 to 16.75"),
+    ("34400220002200220020", 15.0, "10 to 16.75"),
+    ("00220002200220020443", 43.0, "43.25 to 50"),
+    ("40022000220022002033", 11.0, "10 to 12.75, 45.25 to 50"),
+  )
+  between = Span { start, end: start + 2.0 }
+  expect verdict.judge(heard(turns), limits) fails :split_near_an_end(between)
+  expect trimmed_text(heard(turns)) == parts
+}
+
+test "any other split is refused, with --trim-ends or without" {
+  turns = each("44440022002200220020", "00220022002200204444", "44002200220113311331")
+  expect verdict.judge(heard(turns), each(limits, trimming)) fails :split(_)
+}
+
+test "crew who are heard again aren't trimmed" {
+  expect trimmed_text(heard("44400220002200220044")) == ""
+}
+
+test "the kept voices are numbered and counted without the crew" {
+  alignment = verdict.judge(heard("44422002200220000000"), Limits { ..trimming, follow: 1 })
+  expect summary(alignment.voices.kept) == "2:6 0:11" and alignment.support.size == 17
+  expect digit_of(alignment.line) == 2.0
+}
+
+test "the kept matches have to pass by themselves" {
+  // The crew's matches would make up ten for each stray.
+  expect verdict.judge(heard("44400x00000000x00000"), trimming) fails :off_line(_, _)
+
+  // They'd bring the drift within the limit.
+  var evidence = heard("44400000000000000000", 200.1)
+  evidence.matches[2].second -= 0.0009
+  expect verdict.judge(evidence, trimming) fails :too_much_drift(_)
+}
+
+test "a stray among the crew is judged as one in any trimmed part is" {
+  expect trimmed_text(heard(each("x44", "494", "44x") + "00220002200220020")) == "10 to 16.75"
+  turns = each("944", "499") + "00220002200220020"
+  expect verdict.judge(heard(turns), trimming) fails :off_line(_, _)
+}
+
+test "an end that's split off and also differs is trimmed once, by the longer" {
+  evidence = heard("44400220002200220333")
+  four: List<F64> = [10.1, 10.2, 10.3, 10.4, 49.6, 49.7, 49.8, 49.9]
+  expect trimmed_text(Evidence { ..evidence, mismatches: four + [10.5, 49.5] })
+    == "10 to 16.75, 43.25 to 50"
+  expect trimmed_text(Evidence { ..evidence, mismatches: four + [16.625, 43.375] })
+    == "10 to 16.88, 43.12 to 50"
+}
+
 type Turns = List<Bool> where 10 <= it.size <= 60
 type Tenths = Int where 25 <= it <= 120
 
@@ -123,4 +182,17 @@ test "two speakers are never accepted if a track has lost 2.5 to 12 ms" (
   }
 
   expect verdict.judge(evidence, Limits { ..limits, spacing: each(3.0, 8.0) }) fails
+}
+
+test "with --trim-ends, all that's kept of them is on one side of the gap" (
+  turns: Turns,
+  place: u8,
+  lost: Tenths,
+) {
+  var evidence = heard(turns.map(is_guest => if is_guest { "5" } else { "0" }).join(""))
+  at = 1 + Int(place) % (turns.size - 1)
+  for edit found in evidence.matches[at..] { found.second += F64(lost) / 1e4 }
+  alignment = verdict.judge(evidence, Limits { ..trimming, spacing: 8.0 }) catch _ { return }
+  beside = [evidence.matches[at - 1], evidence.matches[at]]
+  expect beside.any(found => alignment.trimmed.any(part => part.has(found.first)))
 }
