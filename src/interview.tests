@@ -1,8 +1,10 @@
 // Recordings in which the two microphones hear different things, as they do in an interview.
+import random
 import ./events { Event, Recorder, speech }
 import ./line { Line }
 import ./measure
-import ./verdict { Limits }
+import ./pcm { Layout, Track }
+import ./verdict { Alignment, Limits }
 
 // Sound takes this many seconds to travel a metre.
 const metre = 0.0029
@@ -101,4 +103,68 @@ test "a pause is seen in a room, with two speakers and a raised tolerance" {
     max_drift_ppm: 200.0,
     tolerance: 0.006,
   }) fails :end_differs(_, _)
+}
+
+// The long takes below are of noise at 500 Hz, which is cheap to make and to search.
+const low_rate = 500
+
+// The second microphone hears a seat this many samples after the first does. The gains are each
+// microphone's.
+data Seat { delay: Int, gains: (F64, F64) }
+
+// `seat_at` says who talks at each time. The windows may come from either track.
+fn long_take(seconds: Int, seat_at: fn(F64) -> Seat) -> (Track, Track) {
+  var rng = random.new(3)
+  size = low_rate * seconds
+  var a = List.filled(size + 100, F32(0)), b = List.filled(size + 100, F32(0))
+  for at in 50..size {
+    (seat, sound) = (seat_at(F64(at) / F64(low_rate)), 0.1 * rng.normal())
+    a[at] += F32(seat.gains.0 * sound)
+    b[at + seat.delay] += F32(seat.gains.1 * sound)
+  }
+
+  (
+    Track.new(pcm.encode([a[..size]], :s16), Layout { rate: low_rate }),
+    Track.new(pcm.encode([b[..size + each(-20, 20)]], :s16), Layout { rate: low_rate }),
+  )
+}
+
+fn with_spacing(tracks: (Track, Track), spacing: F64, trims_ends: Bool = false) -> Alignment {
+  limits = Limits { max_drift_ppm: 200.0, tolerance: 0.001, trims_ends, spacing }
+  verdict.judge(measure.measure(tracks.0, tracks.1, limits.bounds()).evidence, limits)
+}
+
+test "a voice that's 46 ms from another is checked right up to where its sound ends" {
+  (near, far) = (Seat { delay: -11, gains: (1.0, 1.0) }, Seat { delay: 12, gains: (1.0, 1.0) })
+  tracks = long_take(300, time => if time > 262.0 {
+    Seat { ..far, gains: (0.0, 0.0) }
+  } else if time > 259.0 {
+    Seat { ..far, gains: (0.5, 0.5) }
+  } else if time < 10.0 or time > 230.0 {
+    far
+  } else {
+    near
+  })
+
+  alignment = with_spacing(tracks, 8.0)
+  expect alignment.voices.kept.size == 2 and alignment.support.any(found => found.first > 261.0)
+}
+
+test "the ends that differ are found beyond the outermost match of any voice" {
+  (near, far) = (Seat { delay: -11, gains: (1.0, 1.0) }, Seat { delay: 12, gains: (1.0, 1.0) })
+  tracks = long_take(60, time => if time > 55.0 {
+    Seat { ..far, gains: (1.0, 0.0) }
+  } else if time < 5.0 or time > 45.0 {
+    far
+  } else {
+    near
+  })
+
+  // The second microphone has other sound where it has missed the first's.
+  var samples = tracks.1.mono(0, tracks.1.frames())
+  for at in 55 * low_rate + 12..samples.size { samples[at] = samples[samples.size - at + 100] }
+  other = Track.new(pcm.encode([samples], :s16), Layout { rate: low_rate })
+  expect with_spacing((tracks.0, other), 8.0) fails :end_differs(_, _)
+  expect with_spacing((tracks.0, other), 8.0, true).trimmed is [part]
+    and part.start.is_near(55.0, 0.6)
 }

@@ -60,7 +60,7 @@ claim before save(_, _, _, alignment) {
 
 // What's judged is what was measured, so it's only trustworthy windows' matches.
 claim before verdict.judge(evidence, _) {
-  any measure.measure(_, _) returned measurement { identical(measurement.evidence, evidence) }
+  any measure.measure(_, _, _) returned measurement { identical(measurement.evidence, evidence) }
 }
 
 claim never uses files except [files.read, save]
@@ -108,7 +108,7 @@ fn run(options: Options) {
   }
 
   claim before save(_, reference, retimed, _) {
-    any measure.measure(a, b) returned _ { identical(a, reference) and identical(b, retimed) }
+    any measure.measure(a, b, _) returned _ { identical(a, reference) and identical(b, retimed) }
   }
 
   // Nothing is trimmed unless the editor asked, and what's reported is what was saved.
@@ -118,7 +118,7 @@ fn run(options: Options) {
   }
 
   // Each track is measured by the channel that was chosen for it.
-  claim before measure.measure(a, b) {
+  claim before measure.measure(a, b, _) {
     a.layout.listen == options.first_listen and b.layout.listen == options.second_listen
   }
 
@@ -156,7 +156,7 @@ fn run(options: Options) {
     follow: options.follow,
   }
 
-  measurement = measure.measure(first, second)
+  measurement = measure.measure(first, second, limits.bounds())
   alignment = verdict.judge(measurement.evidence, limits) catch refusal {
     fail Failure.refused(report.refused(refusal, measurement, limits, first.layout, second.layout))
   }

@@ -3,6 +3,7 @@
 // tracks are compared beyond the outermost matches, which may give one more match at each end.
 import ./compare { Comparison, Levels }
 import ./line { Line, Match }
+import ./parallels { Bounds }
 import ./pcm { Track }
 import ./signal { Signal }
 import ./survey { Span, Surveyor, Window }
@@ -43,7 +44,8 @@ spec fn is_from(found: Match, window: Window) -> Bool {
       or identical(found, Match { first: time, second: window.time }))
 }
 
-pub fn measure(first: Track, second: Track) -> Measurement {
+// With `bounds`, the matches may fall into several voices.
+pub fn measure(first: Track, second: Track, bounds: Bounds? = none) -> Measurement {
   // judge finds the ends of the overlap from these.
   claim identical(result.evidence.first_length, F64(first.frames()) / F64(first.layout.rate))
   claim identical(result.evidence.second_length, F64(second.frames()) / F64(second.layout.rate))
@@ -56,7 +58,7 @@ pub fn measure(first: Track, second: Track) -> Measurement {
   searched = Signal.new(longer, rate)
   surveyor = Surveyor.new(source, searched)
   surveyed = search(surveyor, shorter, longer)
-  findings = lay_together(surveyor, surveyed, shorter, longer)
+  findings = lay_together(surveyor, surveyed, shorter, longer, bounds)
   windows = findings.windows
   Measurement {
     evidence: Evidence {
@@ -112,25 +114,55 @@ type Findings {
   facing_silence: List<Match> = [],
 }
 
+// The line that the tracks are laid together by. Every speaker's matches are within `tolerance`.
+data Guide { line: Line, tolerance: F64 }
+
+// With voices, it's midway between the outermost two.
+fn Guide.fit(matches: [Match], bounds: Bounds?) -> Guide? {
+  of_voices = bounds else return Guide {
+    line: try line.fit(matches, speakers_tolerance),
+    tolerance: speakers_tolerance,
+  }
+
+  lines = parallels.fit(matches, of_voices)
+  lowest = try lines.min_by(fitted => fitted.offset)
+  highest = try lines.max_by(fitted => fitted.offset)
+  half = (highest.offset - lowest.offset) / 2.0
+  Guide {
+    line: Line { ..lowest, offset: lowest.offset + half },
+    tolerance: speakers_tolerance + half,
+  }
+}
+
+fn Guide.agreeing(self, windows: [Window]) -> List<Match> {
+  @line.agreeing(matches_in(windows), @tolerance)
+}
+
 // Compares every window from each end of the overlap to the nearest match on the line, and finds
 // the matches whose windows the line lays on silence.
-fn lay_together(surveyor: Surveyor, windows: [Window], shorter: Track, longer: Track) -> Findings {
-  matches = matches_in(windows)
-  fitted = line.fit(matches, speakers_tolerance) else return Findings { windows }
-  times = fitted.agreeing(matches, speakers_tolerance).map(found => found.first)
+fn lay_together(
+  surveyor: Surveyor,
+  windows: [Window],
+  shorter: Track,
+  longer: Track,
+  bounds: Bounds?,
+) -> Findings {
+  guide = Guide.fit(matches_in(windows), bounds) else return Findings { windows }
+  fitted = guide.line
+  times = guide.agreeing(windows).map(found => found.first)
   (some(earliest), some(latest)) = (times.min(), times.max()) else return Findings { windows }
   overlap = fitted.overlap(shorter.seconds(), longer.seconds())
 
   usual = Levels.of(surveyor, windows)
   early = compare.along(surveyor, Span { start: overlap.start, end: earliest }, fitted, usual)
   late = compare.along(surveyor, Span { start: latest, end: overlap.end }, fitted, usual)
-  var kept = windows.filter(window => not is_drawn_to_an_edge(surveyor, window, fitted))
+  var kept = windows.filter(window => not is_drawn_to_an_edge(surveyor, window, guide))
   for inward in [early, late.reversed()] {
-    kept += matches_at_an_end(surveyor, inward, windows, fitted)
+    kept += matches_at_an_end(surveyor, inward, windows, guide)
   }
 
   for outward in [-1.0, 1.0] {
-    reach_padded_fifth(surveyor, edit kept, fitted, overlap, outward)
+    reach_padded_fifth(surveyor, edit kept, guide, overlap, outward)
   }
 
   Findings {
@@ -149,10 +181,10 @@ fn faces_silence(surveyor: Surveyor, window: Window, fitted: Line) -> Bool {
 
 // The last instant of sound beside a silence draws false matches, as a click would. They come first
 // or last in both tracks, so they'd pass for a gap, though they're mostly a match with silence.
-fn is_drawn_to_an_edge(surveyor: Surveyor, window: Window, fitted: Line) -> Bool {
+fn is_drawn_to_an_edge(surveyor: Surveyor, window: Window, guide: Guide) -> Bool {
   window.finding is :matched(time)
-    and fitted.miss(Match { first: window.time, second: time }) > speakers_tolerance
-    and faces_silence(surveyor, window, fitted)
+    and guide.line.miss(Match { first: window.time, second: time }) > guide.tolerance
+    and faces_silence(surveyor, window, guide.line)
     and compare.falls_on_silence(surveyor, window, time)
 }
 
@@ -162,17 +194,17 @@ fn matches_at_an_end(
   surveyor: Surveyor,
   inward: [Comparison],
   surveyed: [Window],
-  fitted: Line,
+  guide: Guide,
 ) -> List<Window> {
   var found = List<Window>()
-  if outermost_match(surveyor, inward, surveyed, fitted.pace()) is some(window) {
+  if outermost_match(surveyor, inward, surveyed, guide.line.pace()) is some(window) {
     found.push(window)
   }
 
   if inward.count(window => window.likeness is :different) > verdict.max_mismatches
-      and fitted.agreeing(matches_in(found), speakers_tolerance).is_empty()
+      and guide.agreeing(found).is_empty()
       and inward.find_last_where(window => window.likeness is :different) is some(edge)
-      and outermost_match(surveyor, inward[edge + 1..], surveyed + found, fitted.pace())
+      and outermost_match(surveyor, inward[edge + 1..], surveyed + found, guide.line.pace())
         is some(window) {
     found.push(window)
   }
@@ -210,14 +242,14 @@ fn outermost_match(
 fn reach_padded_fifth(
   surveyor: Surveyor,
   edit windows: List<Window>,
-  fitted: Line,
+  guide: Guide,
   overlap: Span,
   outward: F64,
 ) {
+  fitted = guide.line
   end = if outward < 0.0 { overlap.start } else { overlap.end }
   fifth = end - outward * verdict.end_share * (overlap.end - overlap.start)
-  on_line = fitted.agreeing(matches_in(windows), speakers_tolerance)
-  if on_line.any(found => outward * (found.first - fifth) >= 0.0) { return }
+  if guide.agreeing(windows).any(found => outward * (found.first - fifth) >= 0.0) { return }
 
   // judge's own line may put the fifth a little further out.
   time = fifth + outward * speakers_tolerance
