@@ -79,7 +79,7 @@ pub fn along(surveyor: Surveyor, span: Span, fitted: Line, usual: Levels) -> Lis
   stretcher = survey.stretcher(fitted.pace())
   parallel.map(surveyor.slots(span), start => {
     time = (F64(start) + half) / rate
-    lag = surveyor.start_at(fitted.second_time(time)).clamp(0, searched.size() - size)
+    lag = surveyor.lag_at(start, fitted)
 
     // Silence isn't evidence of a difference either: a microphone that's off would miss any sound.
     if source.is_silent(start, size) or searched.is_silent(lag, size) {

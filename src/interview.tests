@@ -5,6 +5,7 @@ import ./line { Line }
 import ./measure
 import ./pcm { Layout, Track }
 import ./verdict { Alignment, Limits }
+import ./voices { extent }
 
 // Sound takes this many seconds to travel a metre.
 const metre = 0.0029
@@ -165,6 +166,27 @@ test "the ends that differ are found beyond the outermost match of any voice" {
   for at in 55 * low_rate + 12..samples.size { samples[at] = samples[samples.size - at + 100] }
   other = Track.new(pcm.encode([samples], :s16), Layout { rate: low_rate })
   expect with_spacing((tracks.0, other), 8.0) fails :end_differs(_, _)
-  expect with_spacing((tracks.0, other), 8.0, true).trimmed is [part]
-    and part.start.is_near(55.0, 0.6)
+
+  // At this rate, the first window that's compared starts 1.024 s after the last match.
+  alignment = with_spacing((tracks.0, other), 8.0, true)
+  latest = extent(alignment.support).end
+  expect 54.0 < latest < 55.0
+  expect alignment.trimmed is [part] and part.start.is_near(latest + 1.024, 0.015)
+}
+
+// Two lavaliers, each of which hears the other speaker 10 dB down.
+const near_first = Seat { delay: 2, gains: (1.0, 0.3) }
+const near_second = Seat { delay: -2, gains: (0.3, 1.0) }
+
+// The turns are shorter than a section of the survey.
+fn quick_turns(time: F64) -> Seat {
+  if (time / 1.1).floor() % 2.0 == 0.0 { near_first } else { near_second }
+}
+
+test "each speaker has matches throughout, though just one is loud in each track" {
+  voices = with_spacing(long_take(300, quick_turns), 1.5).voices.kept
+  expect voices.size == 2
+  for voice in voices {
+    expect voice.matches.count(found => 100.0 < found.first < 200.0) >= 25
+  }
 }

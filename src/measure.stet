@@ -57,7 +57,7 @@ pub fn measure(first: Track, second: Track, bounds: Bounds? = none) -> Measureme
   source = Signal.new(shorter, rate)
   searched = Signal.new(longer, rate)
   surveyor = Surveyor.new(source, searched)
-  surveyed = search(surveyor, shorter, longer)
+  surveyed = search(surveyor, shorter, longer, bounds)
   findings = lay_together(surveyor, surveyed, shorter, longer, bounds)
   windows = findings.windows
   Measurement {
@@ -79,7 +79,7 @@ fn oriented(pair: Match, is_first_shorter: Bool) -> Match {
 }
 
 // From here down, a line's or a match's "first" track is the one that the windows come from.
-fn search(surveyor: Surveyor, shorter: Track, longer: Track) -> List<Window> {
+fn search(surveyor: Surveyor, shorter: Track, longer: Track, bounds: Bounds?) -> List<Window> {
   everywhere = Span { start: 0.0, end: shorter.seconds() }
 
   var unstretched = List<Window>()
@@ -89,7 +89,12 @@ fn search(surveyor: Surveyor, shorter: Track, longer: Track) -> List<Window> {
       // A window outside the overlap is kept, since a match there speaks against the line.
       overlap = found.overlap(shorter.seconds(), longer.seconds())
       outside = rough.filter(window => not overlap.has(window.time))
-      return outside + fine_survey(surveyor, overlap, found)
+      fine = fine_survey(surveyor, overlap, found)
+      if bounds is not none and Guide.fit(matches_in(fine), bounds) is some(guide) {
+        return outside + fine + surveyor.survey_other_side(overlap, fine_sections, guide.line, fine)
+      }
+
+      return outside + fine
     }
 
     if drift_ppm == 0 { unstretched = rough }

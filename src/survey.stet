@@ -1,6 +1,7 @@
 // Takes windows from one signal, looks for each in the other, and says which are evidence.
 import parallel
 import ./correlate { Correlation, Correlator }
+import ./line { Line }
 import ./resample { Resampler, padded, whole }
 import ./signal { Signal }
 
@@ -68,6 +69,37 @@ pub fn Surveyor.survey(self, span: Span, section_count: Int, pace: F64) -> List<
       else panic("no section is empty")
     @examine(loudest, resampler, pace)
   })
+}
+
+// A speaker who's near the other microphone is never the loudest in the source. So this examines
+// the window of each section that the line lays on the searched signal's loudest, unless it's one
+// of those that `survey` examined.
+pub fn Surveyor.survey_other_side(
+  self,
+  span: Span,
+  section_count: Int,
+  fitted: Line,
+  surveyed: [Window],
+) -> List<Window> {
+  slots = @slots(span)
+  loudest = parallel.map(sections(slots.size, section_count), ((from, to)) => {
+    slots[from..to].max_by(slot => @searched.power(@lag_at(slot, fitted), @window_size))
+      else panic("no section is empty")
+  })
+
+  resampler = stretcher(fitted.pace())
+  parallel.map(
+    loudest.filter(slot => not surveyed.any(window => window.start == slot)),
+    slot => @examine(slot, resampler, fitted.pace()),
+  )
+}
+
+// Where the line lays a window of the source in the searched signal, or as near that as it fits.
+pub fn Surveyor.lag_at(self, start: Int, fitted: Line) -> Int {
+  require @window_size <= @searched.size()
+
+  time = (F64(start) + F64(@window_size) / 2.0) / F64(@source.rate)
+  @start_at(fitted.second_time(time)).clamp(0, @searched.size() - @window_size)
 }
 
 // Where each window starts, for as many as fit in a span of the source.
