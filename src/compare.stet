@@ -66,8 +66,9 @@ fn median_power(signal: Signal, starts: [Int], size: Size) -> F64 {
 // the other has something else, or if each has its own sound that comes and goes.
 pub type Likeness = same | different | unknown
 
-// `start` and `time` are the source's, as in a Window.
-pub data Comparison { start: Int, time: F64, likeness: Likeness }
+// `start` and `time` are the source's, as in a Window. `match_time` is the searched signal's, for
+// the best match near the line, if neither is silent.
+pub data Comparison { start: Int, time: F64, likeness: Likeness, match_time: F64? = none }
 
 // Compares each window of a span, in order.
 pub fn along(surveyor: Surveyor, span: Span, fitted: Line, usual: Levels) -> List<Comparison> {
@@ -89,7 +90,12 @@ pub fn along(surveyor: Surveyor, span: Span, fitted: Line, usual: Levels) -> Lis
     window = surveyor.stretched(start, stretcher, fitted.pace())
     near = surveyor.correlator.slide_near(window, lag, whole(reach * rate))
     (here, there) = (Sound.of(source, start, size), Sound.of(searched, lag, size))
-    Comparison { start, time, likeness: likeness(here, there, usual, near) }
+    Comparison {
+      start,
+      time,
+      likeness: likeness(here, there, usual, near),
+      match_time: (near.position + half) / rate,
+    }
   })
 }
 

@@ -190,3 +190,58 @@ test "each speaker has matches throughout, though just one is loud in each track
     expect voice.matches.count(found => 100.0 < found.first < 200.0) >= 25
   }
 }
+
+const crew = Seat { delay: 0, gains: (1.5, 1.5) }
+
+test "trimming the crew loses at most two seconds of the interview, however long the take is" {
+  set_time_limit(120s)
+  (start, end) = each((40.3, 830.0), (178.0, 722.0))
+  tracks = long_take(900, time => if time < start {
+    crew
+  } else if time > end {
+    Seat { ..crew, delay: 4 }
+  } else {
+    quick_turns(time)
+  })
+
+  [early, late] = with_spacing(tracks, 3.0, true).trimmed else panic("both ends are trimmed")
+  expect start - 0.3 < early.end < start + 2.0 and end - 2.0 < late.start < end + 0.3
+}
+
+// The crew talk for 50 s, but for a quiet remark of this many seconds from the first speaker.
+fn take_with_a_remark(seconds: F64) -> (Track, Track) {
+  long_take(600, time => if 30.0 < time < 30.0 + seconds {
+    Seat { ..near_first, gains: (0.5, 0.2) }
+  } else if time < 50.0 {
+    crew
+  } else {
+    quick_turns(time)
+  })
+}
+
+test "a speaker who talks among the crew spans them, though the survey misses that" {
+  set_time_limit(120s)
+  expect with_spacing(take_with_a_remark(2.2), 1.5).voices.kept.size == 3
+}
+
+test "but a moment's sound at a speaker's offset doesn't hide a step" {
+  set_time_limit(120s)
+  expect with_spacing(take_with_a_remark(0.6), 1.5) fails :split_near_an_end(_)
+}
+
+test "a gap in a long take is refused, and is placed to within two seconds" {
+  set_time_limit(120s)
+  tracks = long_take(600, time => {
+    seat = quick_turns(time)
+    if time > 301.0 { Seat { ..seat, delay: seat.delay - 2 } } else { seat }
+  })
+
+  _ = with_spacing(tracks, 3.0, true) catch refusal {
+    expect refusal is :split(between)
+      and 299.0 < between.start < 301.3
+      and 300.7 < between.end < 303.0
+    return
+  }
+
+  panic("it was accepted")
+}

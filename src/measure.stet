@@ -8,6 +8,7 @@ import ./pcm { Track }
 import ./signal { Signal }
 import ./survey { Span, Surveyor, Window }
 import ./verdict { Evidence }
+import ./voices { Voice, Voices }
 
 // Drift blurs a window's match, so the first pass tries these in turn until it finds a line. They
 // don't depend on the editor's limit, so that a refusal can say what the drift really is.
@@ -27,6 +28,10 @@ const speakers_tolerance = 0.02
 // At each end, this many windows are tried for a match that's further out than the survey's. Each
 // takes a search of the whole track, and a loop of music would fail them all.
 const outermost_tries = 8
+
+// A voice is only looked for across a split if it's heard in this many windows there. Some cough or
+// knock could have its offset by chance, and would hide a gap. Fewer are a second of talk to lose.
+const windows_across_a_split = 3
 
 pub type Measurement { pub readonly evidence: Evidence, pub readonly windows: List<Window> }
   // There's one match for each trustworthy window, and no other.
@@ -170,6 +175,10 @@ fn lay_together(
     reach_padded_fifth(surveyor, edit kept, guide, overlap, outward)
   }
 
+  if bounds is some(of_voices) {
+    narrow_splits(surveyor, edit kept, fitted, overlap, usual, of_voices)
+  }
+
   Findings {
     windows: kept,
     mismatches: (early + late)
@@ -269,6 +278,54 @@ fn reach_padded_fifth(
     windows.retain(other => (other.start - window.start).abs() >= surveyor.window_size)
     windows.push(window)
   }
+}
+
+// The survey skips most windows, so a voice can be heard well beyond its matches. If there's a
+// split, every window is compared, and each voice gets a match as far toward it as it's heard.
+fn narrow_splits(
+  surveyor: Surveyor,
+  edit windows: List<Window>,
+  fitted: Line,
+  overlap: Span,
+  usual: Levels,
+  bounds: Bounds,
+) {
+  voiced = Voices.find(matches_in(windows), bounds) else return
+  splits = voiced.splits()
+  if splits.is_empty() { return }
+
+  compared = compare.along(surveyor, overlap, fitted, usual)
+  for voice in voiced.kept {
+    own = compared.filter(window => is_heard(voice, window, bounds.tolerance))
+    reached = voices.extent(voice.matches)
+    var searches = List<List<Comparison>>()
+    if splits.last_where(split => split.end <= reached.start) is some(split) {
+      earlier = own.filter(window => window.time < reached.start)
+      searches.push(without_a_few(earlier, window => window.time <= split.start))
+    }
+
+    if splits.first_where(split => split.start >= reached.end) is some(split) {
+      later = own.filter(window => window.time > reached.end).reversed()
+      searches.push(without_a_few(later, window => window.time >= split.end))
+    }
+
+    for inward in searches {
+      if outermost_match(surveyor, inward, windows, fitted.pace()) is some(window) {
+        windows.push(window)
+      }
+    }
+  }
+}
+
+fn is_heard(voice: Voice, window: Comparison, tolerance: F64) -> Bool {
+  window.likeness is :same
+    and window.match_time is some(second)
+    and voice.line.miss(Match { first: window.time, second }) <= tolerance
+}
+
+fn without_a_few(windows: [Comparison], is_across: fn(Comparison) -> Bool) -> List<Comparison> {
+  are_enough = windows.count(is_across) >= windows_across_a_split
+  windows.filter(window => are_enough or not is_across(window))
 }
 
 fn rough_line(matches: [Match]) -> Line? {
