@@ -100,10 +100,12 @@ fn run(options: Options) {
     -options.max_drift <= alignment.line.drift_ppm <= options.max_drift
   }
 
-  // It was judged by the editor's tolerance, and is applied to the tracks that were measured.
+  // It was judged by the editor's options, and is applied to the tracks that were measured.
   claim before save(_, _, _, _) {
     every verdict.judge(_, limits) returned _ {
       identical(limits.tolerance, options.tolerance / 1000.0)
+        and identical(limits.spacing, options.spacing)
+        and limits.follow == options.follow
     }
   }
 

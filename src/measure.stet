@@ -290,8 +290,9 @@ fn narrow_splits(
   usual: Levels,
   bounds: Bounds,
 ) {
-  voiced = Voices.find(matches_in(windows), bounds) else return
-  splits = voiced.splits()
+  matches = matches_in(windows)
+  voiced = Voices.find(matches, bounds) else return
+  splits = voiced.splits(matches)
   if splits.is_empty() { return }
 
   compared = compare.along(surveyor, overlap, fitted, usual)

@@ -24,9 +24,20 @@ type Group { line: Line, matches: List<Match> }
 
 // Every match is in one group. `error` is the sum of their squared misses.
 type Division { groups: List<Group>, error: F64 }
+  claim every a in @groups {
+    every b in @groups { identical(a.line.drift_ppm, b.line.drift_ppm) }
+  }
 
 // Returns no lines if no two matches are on a plausible one.
 pub fn fit(matches: [Match], bounds: Bounds) -> List<Line> {
+  claim every a in result {
+    every b in result { identical(a.drift_ppm, b.drift_ppm) }
+  }
+
+  claim any lowest: F64 {
+    every fitted in result { lowest <= fitted.offset <= lowest + bounds.span }
+  }
+
   // The span plays no part in choosing the drift, or a wrong one could be chosen to take in a
   // stray.
   all = best_division(matches, bounds.tolerance) else return []
@@ -116,6 +127,8 @@ fn divide(matches: [Match], drift_ppm: F64, tolerance: F64) -> Division {
 
   var groups = List<Group>(), end = leads.size
   while end > 0 {
+    invariant every group in groups { identical(group.line.drift_ppm, drift_ppm) }
+
     step = steps[end]
     groups.push(Group {
       line: Line { offset: -step.lead / level.pace(), drift_ppm },

@@ -3,7 +3,7 @@
 import ./line { Line, Match }
 import ./survey { Span }
 import ./verdict { Evidence, Limits }
-import ./voices { Voices }
+import ./voices { Voice, Voices }
 
 // The match is within the tolerance of where the line puts that moment in the second track.
 pub spec fn is_on_line(fitted: Line, found: Match, tolerance: F64) -> Bool {
@@ -228,6 +228,73 @@ pub spec fn has_no_ties(matches: [Match]) -> Bool {
     every i in 0..j {
       matches[i].first < matches[j].first or matches[j].first < matches[i].first
     }
+  }
+}
+
+// The voice's matches are evidence, and are within the tolerance of its line.
+pub spec fn voice_fits(voice: Voice, matches: [Match], tolerance: F64) -> Bool {
+  every found in voice.matches {
+    (any given in matches { identical(given, found) }) and is_on_line(voice.line, found, tolerance)
+  }
+}
+
+// So are every voice's, and none is beyond a split that's trimmed.
+pub spec fn voices_fit(voiced: Voices, matches: [Match]) -> Bool {
+  every voice in voiced.kept {
+    voice_fits(voice, matches, voiced.tolerance)
+      and voice.matches.all(found => is_on(voiced, found))
+  }
+}
+
+// Only a match that's beyond a trimmed split is let off as the crew's.
+pub spec fn crew_are_split_off(voiced: Voices) -> Bool {
+  every found in voiced.crew {
+    (voiced.early_split is some(early) and found.first < early.end)
+      or (voiced.late_split is some(late) and found.first > late.start)
+  }
+}
+
+// The voices have one drift, and their offsets span at most this many seconds.
+pub spec fn are_parallel(voiced: Voices, span: F64) -> Bool {
+  (every a in voiced.kept {
+    every b in voiced.kept { identical(a.line.drift_ppm, b.line.drift_ppm) }
+  })
+    and any lowest: F64 {
+      every voice in voiced.kept { lowest <= voice.line.offset <= lowest + span }
+    }
+}
+
+// After each kept match but the last, some voice has a match so far and another still to come.
+pub spec fn is_unsplit(voiced: Voices, matches: [Match]) -> Bool {
+  every a in matches {
+    every b in matches {
+      if is_on(voiced, a) and is_on(voiced, b) and a.first < b.first {
+        voiced.kept.any(voice => is_heard_around(voice, a.first))
+      }
+    }
+  }
+}
+
+pub spec fn is_heard_around(voice: Voice, time: F64) -> Bool {
+  voice.matches.any(found => found.first <= time) and voice.matches.any(found => found.first > time)
+}
+
+// The voice at this index is the one to follow: voice N, or else the first with the most matches.
+pub spec fn is_followed(kept: [Voice], at: Int, follow: Int?) -> Bool {
+  0 <= at < kept.size and match follow {
+    some(number) => at + 1 == number
+    none => every other, voice in kept {
+      voice.matches.size < kept[at].matches.size
+        or (voice.matches.size == kept[at].matches.size and at <= other)
+    }
+  }
+}
+
+pub spec fn follows(fitted: Line, voiced: Voices, follow: Int?) -> Bool {
+  any at, voice in voiced.kept {
+    is_followed(voiced.kept, at, follow)
+      and identical(voice.line, fitted)
+      and voice.matches.size >= 5
   }
 }
 

@@ -81,6 +81,21 @@ pub fn judge(evidence: Evidence, limits: Limits) -> Alignment {
   claim if succeeds { identical(result.voices.tolerance, limits.tolerance) }
 
   claim if succeeds and limits.spacing is none { rules.is_one_line(result.voices, result.line) }
+  claim if succeeds and limits.spacing is some(metres) {
+    rules.are_parallel(result.voices, 0.006 * metres)
+  }
+
+  claim if succeeds { rules.voices_fit(result.voices, evidence.matches) }
+  claim if succeeds { rules.is_unsplit(result.voices, evidence.matches) }
+  claim if succeeds { rules.crew_are_split_off(result.voices) }
+  claim if succeeds { rules.follows(result.line, result.voices, limits.follow) }
+
+  // No voice's drift is beyond the limit, whichever is followed.
+  claim if succeeds {
+    every voice in result.voices.kept {
+      -limits.max_drift_ppm <= voice.line.drift_ppm <= limits.max_drift_ppm
+    }
+  }
 
   claim if succeeds { result.support.size >= 5 }
   claim if succeeds {
@@ -126,6 +141,16 @@ pub fn judge(evidence: Evidence, limits: Limits) -> Alignment {
     succeeds and identical(result.line, best)
   }
 
+  // The same goes for the voices that are found.
+  claim if voices_in(evidence, limits) is some(found)
+      and found.chosen(limits.follow) is some(voice)
+      and voice.matches.size >= 5
+      and rules.has_no_ties(evidence.matches)
+      and rules.is_unsplit(found, evidence.matches)
+      and rules.is_acceptable(voice.line, evidence, found, limits) {
+    succeeds and identical(result.line, voice.line)
+  }
+
   if evidence.matches.size < min_windows { fail Refusal.too_few_windows }
   voiced = voices_in(evidence, limits) else fail Refusal.no_line
 
@@ -144,7 +169,7 @@ pub fn judge(evidence: Evidence, limits: Limits) -> Alignment {
   }
 
   if support.size < min_windows { fail Refusal.too_few_windows }
-  if voiced.splits().first() is some(between) { fail Refusal.split(between) }
+  if voiced.splits(evidence.matches).first() is some(between) { fail Refusal.split(between) }
   if not (-limits.max_drift_ppm <= fitted.drift_ppm <= limits.max_drift_ppm) {
     fail Refusal.too_much_drift(fitted.drift_ppm)
   }
@@ -166,6 +191,23 @@ pub fn judge(evidence: Evidence, limits: Limits) -> Alignment {
 }
 
 fn voices_in(evidence: Evidence, limits: Limits) -> Voices? {
+  claim if result is some(voiced) {
+    identical(voiced.tolerance, limits.tolerance) and rules.voices_fit(voiced, evidence.matches)
+  }
+
+  claim if result is some(voiced) { rules.crew_are_split_off(voiced) }
+  claim if result is some(voiced) and limits.spacing is some(metres) {
+    rules.are_parallel(voiced, 0.006 * metres)
+  }
+
+  claim if limits.spacing is none {
+    identical(
+      result,
+      line.fit(evidence.matches, limits.tolerance)
+        .map(best => Voices.single(best, evidence.matches, limits.tolerance)),
+    )
+  }
+
   bounds = limits.bounds() else {
     fitted = try line.fit(evidence.matches, limits.tolerance)
     return Voices.single(fitted, evidence.matches, limits.tolerance)
