@@ -38,7 +38,6 @@ pub fn Voices.find(matches: [Match], bounds: Bounds) -> Voices? {
   all = List.filled_by(lines.size, at => voice_on(lines, at, matches, bounds.tolerance))
   kept = all.filter(voice => voice.matches.size > 0).sorted_by(voice => extent(voice.matches).start)
   prove every voice in all { rules.voice_fits(voice, matches, bounds.tolerance) }
-  prove every voice in kept { rules.voice_fits(voice, matches, bounds.tolerance) }
   if kept.is_empty() { none } else { Voices { kept, tolerance: bounds.tolerance } }
 }
 

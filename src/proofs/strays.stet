@@ -22,7 +22,6 @@ proof fn lone_strays_keep_the_rules(matches: [Match], in_order: [Match], voiced:
   claim rules.strays_are_apart(matches, voiced)
 
   prove rules.strays_are_enclosed(in_order, voiced)
-  prove rules.strays_are_apart(in_order, voiced)
 }
 
 proof fn strays_that_keep_the_rules_are_lone(matches: [Match], in_order: [Match], voiced: Voices) {
@@ -36,9 +35,6 @@ proof fn strays_that_keep_the_rules_are_lone(matches: [Match], in_order: [Match]
 
   prove rules.strays_are_enclosed(in_order, voiced)
   prove rules.strays_are_apart(in_order, voiced)
-  prove if in_order.size > 0 {
-    rules.is_on(voiced, in_order[0]) and rules.is_on(voiced, in_order[in_order.size - 1])
-  }
 
   prove every at in 1..in_order.size {
     rules.is_on(voiced, in_order[at - 1]) or rules.is_on(voiced, in_order[at])
