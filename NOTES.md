@@ -39,6 +39,8 @@
 - A split is in the first or last fifth if both of its times are. Only then does its refusal suggest
   `--trim-ends`, and only if the kept matches pass the other rules. They're fitted again by
   themselves, and their fifths are still those of the whole overlap.
+- Before a split is refused or trimmed, each voice is looked for in every window. One that's only
+  found across the split that way has to be heard in three windows there, or a cough could hide a gap.
 - The matches of a trimmed voice are among those that the report leaves out as off the line.
 - Lost samples are never mended. They're refused if they put a match off the line. The matches reach
   to about a second from where the tracks stop having the same sound, unless an untrimmed loop comes

@@ -30,8 +30,10 @@ It's silent where the second recorder wasn't running, and leaves out what the fi
 | `--first-channels`, `--second-channels` | 1 | |
 | `--first-listen N`, `--second-listen N` | | measure only that track's channel N, counting from 1, and not the average of its channels. All of the second's are still written |
 | `--max-drift PPM` | 200 | a larger drift, either way, is refused |
-| `--tolerance MS` | 1 | how far a match may be from the line. With a speaker at each microphone, allow 6 ms for each metre between them |
-| `--trim-ends` | | an end where the tracks differ is made silent, and isn't refused |
+| `--tolerance MS` | 1 | how far a match may be from its line |
+| `--trim-ends` | | an end where the tracks differ, or that's beyond a split, is made silent, and isn't refused |
+| `--spacing METRES` | | the distance between the microphones, above 0 and at most 8, for speakers who sit apart |
+| `--follow N` | | with `--spacing`, retime by voice N, and not by the one with the most matches |
 
 With `--trim-ends`, the aligned track keeps its length, and is digital silence from the differing
 window nearest the matches out to that end. The report ends with a line for each such end, as in
@@ -39,6 +41,41 @@ window nearest the matches out to that end. The report ends with a line for each
 
 It exits with 0 if it aligned the tracks, 1 if it refused, 2 for a bad option or input, and 3 if it
 couldn't write. Two three-hour mono tracks at 48 kHz take 35 s on four cores, and 3 GB of memory.
+With `--spacing` they take 40 s, or 50 s if there's a split.
+
+## Speakers who sit apart
+Each speaker is a different distance from the two microphones, so their matches fall milliseconds
+apart. With `--spacing`, the matches are divided into *voices*: parallel lines with one drift, and an
+offset each. They're numbered by their first matches, and listed after `used`:
+
+```text
+voice 1: +0.996996 s, 22 used, 1.76 s to 30.23 s
+voice 2: +1.004000 s, 35 used, 4.31 s to 26.68 s
+```
+
+The track is retimed on one line: that of the voice with the most matches (the earlier, in a tie), or
+the one that `--follow` names. `offset` and `overlap` are that voice's, and the other speakers stay
+out of step by the difference in their offsets. `checked` and `used` cover every voice that's kept.
+
+Lost samples shift the matches too, but for good. So between every two neighbouring matches, some
+voice has to have a match on each side. Otherwise that's a *split*, and is refused. Crew who talk only
+before or after the interview make one too, so `--trim-ends` trims an end whose split is in the first
+or last fifth, up to the window of the nearest kept match.
+
+A voice is known only by its timing, and not by its sound. That sets these limits:
+- **A gap that equals the step between two voices** can pass. It puts one speaker on the other's line,
+  which then seems to span it, and the track is out of step by that much on one side. Give the true
+  spacing, since a larger one leaves room for the third voice that the gap makes.
+- **A speaker who never returns** looks like a gap, unless another voice spans the change. So one long
+  question and then one long answer are refused, and so is a lone speaker who moves for good. In the
+  first or last fifth, `--trim-ends` trims that talk as it would the crew's.
+- **A gap of up to about twice `--tolerance`** can fit within the voices, and is taken for drift:
+  about 3 ppm for 1.5 ms in ten minutes.
+- **Samples that are lost and later made up** look like one more speaker, if the step is within the
+  span.
+- **Crew at a speaker's offset,** or who are heard again later, make no split, and aren't trimmed.
+- **A speaker who sways** blurs the drift. It's right to 0.2 ppm over ten minutes if their timing
+  sways by 0.1 ms, but was up to 0.4 ppm out at 0.3 to 0.6 ms.
 
 ## How it decides
 Both tracks are reduced to mono at 4 kHz, with their spectra flattened. About 120 half-second
@@ -60,7 +97,15 @@ that aren't discarded, and it's accepted only if:
 - before its first match, and after its last, the tracks differ in at most four windows, or that end
   is trimmed.
 
-Every window beyond those matches is tried. The tracks differ there if one is loud and the other has
+With `--spacing`, up to twice as many windows are tried, so that each microphone's speaker is heard,
+and a few more beside a split. A match is then "on the line" if it's on any kept voice's, and a trimmed
+voice's matches aren't held against it. Also:
+
+- the voices have one drift, and their offsets span at most 6 ms for each metre;
+- there's no split among the kept matches;
+- the followed voice has at least five matches.
+
+Every window beyond the matches is tried. The tracks differ there if one is loud and the other has
 something else. They also differ if both have sound that comes and goes, down to **20 dB below their
 usual level**, and it isn't the same sound. Quiet sound in just one track doesn't count, and nor does
 steady hiss that isn't loud. A tone or a buzz that both have doesn't make the rest the same.
@@ -72,22 +117,28 @@ Proved:
 - The matches that are judged are those of the trustworthy windows, and there are as many of them.
   They're judged with each track's own length. Which windows are examined and kept, where a match
   is, and which of its two times is which track's, are only tested.
-- An accepted line meets every condition in the list above. The claims are in the terms of
+- An accepted line meets every condition in the lists above. The claims are in the terms of
   src/rules.stet, which shares no code with what it checks, so they cover working out the overlap
   and a match's distance from the line. Finding the windows where the tracks differ, and those that
   face silence, is only tested.
+- Each voice's matches are within `--tolerance` of its line, and no voice's drift is beyond
+  `--max-drift`. The line that's saved is that of the voice that `--follow` names, or else of the first
+  with the most matches. Without `--spacing` there's just one. That the voices are the right ones, with
+  the true drift, are numbered by their first matches and share no match, is only tested.
 - Nothing is trimmed without `--trim-ends`. With it, just the ends with over four differing windows
-  are, from the window nearest the matches. The report and the retiming are given the same parts, and
+  are, from the window nearest the matches, and those that are set aside as beyond a split. Choosing
+  that split is only tested. The report and the retiming are given the same parts, and
   the step that silences them zeroes exactly the samples at those times. That every piece of the
   track goes through that step, and how the report prints the times, are only tested.
 - Each track is measured with the channel that was chosen for it, and its mono sound is then that
   channel's samples alone. That the measuring reads nothing but the mono sound is only tested.
-- If the fitted line meets them all, it's accepted, provided that no two matches are at exactly the
-  same moment of the first track. That the fit finds the right line, or any, is only tested.
+- If the fitted line or voices meet all those conditions, they're accepted, provided that no two
+  matches are at exactly the same moment of the first track. That the fit finds the right line, or
+  any, is only tested.
 - A track is saved only for an accepted alignment of the two tracks that were measured, within
-  `--max-drift` and by `--tolerance`, and to a file that was found to be neither recording. Nothing
-  else changes a file. That each file is read by its own rate, format and channels is only tested,
-  and so is what's in the saved track.
+  `--max-drift` and by `--tolerance`, `--spacing` and `--follow`, and to a file that was found to be
+  neither recording. Nothing else changes a file. That each file is read by its own rate, format and
+  channels is only tested, and so is what's in the saved track.
 
 Checked at run time: no file but `--out` can be written, by the limits in package.stet.
 
@@ -96,6 +147,9 @@ Only tested, on synthetic recordings of up to an hour with a known offset and dr
   matches the first at its start and its end.
 - That holds under a room's echo that's as loud as the direct sound. Two speakers a metre apart,
   one at each microphone, are refused by default, and aligned to within `--tolerance 6`.
+- With `--spacing` and two lavaliers 1.5 m apart, the drift is right to 0.2 ppm over ten minutes, and
+  the followed voice is in step at both ends. A gap of 2.5 to 12 ms that isn't the step between two
+  voices is refused or trimmed. Trimming the crew loses under two seconds of the interview.
 - Silence in either track, tones, loops, unrelated tracks, lost samples and a paused recorder are
   refused, with the reason. That includes a pause under a mains buzz, one before talk that's up to
   20 dB quieter, and a gap of under 50 ms a few seconds before a long silence at the end.
@@ -118,6 +172,7 @@ Known to be missed, so that a track is saved with a part that's out of step:
 - samples that are lost in the middle, and made up again before a second window sees it: up to about
   40 s later, in an hour;
 - a small gap in a long stretch with no shared sound, if there's only a little of that at each end.
-  It's taken for drift.
+  It's taken for drift;
+- with `--spacing`, the gaps that are listed under "Speakers who sit apart".
 
 It hasn't been tried on real microphones' recordings.
