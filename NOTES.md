@@ -1,9 +1,9 @@
 # Notes
 
 ## Open questions
-- **Should fewer voices win even where more fit far more closely?** The ticket asks for as few as
-  fit. But a wrong drift can fold three small gaps, or one speaker and two remarks, into two voices
-  that span everything, which would break rules 9 to 11. So there the closer fit is taken.
+- **Is it right that `--report` can't name a recording or `--out`?** The ticket allows any name. But
+  the report would then replace that track, which would break rules 5, 6 or 13. So it's a bad
+  option: the exit code is 2, and nothing is written.
 
 ## Rules that must always hold
 1. Silence in either track, or a sound that matches in several places as a steady tone does, is
@@ -18,6 +18,9 @@
 9. With `--spacing`, a step in timing that no voice spans is always refused or trimmed.
 10. The followed voice is in step at the end as well as the start.
 11. Dividing matches into voices never hides a drift beyond my limit.
+12. A saved report is the whole of what one run printed as its report or explanation, and never a
+    part of it.
+13. A run never saves a report of an alignment unless it has saved the track.
 
 ## Other rules
 - A drift of up to about 9,000 ppm can be measured, whatever `--max-drift` is. Beyond that, as with
@@ -33,6 +36,8 @@
   `--tolerance`, a change of speaker can tilt the line within it, which shows as drift.
 - Without `--spacing`, a refusal for a match up to 48 ms off the line suggests it. With it, every
   refusal for a stray names it, and gives the distance from the nearest voice's line.
+- The matches are divided into as few voices as fit, unless more fit far more closely. Otherwise a
+  wrong drift could fold three small gaps, or one speaker and two remarks, into two voices.
 - A voice's offset is the mean of its matches', moved only as far as it takes to have them all within
   the tolerance. It's never moved to fit the span. If the offsets span too much, the voices that hold
   the most matches within the span stay, and the others' matches are strays.
