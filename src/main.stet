@@ -1,4 +1,5 @@
 import cli
+import file_details
 import io
 import system
 import ./measure
@@ -27,6 +28,7 @@ data Options {
   trim_ends: Bool,  // silence an end that differs or is split off, instead of refusing
   spacing: Metres?,  // the distance between the microphones, if the speakers sit apart
   follow: VoiceNumber?,  // retime by this voice, and not by the one with the most matches
+  report: cli.File?,  // also save the report, or the explanation of a refusal, in this file
 }
   where pcm.has_channel(first_channels, first_listen), "--first-listen is above --first-channels",
     pcm.has_channel(second_channels, second_listen), "--second-listen is above --second-channels",
@@ -47,13 +49,14 @@ Options is cli.Cli {
   second_format as "--second-format",
   max_drift as "--max-drift PPM",
   tolerance as "--tolerance MS",
-  spacing as "--spacing METRES"
+  spacing as "--spacing METRES",
+  report as "--report FILE"
 }
 
 // Each holds the message for the editor.
 type Failure = refused(Text) | bad_input(Text) | write_failed(Text)
 
-// Only an alignment that was judged and accepted is saved, and nothing else changes a file.
+// Only an alignment that was judged and accepted is saved.
 claim before save(_, _, _, alignment) {
   any verdict.judge(_, _) returned accepted { identical(accepted, alignment) }
 }
@@ -63,7 +66,8 @@ claim before verdict.judge(evidence, _) {
   any measure.measure(_, _, _) returned measurement { identical(measurement.evidence, evidence) }
 }
 
-claim never uses files except [files.read, save]
+// Nothing but the track and the report changes a file.
+claim never uses files except [files.read, save, save_report]
 
 fn read_track(path: Path, name: Str, layout: Layout) -> Track {
   bytes = io.read(path) catch e { fail Failure.bad_input("{e}") }
@@ -81,6 +85,29 @@ fn check_not_an_input(out: Path, input: Path) {
   if is_input { fail Failure.bad_input("--out is one of the recordings") }
 }
 
+fn is_a_track(file: Path, options: Options) -> Bool {
+  io.is_same_file(file, options.first.path())
+    or io.is_same_file(file, options.second.path())
+    or io.is_same_file(file, options.out.path())
+}
+
+// Whether saving to either path would make the same file, which needn't exist yet.
+fn is_same_target(a: Path, b: Path) -> Bool {
+  (target_a, target_b) = (file_details.resolve_link(a), file_details.resolve_link(b))
+  io.is_within(target_a, target_b) and io.is_within(target_b, target_a)
+}
+
+fn check_not_a_track(file: Path, options: Options) {
+  // A path that can't be looked at mustn't stop the alignment. Saving to it will say what's wrong.
+  is_taken = (is_a_track(file, options) or is_same_target(file, options.out.path())) catch _ {
+    false
+  }
+
+  if is_taken {
+    fail Failure.bad_input("--report is one of the recordings, or is --out")
+  }
+}
+
 fn save(out: Path, first: Track, second: Track, alignment: Alignment) {
   claim before retime.retime(_, _, fitted, trimmed, _) {
     identical(fitted, alignment.line) and identical(trimmed, alignment.trimmed)
@@ -94,7 +121,38 @@ fn save(out: Path, first: Track, second: Track, alignment: Alignment) {
   }
 }
 
-fn run(options: Options) {
+// Returns what went wrong, if anything did.
+fn save_report(file: Path, text: Str, options: Options) -> Text? {
+  {
+    // On a disk that ignores case, two names are only seen to be one file once it's there.
+    if is_a_track(file, options) { return "it's one of the recordings, or is --out" }
+
+    // Unlike `io.save`, this never writes straight to a device or to standard output.
+    io.save_with(file, add => add("{text}\n"))
+  } catch e {
+    return "{e}"
+  }
+
+  none
+}
+
+// Prints the report or the explanation, saves it if that was asked for, and returns the exit code.
+fn announce(options: Options, text: Str, is_aligned: Bool) -> u8 {
+  // It's saved first, since printing to a closed pipe ends the program.
+  problem = if options.report is some(file) {
+    save_report(file.path(), text, options)
+  } else {
+    none
+  }
+
+  if is_aligned { Console.print(text) } else { io.print_error(text) }
+  if problem is some(reason) { io.print_error("align: couldn't write --report: {reason}") }
+
+  if not is_aligned { 1 } else if problem is none { 0 } else { 3 }
+}
+
+// Saves the aligned track, and returns its report.
+fn run(options: Options) -> Text {
   // The alignment that's saved is within the limit that the editor gave.
   claim before save(_, _, _, alignment) {
     -options.max_drift <= alignment.line.drift_ppm <= options.max_drift
@@ -136,6 +194,8 @@ fn run(options: Options) {
 
   check_not_an_input(options.out.path(), options.first.path())
   check_not_an_input(options.out.path(), options.second.path())
+  if options.report is some(file) { check_not_a_track(file.path(), options) }
+
   first = read_track(options.first.path(), options.first.text(), Layout {
     rate: options.first_rate,
     channels: options.first_channels,
@@ -164,21 +224,18 @@ fn run(options: Options) {
   }
 
   save(options.out.path(), first, second, alignment)
-  Console.print(report.accepted(alignment, measurement, limits))
+  report.accepted(alignment, measurement, limits)
 }
 
 fn main() -> u8 {
   options = cli.read<Options>("align") catch e { return cli.report(e) }
-  run(options) catch failure {
+  text = run(options) catch failure {
     return match failure {
-      :refused(explanation) => {
-        io.print_error("align: {explanation}")
-        1
-      }
+      :refused(explanation) => announce(options, "align: {explanation}", is_aligned: false)
       :bad_input(message) => io.report(2, "align: {system.unquoted_line(message)}")
       :write_failed(message) => io.report(3, "align: {system.unquoted_line(message)}")
     }
   }
 
-  0
+  announce(options, text, is_aligned: true)
 }

@@ -1,6 +1,7 @@
 // These tests run the real main on a simulated machine.
 import server/scenarios {
-  CommandResult, check_all_or_nothing, read_file_bytes, run_command, write_file,
+  CommandResult, check_all_or_nothing, main_host, read_file, read_file_bytes, run_command,
+  write_file,
 }
 import ./events { Event, Recorder, speech }
 import ./resample { whole }
@@ -576,12 +577,15 @@ test "4 ms that are lost between two voices' turns aren't taken for more speaker
   })
 }
 
+const crew_first = [
+  Speaker { offset: 0.99, turns: [(0.0, 4.0)] },
+  Speaker { ..asker, turns: [(4.0, 7.0), (12.7, 15.4), (21.7, 24.2), (29.0, 32.0)] },
+  Speaker { ..answerer, turns: [(7.0, 12.7), (15.4, 21.7), (24.2, 29.0)] },
+]
+
 test "crew who talk before the interview are refused, or trimmed if that's asked for"
     with scenarios {
-  crew = Speaker { offset: 0.99, turns: [(0.0, 4.0)] }
-  asks = Speaker { ..asker, turns: [(4.0, 7.0), (12.7, 15.4), (21.7, 24.2), (29.0, 32.0)] }
-  answers = Speaker { ..answerer, turns: [(7.0, 12.7), (15.4, 21.7), (24.2, 29.0)] }
-  with_interview([crew, asks, answers], () => {
+  with_interview(crew_first, () => {
     refused = run_command("{interview} --spacing 3")
     expect refused.exit_code == 1 and refused.stderr.contains("may be a gap")
     expect refused.stderr.contains("--trim-ends") and read_file_bytes("out") is none
@@ -615,5 +619,123 @@ test "a spacing that's out of range exits with 2, and the option is named" with 
     alone = run_command(command).stdout
     expect run_command("{command} --spacing {each("8", "0.001")}").stdout
       == alone + "voice 1: +0.750001 s, 9 used, 1.13 s to 5.62 s\n"
+  })
+}
+
+const pair = "a b --first-rate 1000 --second-rate 1000 --second-channels 2"
+const aligned_pair = "{pair} --second-listen 1"
+
+// Runs a scene on a short take whose second track has two channels that cancel. So `pair` is
+// refused, and `aligned_pair` isn't.
+fn with_pair(scene: fn()) {
+  recorder = Recorder { seconds: 4.0, rate: 1000 }
+  samples = recorder.samples(talk())
+  (a, b) = (recorder.file(talk()), pcm.encode([samples, inverted(samples)], :s16))
+  scenarios.run(main, autostart: false, files: [("a", a), ("b", b)], scene)
+}
+
+test "--report saves what each run prints in place of the last, and changes nothing else"
+    with scenarios {
+  with_pair(() => {
+    (accepted, refused) = (run_command("{aligned_pair} -o plain"), run_command("{pair} -o plain"))
+    expect accepted.exit_code == 0 and refused.stderr.starts_with("align: refused: ")
+
+    expect run_command("{pair} -o out --report take.txt") == refused
+    expect read_file("take.txt") == refused.stderr and read_file_bytes("out") is none
+
+    expect run_command("{aligned_pair} -o out --report take.txt") == accepted
+    expect read_file("take.txt") == accepted.stdout
+    expect read_file_bytes("out") == read_file_bytes("plain")
+
+    expect run_command("{pair} -o out --report take.txt") == refused
+    expect read_file("take.txt") == refused.stderr
+    expect read_file_bytes("out") == read_file_bytes("plain")
+  })
+}
+
+test "a saved report has the voices and the trimmed part" with scenarios {
+  with_interview(crew_first, () => {
+    printed = run_command("{interview} --spacing 3 --trim-ends --report crew.txt").stdout
+    expect read_file("crew.txt") == printed
+    expect printed.lines()[6..].map(line => line.cut(':').0) == ["voice 1", "voice 2", "trimmed"]
+  })
+}
+
+test "a bad option or input, or a track that can't be saved, neither makes a report nor changes one"
+    with scenarios {
+  with_pair(() => {
+    write_file("take.txt", "earlier")
+    for (arguments, exit_code) in [
+      ("{pair} --second-listen 3 -o out", 2),
+      ("{aligned_pair} -o a", 2),
+      ("a absent --first-rate 1000 --second-rate 1000 -o out", 2),
+      ("{aligned_pair} -o missing/out", 3),
+    ] {
+      plain = run_command(arguments)
+      expect plain.exit_code == exit_code
+      for name in ["take.txt", "new.txt"] {
+        expect run_command("{arguments} --report {name}") == plain
+      }
+
+      expect read_file("take.txt") == "earlier" and read_file("new.txt") is none
+    }
+  })
+}
+
+test "a report that can't be written is still printed, and a last line says why" with scenarios {
+  with_pair(() => {
+    (name, reason) =
+      each(("missing/take.txt", "no such file or folder"), ("a/take.txt", "it isn't a folder"))
+
+    last_line = "align: couldn't write --report: \"{name}\": {reason}\n"
+    (accepted, refused) = (run_command("{aligned_pair} -o plain"), run_command("{pair} -o plain"))
+    expect run_command("{pair} -o out --report {name}")
+      == CommandResult { exit_code: 1, stderr: refused.stderr + last_line }
+    expect read_file_bytes("out") is none
+
+    expect run_command("{aligned_pair} -o out --report {name}")
+      == CommandResult { exit_code: 3, stdout: accepted.stdout, stderr: last_line }
+    expect read_file_bytes("out") == read_file_bytes("plain")
+  })
+}
+
+test "a refusal is saved even if --out couldn't have been" with scenarios {
+  with_pair(() => {
+    result = run_command("{pair} -o {each("missing/out", "missing/../out")} --report take.txt")
+    expect result.exit_code == 1 and read_file("take.txt") == result.stderr
+  })
+}
+
+test "a track is never the report, whether or not --out is there yet" with scenarios {
+  with_pair(() => {
+    if each(false, true) { write_file("out", "earlier") }
+    before = ["a", "b", "out"].map(name => read_file_bytes(name))
+    arguments = each(pair, aligned_pair)
+    for name in ["a", "./b", "out", "./out"] {
+      expect run_command("{arguments} -o out --report {name}")
+        == bad_input("--report is one of the recordings, or is --out")
+    }
+
+    expect ["a", "b", "out"].map(name => read_file_bytes(name)) == before
+  })
+}
+
+test "nor does the report replace the new track on a disk that ignores case" with scenarios {
+  with_pair(() => {
+    main_host().edit_disk(disk => { disk.ignores_case = true })
+    accepted = run_command("{aligned_pair} -o plain")
+    expect run_command("{aligned_pair} -o out --report OUT") == CommandResult {
+      exit_code: 3,
+      stdout: accepted.stdout,
+      stderr: "align: couldn't write --report: it's one of the recordings, or is --out\n",
+    }
+
+    expect read_file_bytes("out") == read_file_bytes("plain")
+  })
+}
+
+test "the help has --report" with scenarios {
+  scenarios.run(main, autostart: false, () => {
+    expect run_command("--help").stdout.contains("--report FILE")
   })
 }
