@@ -1,7 +1,7 @@
 // These tests run the real main on a simulated machine.
 import server/scenarios {
-  CommandResult, check_all_or_nothing, main_host, read_file, read_file_bytes, run_command,
-  write_file,
+  CommandResult, check_all_or_nothing, check_concurrent, main_host, read_file, read_file_bytes,
+  run_command, write_file,
 }
 import ./events { Event, Recorder, speech }
 import ./resample { whole }
@@ -731,6 +731,41 @@ test "nor does the report replace the new track on a disk that ignores case" wit
     }
 
     expect read_file_bytes("out") == read_file_bytes("plain")
+  })
+}
+
+test "whatever fails, a saved report is whole, and its track was saved too" with scenarios {
+  set_time_limit(120s)
+  with_pair(() => {
+    accepted = run_command("{aligned_pair} -o plain")
+    write_file("take.txt", "earlier")
+    simulate(() => {
+      result = run_command("{aligned_pair} -o out --report take.txt")
+      expect result.exit_code != 0 or read_file("take.txt") == accepted.stdout
+    })
+
+    if read_file("take.txt") != "earlier" {
+      expect read_file("take.txt") == accepted.stdout
+      expect read_file_bytes("out") == read_file_bytes("plain")
+    }
+  })
+}
+
+test "whatever fails, a saved explanation is whole" with scenarios {
+  set_time_limit(120s)
+  with_pair(() => {
+    refused = run_command("{pair} -o out")
+    write_file("take.txt", "earlier")
+    simulate(() => { _ = run_command("{pair} -o out --report take.txt") })
+    expect read_file("take.txt") == "earlier" or read_file("take.txt") == refused.stderr
+    expect read_file_bytes("out") is none
+  })
+}
+
+test "two runs that share a report leave the whole of one's" with scenarios {
+  set_time_limit(120s)
+  with_pair(() => {
+    check_concurrent("{aligned_pair} -o out --report take.txt", "{pair} -o out --report take.txt")
   })
 }
 
