@@ -66,6 +66,18 @@ claim before verdict.judge(evidence, _) {
   any measure.measure(_, _, _) returned measurement { identical(measurement.evidence, evidence) }
 }
 
+// What's announced is the whole report on a track that has been saved, or a whole explanation.
+claim before announce(_, text, is_aligned) {
+  if is_aligned {
+    save returned _ and report.accepted returned text
+  } else {
+    save never called and any report.refused returned explanation { text == "align: {explanation}" }
+  }
+}
+
+// No report is saved but the one that's announced.
+claim never uses save_report except [announce]
+
 // Nothing but the track and the report changes a file.
 claim never uses files except [files.read, save, save_report]
 
@@ -123,6 +135,15 @@ fn save(out: Path, first: Track, second: Track, alignment: Alignment) {
 
 // Returns what went wrong, if anything did.
 fn save_report(file: Path, text: Str, options: Options) -> Text? {
+  // It goes to a file that was found to be neither recording, and not the aligned track.
+  claim before io.save_with(path) {
+    io.is_same_file(path, options.first.path()) returned false
+      and io.is_same_file(path, options.second.path()) returned false
+      and io.is_same_file(path, options.out.path()) returned false
+  }
+
+  claim if result is none { io.save_with(file) returned _ }
+
   {
     // On a disk that ignores case, two names are only seen to be one file once it's there.
     if is_a_track(file, options) { return "it's one of the recordings, or is --out" }
@@ -138,6 +159,15 @@ fn save_report(file: Path, text: Str, options: Options) -> Text? {
 
 // Prints the report or the explanation, saves it if that was asked for, and returns the exit code.
 fn announce(options: Options, text: Str, is_aligned: Bool) -> u8 {
+  // What's saved is what's printed, and nothing is saved unless the editor asked.
+  claim before save_report(_, saved, _) { saved == text and options.report is not none }
+  claim if is_aligned { Console.print(text) called } else { io.print_error(text) called }
+
+  // Success is never claimed for a report that wasn't saved.
+  claim if result == 0 {
+    is_aligned and (options.report is none or save_report returned none)
+  }
+
   // It's saved first, since printing to a closed pipe ends the program.
   problem = if options.report is some(file) {
     save_report(file.path(), text, options)
