@@ -3,7 +3,7 @@
 ## Open questions
 - **Is it right that `--report` can't name a recording or `--out`?** The ticket allows any name. But
   the report would then replace that track, which would break rules 5, 6 or 13. So it's a bad
-  option: the exit code is 2, and nothing is written.
+  option: the exit code is 2, and nothing is written. That goes for a link to one of them too.
 
 ## Rules that must always hold
 1. Silence in either track, or a sound that matches in several places as a steady tone does, is
@@ -74,10 +74,16 @@
   back to the last match. At a split it ends at the nearest kept match's window. That edge is moved
   inward to a hundredth of a second, so the report gives it exactly. It's a hard cut, with no fade.
 - A refusal leaves an existing output file as it was. An accepted run replaces it.
-- A run that's interrupted while it saves leaves a hidden `.NAME.*.saving~` beside the output. The
-  next save to that output removes it.
+- A run that's interrupted while it saves leaves a hidden `.NAME.*.saving~` beside the track or the
+  report. The next save to that file removes it. One that's interrupted between the two leaves the new
+  track beside the earlier report.
 - The report is printed after the track is saved. If it can't be, the track stays, and the exit code
   is 101. `--out` has to be a file, and not a pipe or standard output.
+- `--report` is saved just before the printing, so it's kept even if that fails. A folder, a pipe or a
+  device other than /dev/null counts as a FILE that can't be written. But if it's a folder that holds
+  a link to a track elsewhere, the limits deny that track, and the run fails.
+- On a disk that ignores case, `--report` and `--out` that differ only in case aren't seen to be one
+  file until it exists. An accepted track is then kept, and the report counts as unwritable.
 - A WAV, Wave64, CAF or AIFF file, a file that ends partway through a frame, and a float sample
   that's NaN or beyond ±1e12 are bad input. Any other header is taken for samples. An empty track
   is refused as having too few windows.

@@ -2,7 +2,7 @@
 
 Measures the offset and clock drift between two recordings of one event, and writes the second
 retimed to the first. If the evidence is thin, ambiguous or implausible, it says why and writes
-nothing.
+no track.
 
     stet build -o tmp/align
     tmp/align camera.raw recorder.raw --first-rate 48000 --second-rate 44100 -o aligned.raw
@@ -34,10 +34,16 @@ It's silent where the second recorder wasn't running, and leaves out what the fi
 | `--trim-ends` | | an end where the tracks differ, or that's beyond a split, is made silent, and isn't refused |
 | `--spacing METRES` | | the distance between the microphones, above 0 and at most 8, for speakers who sit apart |
 | `--follow N` | | with `--spacing`, retime by voice N, and not by the one with the most matches |
+| `--report FILE` | | also save the report, or the explanation of a refusal, in FILE |
 
 With `--trim-ends`, the aligned track keeps its length, and is digital silence from the differing
 window nearest the matches out to that end. The report ends with a line for each such end, as in
 `trimmed: 560.21 s to 600.00 s`. An end that would pass anyway isn't trimmed.
+
+With `--report`, FILE gets the report or the explanation exactly as it's printed, in place of whatever
+it held. It can have any name but a recording's or `--out`'s. A bad option or input, or a track that
+can't be saved, leaves it alone. If FILE can't be written, the rest goes ahead, and a last line on
+standard error says why. The exit code is then 3, or still 1 for a refusal.
 
 It exits with 0 if it aligned the tracks, 1 if it refused, 2 for a bad option or input, and 3 if it
 couldn't write. Two three-hour mono tracks at 48 kHz take 35 s on four cores, and 3 GB of memory.
@@ -137,10 +143,15 @@ Proved:
   any, is only tested.
 - A track is saved only for an accepted alignment of the two tracks that were measured, within
   `--max-drift` and by `--tolerance`, `--spacing` and `--follow`, and to a file that was found to be
-  neither recording. Nothing else changes a file. That each file is read by its own rate, format and
-  channels is only tested, and so is what's in the saved track.
+  neither recording. That each file is read by its own rate, format and channels is only tested, and
+  so is what's in the saved track.
+- A report is saved only with `--report`, and to a file that was found to be neither recording nor
+  `--out`. The text that's handed over to be saved is the one that's printed: the whole report on a
+  track that has already been saved, or the whole explanation of a refusal. That the file then holds
+  just that text, and the exit code if it can't be written, are only tested.
+- Nothing but saving the track and saving the report changes a file.
 
-Checked at run time: no file but `--out` can be written, by the limits in package.stet.
+Checked at run time: nothing but `--out` and `--report` can be written, by the limits in package.stet.
 
 Only tested, on synthetic recordings of up to an hour with a known offset and drift:
 - The offset and drift are right (to 20 µs at both ends, in the tests), and the aligned track
@@ -160,6 +171,8 @@ Only tested, on synthetic recordings of up to an hour with a known offset and dr
 - A chosen channel gets the verdict and the report that it would alone, and all channels are written.
 - A link to a recording is never the output, and a crash or a failing disk never leaves part of a
   track at `--out`.
+- A link to a track is never the report, and a crash or a failing disk never leaves part of a report,
+  or a new one without its track. Two runs that share a report leave the whole of one's.
 
 Known to be missed, so that a track is saved with a part that's out of step:
 - a pause within about three seconds of where the sound begins or ends;
