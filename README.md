@@ -117,38 +117,34 @@ usual level**, and it isn't the same sound. Quiet sound in just one track doesn'
 steady hiss that isn't loud. A tone or a buzz that both have doesn't make the rest the same.
 
 ## What's proved, and what's tested
+The proofs are about what's done with the measurements. The measuring itself is only tested: reading
+each file by its rate, format and channels, choosing the windows, finding their matches and where the
+tracks differ or are silent, and fitting the line or the voices. So "drift" here means the fitted
+drift, which may not be the true one.
+
 Proved:
-- A window is trustworthy exactly when its measured power, its match's power, its strength and its
-  rival pass the tests above. Measuring those four is only tested.
-- The matches that are judged are those of the trustworthy windows, and there are as many of them.
-  They're judged with each track's own length. Which windows are examined and kept, where a match
-  is, and which of its two times is which track's, are only tested.
-- An accepted line meets every condition in the lists above. The claims are in the terms of
-  src/rules.stet, which shares no code with what it checks, so they cover working out the overlap
-  and a match's distance from the line. Finding the windows where the tracks differ, and those that
-  face silence, is only tested.
+- A window is trustworthy exactly when it's neither silent, unmatched nor ambiguous, and only such
+  windows' matches are judged.
+- A track is saved only for an accepted alignment of the two tracks that were measured, and to a file
+  that was found to be neither recording. What's in the saved track is only tested.
+- An accepted alignment meets every condition under "How it decides", by your `--max-drift`,
+  `--tolerance` and `--spacing`. src/rules.stet states those conditions apart from the code.
+- A fit that meets them all is accepted, unless two matches are at exactly the same moment. That your
+  `--max-drift` and `--trim-ends` aren't made stricter on the way to that decision is only tested.
 - Each voice's matches are within `--tolerance` of its line, and no voice's drift is beyond
-  `--max-drift`. The line that's saved is that of the voice that `--follow` names, or else of the first
-  with the most matches. Without `--spacing` there's just one. That the voices are the right ones, with
-  the true drift, are numbered by their first matches and share no match, is only tested.
-- Nothing is trimmed without `--trim-ends`. With it, just the ends with over four differing windows
-  are, from the window nearest the matches, and those that are set aside as beyond a split. Choosing
-  that split is only tested. The report and the retiming are given the same parts, and
-  the step that silences them zeroes exactly the samples at those times. That every piece of the
-  track goes through that step, and how the report prints the times, are only tested.
-- Each track is measured with the channel that was chosen for it, and its mono sound is then that
-  channel's samples alone. That the measuring reads nothing but the mono sound is only tested.
-- If the fitted line or voices meet all those conditions, they're accepted, provided that no two
-  matches are at exactly the same moment of the first track. That the fit finds the right line, or
-  any, is only tested.
-- A track is saved only for an accepted alignment of the two tracks that were measured, within
-  `--max-drift` and by `--tolerance`, `--spacing` and `--follow`, and to a file that was found to be
-  neither recording. That each file is read by its own rate, format and channels is only tested, and
-  so is what's in the saved track.
+  `--max-drift`. The track follows the voice that `--follow` names, or else the first with the most
+  matches. That voices are numbered by their first matches, and share no match, is only tested.
+- Nothing is trimmed without `--trim-ends`. With it, an accepted track is trimmed at just the ends
+  that differ in over four windows or are beyond a split, and the report is given the same parts. The
+  step that silences them zeroes exactly those times. Choosing the split, putting the whole track
+  through that step, and printing the times are only tested.
+- If you choose a channel, the measuring is given that channel's number. That it then hears that
+  channel, and no other, is only tested.
 - A report is saved only with `--report`, and to a file that was found to be neither recording nor
-  `--out`. The text that's handed over to be saved is the one that's printed: the whole report on a
-  track that has already been saved, or the whole explanation of a refusal. That the file then holds
-  just that text, and the exit code if it can't be written, are only tested.
+  `--out`. The text that's sent to it is the whole report or explanation that's printed. That the file
+  then holds just that text, and the exit code if it can't be written, are only tested.
+- A report of an alignment is saved only after the step that saves the track has ended with no error.
+  That a failed write always gives that step an error is only tested.
 - Nothing but saving the track and saving the report changes a file.
 
 Checked at run time: nothing but `--out` and `--report` can be written, by the limits in package.stet.
@@ -184,8 +180,13 @@ Known to be missed, so that a track is saved with a part that's out of step:
   the line above covers;
 - samples that are lost in the middle, and made up again before a second window sees it: up to about
   40 s later, in an hour;
+- a gap of under 50 ms beyond the outermost matches, as before a loop of music at the end;
 - a small gap in a long stretch with no shared sound, if there's only a little of that at each end.
   It's taken for drift;
 - with `--spacing`, the gaps that are listed under "Speakers who sit apart".
+
+Known to be wrong: with `--spacing`, two speakers whose offsets are 1 to 2 ms apart can put the drift
+out by up to about 30 ppm in a one-minute take, or 2.5 ppm in ten minutes. A true drift beyond
+`--max-drift` can then be accepted. REVIEWS.md has the cases.
 
 It hasn't been tried on real microphones' recordings.
