@@ -46,7 +46,7 @@ open("a.raw", "wb").write(first), open("b.raw", "wb").write(second)
 **2. Two speakers are taken for one voice, which also hides a drift beyond the limit.**
 - Input: the same, with `STEP = 0.0015`.
 - Right answer: the same refusal, by rule 11. NOTES.md takes more voices where they "fit far more
-  closely", and with `--tolerance 0.5` two fit +205.00 ppm within 0.002 ms.
+  closely", and with `--tolerance 0.5 --max-drift 300` two fit +205.00 ppm within 0.004 ms.
 - What it did: it exited with 0, and reported one voice at +195.74 ppm, within 0.995 ms.
 - With lavaliers 1.5 m apart, a host, and two guests 1.8 ms apart who have five minutes each, -50 ppm
   was reported as -47.64, and passed `--max-drift 48`. In one-minute takes it was up to 33 ppm out.
