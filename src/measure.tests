@@ -381,3 +381,32 @@ test "so is one that lost them just before an end that would be trimmed" {
   expect verdict.judge(evidence[0], trimming).trimmed is [part] and part.start.is_near(480.0, 0.6)
   expect verdict.judge(evidence[1], trimming) fails :off_line(_, _)
 }
+
+// Four minutes of shared noise, which the second recorder starts 1 s into. Every 2 s its track has
+// a rustle that's 22 dB louder. Both have only their own room tone for `quiet` seconds at each end,
+// and the second loses `lost` milliseconds at 120 s.
+fn rustled_take(quiet: Int, lost: Int) -> (Track, Track) {
+  var rng = random.new(1)
+  first = List.filled_by(240_000, at => {
+    F32(if 1000 * quiet <= at < 1000 * (240 - quiet) { 0.015 * rng.normal() } else { 0.0 })
+  })
+
+  var second = copy first
+  for time in quiet + 4..240 - quiet - 3 by 2 {
+    for at in 0..750 { second[1000 * time + at] += F32(0.19 * rng.normal()) }
+  }
+
+  second.remove_range(120_000, 120_000 + lost)
+  tracks = [first[..], second[1000..]].map(samples => {
+    with_tone = samples.map(sample => sample + F32(0.0003 * rng.normal()))
+    Track.new(pcm.encode([with_tone], :s16), pcm.Layout { rate: 1000 })
+  })
+
+  (tracks[0], tracks[1])
+}
+
+test "a rustle in every section doesn't hide lost samples" {
+  set_time_limit(120s)
+  (first, second) = rustled_take(0, 30)
+  expect aligned(first, second) fails :off_line(_, _)
+}
