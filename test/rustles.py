@@ -1,0 +1,84 @@
+#!/usr/bin/env python3
+# Runs the built program, $PROGRAM, on takes in which one track has bursts of noise. Each has to get
+# the verdict that its clean sound calls for.
+import array
+import os
+import random
+import subprocess
+
+RATE = 1000
+rng = random.Random(1)
+
+
+def at(seconds):
+    return round(seconds * RATE)
+
+
+def noise(seconds, peak):
+    samples = array.array("h", rng.randbytes(2 * at(seconds)))
+    return array.array("h", (sample * peak >> 15 for sample in samples))
+
+
+def record(seconds, pause=0):
+    """Two tracks of the same talk, with only their own room tone for `pause` s of every 5."""
+    talk = noise(seconds, 1000)
+    tracks = talk, talk[:]
+    for track in tracks:
+        for time in range(5, seconds - 5, 5):
+            track[at(time):at(time + pause)] = noise(pause, 30)
+    return tracks
+
+
+def rustle(track, times, length, peak):
+    for time in times:
+        for index, sample in enumerate(noise(length, peak), at(time)):
+            track[index] += sample
+
+
+def slip(track, time, lost, made_up=None):
+    if made_up:
+        track[at(made_up):at(made_up)] = noise(lost, 0)
+    del track[at(time):at(time) + at(lost)]
+
+
+def align(first, second, *options):
+    for name, track in (("first", first), ("second", second)):
+        with open(name, "wb") as file:
+            track.tofile(file)
+
+    rates = ["--first-rate", str(RATE), "--second-rate", str(RATE)]
+    command = [os.environ["PROGRAM"], "first", "second", "-o", "out", *rates, *options]
+    return subprocess.run(command, capture_output=True, text=True)
+
+
+def draw_take():
+    """Ten minutes, with bursts of any length and spacing in either track, but not at its ends."""
+    tracks = record(600, pause=rng.choice((0, 1)))
+    length, clean = rng.uniform(0.5, 4), rng.uniform(2, 4)
+    times = [15 + count * (length + clean) for count in range(int(565 / (length + clean)))]
+    rustle(rng.choice(tracks), times, length, rng.randint(8000, 30000))
+    return tracks
+
+
+def align_either_way(first, second):
+    """The second starts 1 s late, and is the shorter or the longer."""
+    return align(first, second[at(1):] + noise(rng.choice((0, 15)), 0))
+
+
+def expect_gap(run, case):
+    assert run.returncode == 1 and "don't agree on one offset and drift" in run.stderr, (case, run)
+
+
+# Either track loses samples, for good or for about five sections of the survey.
+for case in range(24):
+    tracks = draw_take()
+    time, lost = rng.uniform(100, 450), rng.choice((0.01, 0.1, 2, 10))
+    slip(rng.choice(tracks), time, lost, made_up=rng.choice((None, time + lost + 35)))
+    expect_gap(align_either_way(*tracks), case)
+
+# An hour with a rustle every 20 s loses 100 ms halfway, or 2 s for 25 minutes.
+for case in ((1800, 0.1), (1000, 2, 2500)):
+    first, second = record(3600)
+    rustle(second, range(35, 3560, 20), 1, 16000)
+    slip(second, *case)
+    expect_gap(align(first, second[at(1):]), case)
