@@ -21,6 +21,7 @@
 12. A saved report is the whole of what one run printed as its report or explanation, and never a
     part of it.
 13. A run never saves a report of an alignment unless it has saved the track.
+14. Bursts of noise in one track never hide a gap that the clean sound between them shows.
 
 ## Other rules
 - A drift of up to about 9,000 ppm can be measured, whatever `--max-drift` is. Beyond that, as with
@@ -30,6 +31,9 @@
   for that unless one is chosen, so two in opposite polarity cancel.
 - A refusal for too few windows suggests `--first-listen` or `--second-listen` for each track whose
   channels were averaged. A float that isn't a sample is bad input in any channel, chosen or not.
+- Clean sound between bursts counts if it fills about a window, and is within 3 s of the line. Further
+  off, it's only found if one of three probes in its section lands on it. Bursts before the first match
+  or after the last still count as different sound at that end.
 - A track in the opposite polarity is aligned, and keeps its polarity and level.
 - The line follows the strongest sound. So a speaker's distance from the microphones goes into the
   offset, and so does the delay of an echo that's much louder than the direct sound. With a raised

@@ -87,9 +87,11 @@ A voice is known only by its timing, and not by its sound. That sets these limit
 Both tracks are reduced to mono at 4 kHz, with their spectra flattened. About 120 half-second
 windows of the shorter track, or as many as fit, are each slid along the whole of the other. A
 window is discarded if it's *silent* (it or its match is below -80 dBFS), *unmatched* (its best
-correlation is under 0.2) or *ambiguous* (another match has 70% of the best one's strength). One
-more window is added at each end if the shared sound goes further. A line is fitted through those
-that aren't discarded, and it's accepted only if:
+correlation is under 0.2) or *ambiguous* (another match has 70% of the best one's strength). Each
+is the loudest of its section of the track, unless that one is drowned, as by a rustle in either
+track. A clean one then stands in for it, if some other window agrees on its offset. One more window
+is added at each end if the shared sound goes further. A line is fitted through those that aren't
+discarded, and it's accepted only if:
 
 - at least five matches are on it;
 - in the overlap, the first and last matches are on it, and those off it are lone strays, at most

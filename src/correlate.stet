@@ -82,7 +82,7 @@ pub fn Correlator.slide(self, window: [F32]) -> Correlation? {
   require window.size == @window_size
 
   if @scales.is_empty() { return none }
-  @best_of(window, @strongest_lags(window))
+  @best_of(window, @strongest_lags(window, 0, @scales.size))
 }
 
 // Like `slide`, for the part of the signal that's within `radius` samples of a lag.
@@ -93,6 +93,17 @@ pub fn Correlator.slide_near(self, window: [F32], lag: Int, radius: Size) -> Cor
   var strongest = List<Lag>()
   @keep_strongest(edit strongest, from, @sums(window, from, to))
   @best_of(window, strongest)
+}
+
+// How far a window's strongest lag stands above its rival, in the blocks that are within `radius`
+// samples of a lag. No peak is measured, so it's rough, but cheap enough to try on every window.
+pub fn Correlator.clarity_near(self, window: [F32], lag: Int, radius: Size) -> F64 {
+  require window.size == @window_size, 0 <= lag < @scales.size
+
+  lags = @strongest_lags(window, max(lag - radius, 0), min(lag + radius + 1, @scales.size))
+  rival = lags.first_where(other => F64((other.at - lags[0].at).abs()) > match_radius)
+  lead = lags[0].strength - (rival?.strength else 0.0)
+  F64(lead) * scale(F64(math.dot(window, window)), window.size)
 }
 
 fn Correlator.best_of(self, window: [F32], lags: [Lag]) -> Correlation {
@@ -113,15 +124,16 @@ fn Correlator.sums(self, window: [F32], from: Int, to: Int) -> List<F32> {
   List.filled_by(to - from, at => math.dot(window, nearby[at..at + window.size]))
 }
 
-// Returns the strongest lags, best first. There are enough that one is outside the best match.
-fn Correlator.strongest_lags(self, window: [F32]) -> List<Lag> {
+// Returns the strongest lags of the blocks that hold the lags from..to, best first. There are
+// enough that one is outside the best match.
+fn Correlator.strongest_lags(self, window: [F32], from: Int, to: Int) -> List<Lag> {
   var spectrum = Complexes { re: padded(window, 0, fft_size), im: List.filled(fft_size, F32(0)) }
   @fft.forward(edit spectrum)
 
   var strongest = List<Lag>()
   block_lags = fft_size - @window_size
-  for pair, blocks in @spectra {
-    var sums = cross_spectrum(blocks, spectrum)
+  for pair in from / (2 * block_lags)..to.ceil_div(2 * block_lags) {
+    var sums = cross_spectrum(@spectra[pair], spectrum)
     @fft.inverse(edit sums)
     @keep_strongest(edit strongest, pair * 2 * block_lags, sums.re[..block_lags])
     @keep_strongest(edit strongest, (pair * 2 + 1) * block_lags, sums.im[..block_lags])

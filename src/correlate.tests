@@ -100,7 +100,7 @@ test "the strongest lags are those of a plain sliding comparison" (seed: u8) {
   })
 
   ranked = plain.sorted_by(strength => -strength)
-  lags = Correlator.new(samples, 50).strongest_lags(window)
+  lags = Correlator.new(samples, 50).strongest_lags(window, 0, samples.size - 49)
   expect lags.size == 32
   for rank, lag in lags { expect plain[lag.at].is_near(ranked[rank], 1e-4) }
 }

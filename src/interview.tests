@@ -167,11 +167,13 @@ test "the ends that differ are found beyond the outermost match of any voice" {
   other = Track.new(pcm.encode([samples], :s16), Layout { rate: low_rate })
   expect with_spacing((tracks.0, other), 8.0) fails :end_differs(_, _)
 
-  // At this rate, the first window that's compared starts 1.024 s after the last match.
+  // At this rate, the first window that's compared starts 1.024 s after the last match. If it's
+  // from the second track, it's placed by the line that's midway between the voices, 23 ms later.
   alignment = with_spacing((tracks.0, other), 8.0, true)
   latest = extent(alignment.support).end
   expect 54.0 < latest < 55.0
-  expect alignment.trimmed is [part] and part.start.is_near(latest + 1.024, 0.015)
+  edge = latest + 1.024 + if other.seconds() < tracks.0.seconds() { 0.023 } else { 0.0 }
+  expect alignment.trimmed is [part] and edge - 0.011 < part.start < edge + 0.001
 }
 
 // Two lavaliers, each of which hears the other speaker 10 dB down.
@@ -188,6 +190,22 @@ test "each speaker has matches throughout, though just one is loud in each track
   expect voices.size == 2
   for voice in voices {
     expect voice.matches.count(found => 100.0 < found.first < 200.0) >= 25
+  }
+}
+
+test "so they do if the track that one of them is loud in has a rustle in every section" {
+  set_time_limit(120s)
+  (clean, other) = long_take(300, quick_turns)
+  var rng = random.new(4), samples = other.mono(0, other.frames())
+  for time in 90..210 by 3 {
+    for at in 0..250 { samples[low_rate * time + at] += F32(rng.normal()) }
+  }
+
+  rustled = Track.new(pcm.encode([samples], :f32), Layout { rate: low_rate, format: :f32 })
+  voices = with_spacing((clean, rustled), 1.5).voices.kept
+  expect voices.size == 2
+  for voice in voices {
+    expect voice.matches.count(found => 100.0 < found.first < 200.0) >= 20
   }
 }
 

@@ -109,12 +109,12 @@ fn search(surveyor: Surveyor, shorter: Track, longer: Track, bounds: Bounds?) ->
 }
 
 fn fine_survey(surveyor: Surveyor, overlap: Span, rough: Line) -> List<Window> {
-  windows = surveyor.survey(overlap, fine_sections, rough.pace())
+  windows = surveyor.survey_along(overlap, fine_sections, rough)
 
   // On a short track, blurred windows can give a drift that's far enough out to bias these too.
   better = rough_line(matches_in(windows)) else return windows
   if better.drift_ppm.is_near(rough.drift_ppm, harmless_ppm) { return windows }
-  surveyor.survey(overlap, fine_sections, better.pace())
+  surveyor.survey_along(overlap, fine_sections, better)
 }
 
 // What's found by laying the tracks together.

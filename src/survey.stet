@@ -1,7 +1,7 @@
 // Takes windows from one signal, looks for each in the other, and says which are evidence.
 import parallel
 import ./correlate { Correlation, Correlator }
-import ./line { Line }
+import ./line { Line, Match }
 import ./resample { Resampler, padded, whole }
 import ./signal { Signal }
 
@@ -9,6 +9,15 @@ pub const min_strength = 0.2
 
 // A rival with this share of the best match's strength, or more, is nearly equal to it.
 pub const rival_share = 0.7
+
+// A section's clean sound is looked for this many seconds either side of the line. Beyond that,
+// only a probe can find it, which is a window that's picked blind.
+const reach = 3.0
+const probes_per_section = 3
+
+// Two windows agree if their matches are the same distance from the line, to this many seconds.
+// It takes in the step between any two voices.
+const agreement = 0.05
 
 // Only :matched is evidence. It has the time of the match's middle in the searched signal.
 pub type Finding = silent | unmatched | ambiguous | matched(time: F64)
@@ -22,6 +31,17 @@ pub type Window {
   pub readonly finding: Finding,
 }
   claim (@finding is :matched(_)) == is_trustworthy(@reading)
+
+// The strength of its match, or 0 if it isn't evidence.
+fn Window.strength(self) -> F64 {
+  if @finding is :matched(_) and @reading.correlation is some(found) { found.best } else { 0.0 }
+}
+
+// How many seconds its match is after where the line puts it.
+fn Window.lead(self, fitted: Line) -> F64? {
+  :matched(time) = @finding else return none
+  time - fitted.second_time(@time)
+}
 
 // What's measured of a window. Flattening hides how loud a track is, so the powers are as recorded.
 pub data Reading {
@@ -58,22 +78,22 @@ pub fn Surveyor.new(source: Signal, searched: Signal) -> Surveyor {
   Surveyor { source, searched, window_size, correlator: Correlator.new(searched.flat, window_size) }
 }
 
-// Examines a window in each section of a span of the source, in order. There are about
+// Examines the loudest window in each section of a span of the source, in order. There are about
 // `section_count` sections if the span is long enough, and some short ones near its ends. Each
 // window is first stretched by `pace`, the searched signal's seconds for each of the source's.
 pub fn Surveyor.survey(self, span: Span, section_count: Int, pace: F64) -> List<Window> {
-  slots = @slots(span)
   resampler = stretcher(pace)
-  parallel.map(sections(slots.size, section_count), ((from, to)) => {
-    loudest = slots[from..to].max_by(slot => @source.power(slot, @window_size))
-      else panic("no section is empty")
-    @examine(loudest, resampler, pace)
-  })
+  parallel.map(@source_sections(span, section_count), slots => @examine(slots[0], resampler, pace))
 }
 
-// A speaker who's near the other microphone is never the loudest in the source. So this examines
-// the window of each section that the line lays on the searched signal's loudest, unless it's one
-// of those that `survey` examined.
+// Like `survey`, but a window that's drowned by noise gives way to a clean one of its section.
+pub fn Surveyor.survey_along(self, span: Span, section_count: Int, fitted: Line) -> List<Window> {
+  @examine_each(@source_sections(span, section_count), fitted, [])
+}
+
+// A speaker who's near the other microphone is never the loudest in the source. So this goes by
+// how loud the searched signal is where the line lays each window. It skips a section whose loudest
+// has been surveyed.
 pub fn Surveyor.survey_other_side(
   self,
   span: Span,
@@ -81,17 +101,88 @@ pub fn Surveyor.survey_other_side(
   fitted: Line,
   surveyed: [Window],
 ) -> List<Window> {
-  slots = @slots(span)
-  loudest = parallel.map(sections(slots.size, section_count), ((from, to)) => {
-    slots[from..to].max_by(slot => @searched.power(@lag_at(slot, fitted), @window_size))
-      else panic("no section is empty")
+  taken = Set.of(surveyed.map(window => window.start))
+  ranked = loudest_first(@slots(span), section_count, slot => {
+    @searched.power(@lag_at(slot, fitted), @window_size)
   })
 
+  untaken = ranked
+    .filter(slots => not taken.has(slots[0]))
+    .map(slots => slots.filter(slot => not taken.has(slot)))
+  @examine_each(untaken, fitted, surveyed)
+}
+
+fn Surveyor.source_sections(self, span: Span, section_count: Int) -> List<List<Int>> {
+  loudest_first(@slots(span), section_count, slot => @source.power(slot, @window_size))
+}
+
+// Returns a window for each section. Every further try is another chance of a false match, so a
+// stand-in for the loudest is only taken if some other window agrees with it.
+fn Surveyor.examine_each(
+  self,
+  ranked: [List<Int>],
+  fitted: Line,
+  surveyed: [Window],
+) -> List<Window> {
   resampler = stretcher(fitted.pace())
-  parallel.map(
-    loudest.filter(slot => not surveyed.any(window => window.start == slot)),
-    slot => @examine(slot, resampler, fitted.pace()),
-  )
+  tried = parallel.filled_by(ranked.size, section => {
+    loudest = @examine(ranked[section][0], resampler, fitted.pace())
+    (loudest, @stand_in(loudest, ranked[section], section, resampler, fitted))
+  })
+
+  all = surveyed + tried.map(((loudest, stand_in)) => stand_in else loudest)
+  leads = all.filter_map(window => window.lead(fitted))
+  tried.map(((loudest, stand_in)) => {
+    window = stand_in else return loudest
+    lead = window.lead(fitted) else panic("a stand-in has a match")
+    if leads.count(other => other.is_near(lead, agreement)) > 1 { window } else { loudest }
+  })
+}
+
+// Returns a window of the section whose match is over twice as strong as its loudest's. A weak
+// match gives way too, or a rustle's power would be taken for its track's usual level.
+fn Surveyor.stand_in(
+  self,
+  loudest: Window,
+  slots: [Int],
+  section: Int,
+  resampler: Resampler,
+  fitted: Line,
+) -> Window? {
+  needed = 2.0 * loudest.strength()
+  if needed >= 1.0 { return none }
+
+  audible = @audible(slots)
+  var tries = try @clear_slots(audible, resampler, fitted)
+  if loudest.finding is not :matched(_) {
+    for slot in probes(audible[1..], section, probes_per_section) { tries.push_unique(slot) }
+  }
+
+  for slot in tries.filter(slot => slot != loudest.start) {
+    window = @examine(slot, resampler, fitted.pace())
+    if window.strength() > needed { return window }
+  }
+
+  none
+}
+
+// The slots are loudest first.
+fn Surveyor.audible(self, slots: [Int]) -> [Int] {
+  slots[..slots.partition_point(slot => not @source.is_silent(slot, @window_size))]
+}
+
+// Returns the first slot whose match near the line is at least half as clear as any other's, and
+// then the clearest.
+fn Surveyor.clear_slots(self, slots: [Int], resampler: Resampler, fitted: Line) -> List<Int>? {
+  radius = whole(reach * F64(@source.rate))
+  clarities = slots.map(slot => {
+    window = @stretched(slot, resampler, fitted.pace())
+    @correlator.clarity_near(window, @lag_at(slot, fitted), radius)
+  })
+
+  clearest = try clarities.find_max_by(clarity => clarity)
+  first = try clarities.find_where(clarity => clarity >= clarities[clearest] / 2.0)
+  if first == clearest { [slots[first]] } else { [slots[first], slots[clearest]] }
 }
 
 // Where the line lays a window of the source in the searched signal, or as near that as it fits.
@@ -166,6 +257,28 @@ fn assess(reading: Reading, half: F64, rate: F64) -> Finding {
 fn slot_starts(start: Int, end: Int, window_size: Size) -> List<Int> {
   count = max(end - start, 0) / window_size
   List.filled_by(count, slot => start + slot * (end - start - window_size) / max(count - 1, 1))
+}
+
+// Each section's slots, in the order of their powers.
+fn loudest_first(slots: [Int], section_count: Int, power: pure fn(Int) -> F64) -> List<List<Int>> {
+  powers = parallel.map(slots, power)
+  sections(slots.size, section_count).map(((from, to)) => {
+    List.filled_by(to - from, at => from + at).sorted_by(at => -powers[at]).map(at => slots[at])
+  })
+}
+
+// Picks up to `count` of a section's slots, which are loudest first. Steps of the golden ratio give
+// each section other ranks, so that no level is missed in them all. Talk is louder than its pauses,
+// so half of the picks are in the loudest quarter.
+fn probes(slots: [Int], section: Int, count: Int) -> List<Int> {
+  var picked = List<Int>()
+  if slots.is_empty() { return picked }
+  for step in section * count..(section + 1) * count {
+    share = F64(step) * (5.0.sqrt() - 1.0) / 2.0 % 1.0
+    picked.push_unique(slots[whole(share * share * F64(slots.size))])
+  }
+
+  picked
 }
 
 // Divides 0..slot_count into ranges. They get shorter toward both ends, down to one slot, so that
