@@ -392,7 +392,7 @@ fn rustled_take(quiet: Int, lost: Int) -> (Track, Track) {
   })
 
   var second = copy first
-  for time in quiet + 4..240 - quiet - 3 by 2 {
+  for time in max(quiet, 4)..min(240 - quiet, 237) by 2 {
     for at in 0..750 { second[1000 * time + at] += F32(0.19 * rng.normal()) }
   }
 
@@ -409,4 +409,11 @@ test "a rustle in every section doesn't hide lost samples" {
   set_time_limit(120s)
   (first, second) = rustled_take(0, 30)
   expect aligned(first, second) fails :off_line(_, _)
+}
+
+test "nor does it get a good take refused, if that begins and ends with room tone" {
+  set_time_limit(120s)
+  (first, second) = rustled_take(5, 0)
+  fitted = aligned(first, second).line
+  expect fitted.offset.is_near(1.0, 1e-4) and fitted.drift_ppm.is_near(0.0, 1.0)
 }
