@@ -417,3 +417,17 @@ test "nor does it get a good take refused, if that begins and ends with room ton
   fitted = aligned(first, second).line
   expect fitted.offset.is_near(1.0, 1e-4) and fitted.drift_ppm.is_near(0.0, 1.0)
 }
+
+test "a drift that blurs every unstretched window is measured between rustles too" {
+  set_time_limit(120s)
+  talk = speech(3, 5.0, 50.0)
+  var rng = random.new(2)
+  var samples = Recorder { start: 0.5, seconds: 54.0, drift_ppm: 4000.0, rate: 4000 }.samples(talk)
+  for time in 4..51 by 2 {
+    for at in 0..4000 { samples[4000 * time + at] += F32(rng.normal()) }
+  }
+
+  second = Track.new(pcm.encode([samples], :f32), pcm.Layout { rate: 4000, format: :f32 })
+  fitted = aligned(Recorder { seconds: 55.0, rate: 4000 }.track(talk), second).line
+  expect fitted.offset.is_near(0.5, 1e-4) and fitted.drift_ppm.is_near(4000.0, 2.0)
+}

@@ -4,6 +4,7 @@
 import array
 import os
 import random
+import re
 import subprocess
 
 RATE = 1000
@@ -19,13 +20,15 @@ def noise(seconds, peak):
     return array.array("h", (sample * peak >> 15 for sample in samples))
 
 
-def record(seconds, pause=0):
-    """Two tracks of the same talk, with only their own room tone for `pause` s of every 5."""
+def record(seconds, pause=0, quiet=0):
+    """Two tracks of the same talk. Each has only its own room tone for `pause` s of every 5, and
+    for `quiet` s at each end."""
     talk = noise(seconds, 1000)
     tracks = talk, talk[:]
     for track in tracks:
         for time in range(5, seconds - 5, 5):
             track[at(time):at(time + pause)] = noise(pause, 30)
+        track[:at(quiet)], track[at(seconds - quiet):] = noise(quiet, 30), noise(quiet, 30)
     return tracks
 
 
@@ -51,9 +54,9 @@ def align(first, second, *options):
     return subprocess.run(command, capture_output=True, text=True)
 
 
-def draw_take():
+def draw_take(quiet=0):
     """Ten minutes, with bursts of any length and spacing in either track, but not at its ends."""
-    tracks = record(600, pause=rng.choice((0, 1)))
+    tracks = record(600, pause=rng.choice((0, 1)), quiet=quiet)
     length, clean = rng.uniform(0.5, 4), rng.uniform(2, 4)
     times = [15 + count * (length + clean) for count in range(int(565 / (length + clean)))]
     rustle(rng.choice(tracks), times, length, rng.randint(8000, 30000))
@@ -69,6 +72,12 @@ def expect_gap(run, case):
     assert run.returncode == 1 and "don't agree on one offset and drift" in run.stderr, (case, run)
 
 
+def expect_aligned(run, case):
+    assert run.returncode == 0, (case, run)
+    offset, drift = map(float, re.match(r"offset: +(\S+) s\ndrift: +(\S+)", run.stdout).groups())
+    assert abs(offset - 1) < 2e-5 and abs(drift) < 0.1, (case, run)
+
+
 # Either track loses samples, for good or for about five sections of the survey.
 for case in range(24):
     tracks = draw_take()
@@ -82,3 +91,11 @@ for case in ((1800, 0.1), (1000, 2, 2500)):
     rustle(second, range(35, 3560, 20), 1, 16000)
     slip(second, *case)
     expect_gap(align(first, second[at(1):]), case)
+
+# Nothing is lost, and there's no shared sound but what's between the bursts.
+for case in range(8):
+    expect_aligned(align_either_way(*draw_take(quiet=14)), case)
+
+first, second = record(3600, quiet=30)
+rustle(second, range(35, 3560, 20), 1, 16000)
+expect_aligned(align(first, second[at(1):]), "an hour")
