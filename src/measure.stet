@@ -89,8 +89,16 @@ fn search(surveyor: Surveyor, shorter: Track, longer: Track, bounds: Bounds?) ->
 
   var unstretched = List<Window>()
   for drift_ppm in trial_drifts_ppm {
-    rough = surveyor.survey(everywhere, rough_sections, 1.0 + F64(drift_ppm) / 1e6)
-    if rough_line(matches_in(rough)) is some(found) {
+    pace = 1.0 + F64(drift_ppm) / 1e6
+    rough = surveyor.survey(everywhere, rough_sections, pace)
+    proposed = rough_line(matches_in(rough)) else {
+      // Real clocks are all within reach of the first trial, so that one looks hardest.
+      count = if drift_ppm == 0 { survey.probes_per_section } else { 1 }
+      probed = surveyor.survey_under_bursts(everywhere, rough_sections, pace, count)
+      rough_line(matches_in(rough + probed))
+    }
+
+    if proposed is some(found) {
       // A window outside the overlap is kept, since a match there speaks against the line.
       overlap = found.overlap(shorter.seconds(), longer.seconds())
       outside = rough.filter(window => not overlap.has(window.time))

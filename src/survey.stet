@@ -13,7 +13,10 @@ pub const rival_share = 0.7
 // A section's clean sound is looked for this many seconds either side of the line. Beyond that,
 // only a probe can find it, which is a window that's picked blind.
 const reach = 3.0
-const probes_per_section = 3
+pub const probes_per_section = 3
+
+// Noise that drowns a match leaves the clean sound with less than this share of its power.
+const under_a_burst = 0.25
 
 // Two windows agree if their matches are the same distance from the line, to this many seconds.
 // It takes in the step between any two voices.
@@ -84,6 +87,26 @@ pub fn Surveyor.new(source: Signal, searched: Signal) -> Surveyor {
 pub fn Surveyor.survey(self, span: Span, section_count: Int, pace: F64) -> List<Window> {
   resampler = stretcher(pace)
   parallel.map(@source_sections(span, section_count), slots => @examine(slots[0], resampler, pace))
+}
+
+// Examines up to `count` probes in each section, from the windows that are much quieter than its
+// loudest, in case that's a burst of noise.
+pub fn Surveyor.survey_under_bursts(
+  self,
+  span: Span,
+  section_count: Int,
+  pace: F64,
+  count: Int,
+) -> List<Window> {
+  var picked = List<Int>()
+  for section, slots in @source_sections(span, section_count) {
+    ceiling = under_a_burst * @source.power(slots[0], @window_size)
+    from = slots.partition_point(slot => @source.power(slot, @window_size) >= ceiling)
+    picked += probes(@audible(slots[from..]), section, count)
+  }
+
+  resampler = stretcher(pace)
+  parallel.map(picked, slot => @examine(slot, resampler, pace))
 }
 
 // Like `survey`, but a window that's drowned by noise gives way to a clean one of its section.
