@@ -1,6 +1,6 @@
 // Recordings in which the two microphones hear different things, as they do in an interview.
 import random
-import ./events { Event, Recorder, speech }
+import ./events { Event, Grain, Recorder, speech }
 import ./line { Line }
 import ./measure
 import ./pcm { Layout, Track }
@@ -262,4 +262,46 @@ test "a gap in a long take is refused, and is placed to within two seconds" {
   }
 
   panic("it was accepted")
+}
+
+// A minute of clicks from two speakers who keep still, and take turns of 7.5 s. The second recorder
+// starts 1 s late, and hears the second speaker `step` seconds sooner. It loses `lost` milliseconds
+// halfway.
+fn close_speakers(step: F64, drift_ppm: F64, lost: Int = 0) -> (Track, Track) {
+  var rng = random.new(1), at_first = Event {}, at_second = Event {}, time = 0.0
+  while time < 61.0 {
+    click = Grain { time, width: 0.002, hertz: 200.0, level: 0.3 }
+    at_first.grains.push(click)
+    at_second.grains.push(Grain { ..click, time: time - step * ((time / 7.5).floor() % 2.0) })
+    time += 0.02 + 0.05 * rng.float()
+  }
+
+  recorder = Recorder { seconds: 60.0, rate: 1000 }
+  var samples = Recorder { ..recorder, start: 1.0, drift_ppm }.samples(at_second)
+  samples.remove_range(29_000, 29_000 + lost)
+  (recorder.track(at_first), Track.new(pcm.encode([samples], :s16), Layout { rate: 1000 }))
+}
+
+test "close speakers don't hide a drift beyond the limit" {
+  _ = with_spacing(close_speakers(each(0.0018, 0.0015), 205.0), 0.5) catch refusal {
+    expect refusal is :too_much_drift(measured) and measured.is_near(205.0, 1.0)
+    return
+  }
+
+  panic("it was accepted")
+}
+
+test "nor do they if 2 ms are lost as well" {
+  expect with_spacing(close_speakers(each(0.0015, 0.0018), 215.0, lost: 2), 1.5) fails
+}
+
+test "close speakers get a voice each, and the true drift" {
+  (step, drift_ppm, max_drift_ppm) = each((0.0018, -195.0, 200.0), (0.0015, 205.0, 300.0))
+  (a, b) = close_speakers(step, drift_ppm)
+  limits = Limits { max_drift_ppm, tolerance: 0.001, spacing: 0.5 }
+  alignment = verdict.judge(measure.measure(a, b, limits.bounds()).evidence, limits)
+  expect alignment.line.drift_ppm.is_near(drift_ppm, 1.0)
+  expect alignment.voices.kept is [one, other]
+    and one.line.offset.is_near(1.0, 1e-4)
+    and other.line.offset.is_near(1.0 + step, 1e-4)
 }
