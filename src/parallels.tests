@@ -96,3 +96,23 @@ test "speakers who sway get one line each, with every match on one" (
   expect lines.size == speakers and has_drift(lines, 3.0 * F64(drift), 0.001 + 0.15 * F64(sway))
   expect matches.all(found => lines.any(fitted => fitted.miss(found) <= bounds.tolerance))
 }
+
+type Several = Int where 2 <= it <= 3
+type Hundredths = Int where 100 <= it <= 300  // Closer speakers may stay one voice.
+type Steps = Int where 0 <= it <= 2
+type Turn = Int where 1 <= it <= 40
+
+// Neighbouring speakers are `step` hundredths of a millisecond apart. A gap halfway takes up to two
+// such steps, so it may put one on another's line.
+test "speakers who keep still get the true drift, however they take turns" (
+  speakers: Several,
+  step: Hundredths,
+  turn: Turn,
+  steps_lost: Steps,
+  drift: i8,
+) {
+  seats = List.filled_by(speakers, seat => F64(seat * step) / 100.0)
+  var offsets = in_turns(seats, turn)
+  for edit offset in offsets[60..] { offset += F64(steps_lost * step) / 100.0 }
+  expect has_drift(fit(matches_at(offsets, 3.0 * F64(drift)), bounds), 3.0 * F64(drift))
+}
