@@ -41,7 +41,10 @@
 - Without `--spacing`, a refusal for a match up to 48 ms off the line suggests it. With it, every
   refusal for a stray names it, and gives the distance from the nearest voice's line.
 - The matches are divided into as few voices as fit, unless more fit far more closely. Otherwise a
-  wrong drift could fold three small gaps, or one speaker and two remarks, into two voices.
+  wrong drift could fold three small gaps, or one speaker and two remarks, into two voices, and two
+  close speakers would tilt one line. That holds for a step of one to two times `--tolerance` too, so
+  it's a split if no voice spans it. Speakers who are closer than that share a voice, but the drift is
+  fitted to them apart where that fits far more closely.
 - A voice's offset is the mean of its matches', moved only as far as it takes to have them all within
   the tolerance. It's never moved to fit the span. If the offsets span too much, the voices that hold
   the most matches within the span stay, and the others' matches are strays.

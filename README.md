@@ -69,14 +69,22 @@ before or after the interview make one too, so `--trim-ends` trims an end whose 
 or last fifth, up to the window of the nearest kept match.
 
 A voice is known only by its timing, and not by its sound. That sets these limits:
-- **A gap that equals the step between two voices** can pass. It puts one speaker on the other's line,
-  which then seems to span it, and the track is out of step by that much on one side. Give the true
-  spacing, since a larger one leaves room for the third voice that the gap makes.
+- **A gap that's near the step between two voices** can pass, if it's within a millisecond or two of it.
+  It puts one speaker on the other's line, which then seems to span it, and the track is out of step by
+  that much on one side. Give the true spacing, since a larger one leaves room for the third voice that
+  the gap makes.
 - **A speaker who never returns** looks like a gap, unless another voice spans the change. So one long
   question and then one long answer are refused, and so is a lone speaker who moves for good. In the
   first or last fifth, `--trim-ends` trims that talk as it would the crew's.
-- **A gap of up to about twice `--tolerance`** can fit within the voices, and is taken for drift:
-  about 3 ppm for 1.5 ms in ten minutes.
+- **Speakers who are too close, or sway too much,** may stay one voice. Two who keep still are told
+  apart if their offsets differ by more than `--tolerance`. If they sway, it can take fifteen times their
+  sway, as in 1.5 ms for a sway of 0.1 ms each way, but never much over twice `--tolerance`. It takes more
+  in a take of under a minute, or with four or more voices that follow one another.
+- **The step between such speakers tilts the line,** by up to about twice the step over the length of
+  the take. At the default `--tolerance`, that's 12 ppm in a minute for two who keep still, since their
+  drift is right from 0.6 ms apart, and up to about 65 ppm for two who sway. In ten minutes it's a
+  tenth of that. So a drift that's beyond `--max-drift` by less can be accepted, and one within it refused.
+- **A gap that's as small** fits within the voices in the same way, and can be taken for drift.
 - **Samples that are lost and later made up** look like one more speaker, if the step is within the
   span.
 - **Crew at a speaker's offset,** or who are heard again later, make no split, and aren't trimmed.
@@ -159,6 +167,10 @@ Only tested, on synthetic recordings of up to an hour with a known offset and dr
 - With `--spacing` and two lavaliers 1.5 m apart, the drift is right to 0.2 ppm over ten minutes, and
   the followed voice is in step at both ends. A gap of 2.5 to 12 ms that isn't the step between two
   voices is refused or trimmed. Trimming the crew loses under two seconds of the interview.
+- Two or three speakers who keep still, 1 to 3 ms apart, get the true drift. In a minute it's right to
+  1 ppm for two at 1.5 or 1.8 ms.
+- Bursts of noise in either track don't hide a gap, or get a good take refused, if there's clean sound
+  between them and at each end.
 - Silence in either track, tones, loops, unrelated tracks, lost samples and a paused recorder are
   refused, with the reason. That includes a pause under a mains buzz, one before talk that's up to
   20 dB quieter, and a gap of under 50 ms a few seconds before a long silence at the end.
@@ -186,9 +198,5 @@ Known to be missed, so that a track is saved with a part that's out of step:
 - a small gap in a long stretch with no shared sound, if there's only a little of that at each end.
   It's taken for drift;
 - with `--spacing`, the gaps that are listed under "Speakers who sit apart".
-
-Known to be wrong: with `--spacing`, two speakers whose offsets are 1 to 2 ms apart can put the drift
-out by up to about 30 ppm in a one-minute take, or 2.5 ppm in ten minutes. A true drift beyond
-`--max-drift` can then be accepted. REVIEWS.md has the cases.
 
 It hasn't been tried on real microphones' recordings.

@@ -5,6 +5,14 @@ import ./line { Line, Match }
 // tolerance. The widest finds one line wherever one fits, and the others aren't misled by a step.
 const agreement_shares = [2.0, 0.5, 0.125, 0.03125]
 
+// The matches are also divided more finely than the tolerance asks, with each line's within these
+// shares of it. Otherwise two speakers who fit on one line would tilt it.
+const width_shares = [1.0, 0.5, 0.25]
+
+// Speakers who are within the tolerance of each other still end up on one line, once the drift is
+// known. So a speaker who leans back for good makes no split.
+const narrowest_share = 0.5
+
 // How many times the matches are divided at a drift, and the drift is fitted to that division.
 const rounds = 4
 
@@ -22,8 +30,9 @@ pub data Bounds {
 
 type Group { line: Line, matches: List<Match> }
 
-// Every match is in one group. `error` is the sum of their squared misses.
-type Division { groups: List<Group>, error: F64 }
+// Every match is in one group, and within `width` of its group's middle. `error` is the sum of
+// their squared misses.
+type Division { groups: List<Group>, drift_ppm: F64, width: F64, error: F64 }
   claim every a in @groups {
     every b in @groups { identical(a.line.drift_ppm, b.line.drift_ppm) }
   }
@@ -65,17 +74,21 @@ fn from_offset(groups: [Group], lowest: F64, span: F64) -> List<Group> {
 fn best_division(matches: [Match], tolerance: F64) -> Division? {
   var tried = List<Division>()
   for share in agreement_shares {
-    var drift_ppm = most_agreed_drift(matches, share * tolerance) else continue
-    for _ in 0..rounds {
-      division = divide(matches, drift_ppm, tolerance)
-      drift_ppm = closest_drift(division.groups) else break
-      tried.push(division)
+    agreed_ppm = most_agreed_drift(matches, share * tolerance) else continue
+    for width_share in width_shares {
+      var drift_ppm = agreed_ppm
+      for _ in 0..rounds {
+        division = divide(matches, drift_ppm, width_share * tolerance, tolerance)
+        drift_ppm = closest_drift(division.groups) else break
+        tried.push(division)
+      }
     }
   }
 
   fewest = try tried.min_by(division => (division.groups.size, division.error))
   sharpest = try tried.min_by(division => division.blur(tolerance))
-  if much_sharper * sharpest.blur(tolerance) < fewest.blur(tolerance) { sharpest } else { fewest }
+  if not (much_sharper * sharpest.blur(tolerance) < fewest.blur(tolerance)) { return fewest }
+  divide(matches, sharpest.drift_ppm, max(sharpest.width, narrowest_share * tolerance), tolerance)
 }
 
 // It's about the same if a line is cut in two, which halves its misses. A little error is added,
@@ -115,14 +128,14 @@ fn most_agreed_drift(matches: [Match], width: F64) -> F64? {
 data Step { lines: Int, error: F64, from: Int, lead: F64 }
 
 // The fewest lines that fit at this drift, and of those the closest.
-fn divide(matches: [Match], drift_ppm: F64, tolerance: F64) -> Division {
+fn divide(matches: [Match], drift_ppm: F64, width: F64, tolerance: F64) -> Division {
   // A lead is how far the second track is ahead, once the drift is taken out.
   level = Line { offset: 0.0, drift_ppm }
   in_order = matches.sorted_by(found => found.second - level.second_time(found.first))
   leads = in_order.map(found => found.second - level.second_time(found.first))
   var steps: List<Step> = [Step { lines: 0, error: 0.0, from: 0, lead: 0.0 }]
   for to in 1..=leads.size {
-    steps.push(best_step(leads[..to], steps, inside_share * tolerance))
+    steps.push(best_step(leads[..to], steps, inside_share * width, inside_share * tolerance))
   }
 
   var groups = List<Group>(), end = leads.size
@@ -138,16 +151,16 @@ fn divide(matches: [Match], drift_ppm: F64, tolerance: F64) -> Division {
     end = step.from
   }
 
-  Division { groups, error: steps[leads.size].error }
+  Division { groups, drift_ppm, width, error: steps[leads.size].error }
 }
 
 // The leads are in order, and `earlier` has the best step for each shorter run of them.
-fn best_step(leads: [F64], earlier: [Step], tolerance: F64) -> Step {
+fn best_step(leads: [F64], earlier: [Step], width: F64, tolerance: F64) -> Step {
   top = leads[leads.size - 1]
   var choices = List<Step>(), sum = 0.0, squares = 0.0
   for from in reverse 0..leads.size {
     depth = top - leads[from]
-    if depth > 2.0 * tolerance { break }
+    if depth > 2.0 * width { break }
     sum += depth
     squares += depth * depth
 

@@ -29,9 +29,22 @@ test "each speaker gets a line, and they share the true drift, however long the 
   expect offsets_of(lines) == [0.0, step] and has_drift(lines, drift_ppm)
 }
 
-test "speakers who fit on one line get just one, which is as near their mean as it can be" {
-  expect offsets_of(fit(matches_at(in_turns([0.0, 1.5, 1.5, 0.0], 1)), bounds)) == [0.75]
-  expect offsets_of(fit(matches_at(in_turns([0.0, 0.0, 1.8, 0.0, 0.0], 1)), bounds)) == [0.8]
+test "speakers who fit on one line get two, if those fit far more closely" {
+  expect offsets_of(fit(matches_at(in_turns([0.0, 1.5, 1.5, 0.0], 1)), bounds)) == [0.0, 1.5]
+  expect offsets_of(fit(matches_at(in_turns([0.0, 0.0, 1.8, 0.0, 0.0], 1)), bounds)) == [0.0, 1.8]
+}
+
+test "a speaker who sways gets just one, which is as near their mean as it can be" {
+  // These fill the range from 0 to 1 evenly, and the second half is the first's mirror image.
+  sway = List.filled_by(120, at => F64(min(at, 119 - at) * 7 % 60) / 59.0)
+  expect offsets_of(fit(matches_at(sway.map(share => 1.5 * share)), bounds)) == [0.75]
+  expect offsets_of(fit(matches_at(sway.map(share => 1.8 * share * share)), bounds)) == [0.8]
+}
+
+test "speakers who are within the tolerance of each other get one line, but don't tilt it" {
+  step = each(0.6, 0.9)
+  lines = fit(matches_at(in_turns([0.0, step], each(15, 60))), bounds)
+  expect offsets_of(lines) == [step / 2.0] and has_drift(lines, 100.0)
 }
 
 test "a speaker isn't cut in two to fill another's line" {
@@ -115,4 +128,21 @@ test "speakers who keep still get the true drift, however they take turns" (
   var offsets = in_turns(seats, turn)
   for edit offset in offsets[60..] { offset += F64(steps_lost * step) / 100.0 }
   expect has_drift(fit(matches_at(offsets, 3.0 * F64(drift)), bounds), 3.0 * F64(drift))
+}
+
+type Close = Int where 0 <= it <= 30
+type Sway = Int where 0 <= it <= 5
+
+// In tenths of a millisecond. Each millisecond is 1.67 ppm of these ten minutes.
+test "two speakers tilt the line by at most twice their step, and their sway" (
+  seed: u16,
+  step: Close,
+  sway: Sway,
+  turn: Turn,
+) {
+  var rng = random.new(seed)
+  offsets = in_turns([0.0, F64(step) / 10.0], 2 * turn)
+    .map(offset => { offset + 0.1 * F64(sway) * (2.0 * rng.float() - 1.0) })
+
+  expect has_drift(fit(matches_at(offsets), bounds), 100.0, 0.001 + F64(2 * step + sway) / 6.0)
 }

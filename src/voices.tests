@@ -91,6 +91,17 @@ test "a step that no voice spans is a split, between the two matches beside it" 
   expect verdict.judge(heard(turns), limits) fails :split(Span { start, end })
 }
 
+test "a step that's within the tolerance is no split, and one that's beyond it is" {
+  var evidence = heard("0".repeat(60))
+  step = each(0.0009, 0.0011, 0.0019)
+  for edit found in evidence.matches[30..] { found.second += step }
+  if step < 0.001 {
+    expect verdict.judge(evidence, limits).line.drift_ppm.is_near(20.0, 1e-3)
+  } else {
+    expect verdict.judge(evidence, limits) fails :split(_)
+  }
+}
+
 test "one match on the far side is enough to span a step, and so is a chain of voices" {
   turns = each("00000000001111111110", "00000101111112122222", "00000000001000000000")
   expect verdict.judge(heard(turns), limits) succeeds
