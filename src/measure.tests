@@ -1,3 +1,4 @@
+import math { tau }
 import random
 import ./events { Event, Grain, Recorder, buzz, hum, speech }
 import ./verdict { Alignment, Limits }
@@ -430,4 +431,16 @@ test "a drift that blurs every unstretched window is measured between rustles to
   second = Track.new(pcm.encode([samples], :f32), pcm.Layout { rate: 4000, format: :f32 })
   fitted = aligned(Recorder { seconds: 55.0, rate: 4000 }.track(talk), second).line
   expect fitted.offset.is_near(0.5, 1e-4) and fitted.drift_ppm.is_near(4000.0, 2.0)
+}
+
+test "a very low tone isn't evidence" {
+  tracks = [0.0, 1.0].map(phase => {
+    samples = List.filled_by(80_000, at => {
+      F32(1000.0 / 32_768.0 * (phase + tau * 16.2 * F64(at) / 8000.0).sin())
+    })
+
+    Track.new(pcm.encode([samples], :s16), pcm.Layout { rate: 8000 })
+  })
+
+  expect measure(tracks[0], tracks[1]).evidence.matches.size == 0
 }
