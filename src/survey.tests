@@ -1,3 +1,4 @@
+import math { tau }
 import random
 import ./events { Event, Grain, Recorder, speech }
 import ./pcm { Track }
@@ -113,4 +114,31 @@ test "a window that stands in for a burst counts only if another agrees with it"
   leads = surveyed_along(source, searched).filter_map(window => window.lead(level_line))
   expect leads.size == if starts.size == 1 { 0 } else { 2 }
   expect leads.all(lead => lead.is_near(5.0, 1e-4))
+}
+
+// In thousandths of the sample rate. The band that's compared runs from 20 to 420.
+table Register   | lowest: F64 | highest: F64 {
+  below_the_band | 0.0         | 20.0
+  in_the_band    | 20.0        | 420.0
+  above_the_band | 420.0       | 500.0
+}
+
+// The tone's pitch and level come from the seed. Its peak is from 4 to 32,000 in s16.
+test "a steady tone is never evidence, whatever its pitch, level and phase" (
+  seed: u32,
+  register: Register,
+  is_in_phase: Bool,
+) {
+  set_time_limit(120s)
+  var rng = random.new(seed)
+  hertz = register.lowest + (register.highest - register.lowest) * rng.float()
+  level = 0.98 * 2.0.pow(-13.0 * rng.float())
+  signals = [0.0, if is_in_phase { 0.0 } else { tau * rng.float() }].map(phase => {
+    samples =
+      List.filled_by(3000, at => F32(level * (phase + tau * hertz * F64(at) / 1000.0).sin()))
+    Signal.new(Track.new(pcm.encode([samples], :s16), pcm.Layout { rate: 1000 }), 1000)
+  })
+
+  windows = Surveyor.new(signals[0], signals[1]).survey(Span { start: 0.0, end: 3.0 }, 32, 1.0)
+  expect windows.size == 3 and windows.all(window => window.finding is not :matched(_))
 }
