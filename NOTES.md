@@ -22,6 +22,7 @@
     part of it.
 13. A run never saves a report of an alignment unless it has saved the track.
 14. Bursts of noise in one track never hide a gap that the clean sound between them shows.
+15. A steady tone is never evidence, whatever its pitch.
 
 ## Other rules
 - A drift of up to about 9,000 ppm can be measured, whatever `--max-drift` is. Beyond that, as with

@@ -95,7 +95,8 @@ A voice is known only by its timing, and not by its sound. That sets these limit
 Both tracks are reduced to mono at 4 kHz, with their spectra flattened. About 120 half-second
 windows of the shorter track, or as many as fit, are each slid along the whole of the other. A
 window is discarded if it's *silent* (it or its match is below -80 dBFS), *unmatched* (its best
-correlation is under 0.2) or *ambiguous* (another match has 70% of the best one's strength). Each
+correlation is under 0.2) or *ambiguous* (another match has 70% of the best one's strength, or it or
+its match has nothing above -80 dBFS but one steady tone, in the band that's compared). Each
 is the loudest of its section of the track, unless that one is drowned, as by a rustle in either
 track. A clean one then stands in for it, if some other window agrees on its offset. One more window
 is added at each end if the shared sound goes further. A line is fitted through those that aren't

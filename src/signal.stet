@@ -25,6 +25,10 @@ const noise_share = 0.1
 // second.
 const pieces_per_stretch = 8
 
+// Under the taper that `power_beside_tone` uses, a tone spreads less than -100 dB of its power
+// further than this many cycles per stretch.
+const tone_spread = 16.0
+
 pub type Signal {
   pub readonly rate: Int,
   pub readonly flat: List<F32>,  // Its power is at most about 1, however loud the track is.
@@ -79,6 +83,30 @@ pub fn Signal.spectra(self, start: Int, size: Size) -> List<List<F64>> {
     values = spectrum_of(@plain[from..from + piece], taper, fft)
     band.map(k => scale * (F64(values.re[k]).powi(2) + F64(values.im[k]).powi(2)))
   })
+}
+
+// The power around the samples start..start + size, in the band that's compared, without that of
+// the strongest pitch there. A steady tone of any pitch leaves none.
+pub fn Signal.power_beside_tone(self, start: Int, size: Size) -> F64 {
+  // The stretch takes in the frames at each side, or the taper would hide the samples' own ends.
+  (from, length) = (start - frame_size, size + 2 * frame_size)
+  var fft_size = frame_size
+  while fft_size < length { fft_size *= 2 }
+  fft = Fft.new(fft_size)
+  taper = List.filled_by(fft_size, k => {
+    if k < length { F32((pi * (F64(k) + 0.5) / F64(length)).sin().powi(4)) } else { 0.0 }
+  })
+
+  values = spectrum_of(padded(@plain, from, from + fft_size), taper, fft)
+  band = List
+    .filled_by(fft_size, k => {
+      (fft.frequency(k), F64(values.re[k]).powi(2) + F64(values.im[k]).powi(2))
+    })
+    .filter(((frequency, _)) => is_in_band(frequency))
+
+  (tone, _) = band.max_by(((_, power)) => power) else panic("the band isn't empty")
+  rest = band.filter(((frequency, _)) => (frequency - tone).abs() * F64(length) > tone_spread)
+  rest.sum(((_, power)) => power) / (F64(fft_size) * F64(math.dot(taper, taper)))
 }
 
 fn is_in_band(frequency: F64) -> Bool { lowest_frequency <= frequency <= highest_frequency }

@@ -52,3 +52,12 @@ test "a loud and a quiet tone come out near one level, in phase, and rumble is r
 }
 
 test "silence stays silent" { expect signal_of(_ => 0.0).flat.all(sample => sample == 0.0) }
+
+test "a tone of any pitch leaves no power beside it, and a much fainter one leaves its own" {
+  hertz = each(0.3, 16.2, 79.0, 440.0, 1683.0, 1990.0)
+  bare = signal_of(time => 0.1 + 0.8 * (tau * hertz * time).sin())
+  expect bare.power_beside_tone(1000, 2000) < silence / 100.0
+
+  chord = signal_of(time => 0.8 * (tau * 440.0 * time).sin() + 0.001 * (tau * 500.0 * time).sin())
+  expect chord.power_beside_tone(1000, 2000).is_near(5e-7, 1e-8)
+}

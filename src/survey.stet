@@ -51,13 +51,15 @@ pub data Reading {
   power: F64,
   correlation: Correlation?,
   match_power: F64,  // the searched signal's power under the best match
+  beside_tone: F64,  // the window's or that match's power without its strongest pitch, if less
 }
 
 // A window is evidence just when it has a strong match with no close rival, and both it and that
-// match are above -80 dBFS.
+// match are above -80 dBFS, even without a steady tone.
 pub spec fn is_trustworthy(reading: Reading) -> Bool {
   reading.power >= 1e-8
     and reading.match_power >= 1e-8
+    and reading.beside_tone >= 1e-8
     and reading.correlation is some(found)
     and found.best >= 0.2
     and found.rival < 0.7 * found.best
@@ -250,6 +252,10 @@ pub fn Surveyor.examine(self, start: Int, resampler: Resampler, pace: F64) -> Wi
     power: @source.power(start, @window_size),
     correlation,
     match_power: correlation.map(found => @searched.power(found.lag, @window_size)) else 0.0,
+    beside_tone: min(
+      @source.power_beside_tone(start, @window_size),
+      correlation.map(found => @searched.power_beside_tone(found.lag, @window_size)) else 0.0,
+    ),
   }
 
   Window { start, time: (F64(start) + half) / rate, reading, finding: assess(reading, half, rate) }
@@ -273,6 +279,9 @@ fn assess(reading: Reading, half: F64, rate: F64) -> Finding {
   if not (reading.match_power >= signal.silence) { return :silent }
   prove rival_share * found.best <= found.best by bits
   if not (found.rival < rival_share * found.best) { return :ambiguous }
+
+  // A tone outside the band can leave nothing there but its rounding, which matches in one place.
+  if not (reading.beside_tone >= signal.silence) { return :ambiguous }
   :matched((found.position + half) / rate)
 }
 
