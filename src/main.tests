@@ -177,6 +177,16 @@ test "a drift over the limit is refused, and an earlier output is left alone" wi
   })
 }
 
+test "a refusal for drift doesn't round it down to the limit" with scenarios {
+  track = Recorder { seconds: 120.0, rate: 1000, noise: 0.1 }.file(Event {})
+  scenarios.run(main, autostart: false, files: [("a", track)], () => {
+    explanation =
+      run_command("a a --first-rate 1000 --second-rate 1000 -o out --max-drift 0").stderr
+    expect explanation.contains("ppm, which exceeds the limit of 0 ppm")
+    expect not explanation.contains("0.00 ppm")
+  })
+}
+
 test "the limit is 200 ppm unless it's given" with scenarios {
   with_recordings(talk(), () => {
     (drift_ppm, exit_code) = each((195.0, 0), (-195.0, 0), (205.0, 1), (-205.0, 1))
