@@ -81,6 +81,8 @@
 - A trimmed part takes in the whole of the differing window nearest the matches, and doesn't reach
   back to the last match. At a split it ends at the nearest kept match's window. That edge is moved
   inward to a hundredth of a second, so the report gives it exactly. It's a hard cut, with no fade.
+- A refusal gives a drift to two decimals, and a distance from the line to three. It adds more only
+  where those don't show that the figure is beyond its limit.
 - A refusal leaves an existing output file as it was. An accepted run replaces it.
 - A run that's interrupted while it saves leaves a hidden `.NAME.*.saving~` beside the track or the
   report. The next save to that file removes it. One that's interrupted between the two leaves the new

@@ -8,6 +8,9 @@ import ./voices { Voice, extent }
 // The voices' span at the largest --spacing, in seconds.
 const widest_span = 0.048
 
+// As many decimals as `to_fixed` takes.
+type Places = Int where 0 <= it <= 100
+
 pub fn accepted(alignment: Alignment, measurement: Measurement, limits: Limits) -> Text {
   times = alignment.support.map(found => found.first).sorted()
   misses = alignment.support.map(found => alignment.voices.miss(found))
@@ -67,17 +70,13 @@ fn reason(refusal: Refusal, limits: Limits) -> Text {
       The tracks need several seconds of the same, unrepeated sound. Check their rates and formats too.
       """
     :no_line => "the trustworthy windows don't agree on any offset and drift."
-    :off_line(time, miss) => """
-      the trustworthy windows don't agree on one offset and drift.
-      The one at {seconds(time)} is {milliseconds(miss)} off the best line, and --tolerance is {milliseconds(limits.tolerance)}.
-      A track may have a gap or an edit, or the sound may have moved between the microphones.
-      """
-      + spacing_advice(miss, limits)
+    :off_line(time, miss) =>
+      off_line_reason(time, miss, limits.tolerance) + spacing_advice(miss, limits)
     :split(between) => split_reason(between)
     :split_near_an_end(between) => split_reason(between)
       + "\nCrew who talk before or after the interview do that too. To silence that end and align the rest, give --trim-ends."
     :cannot_follow(kept) => why_not_followed(limits.follow, kept.size) + voice_lines(kept)
-    :too_much_drift(drift_ppm) => "the drift is {signed(drift_ppm, 2)} ppm, which exceeds the limit of {limits.max_drift_ppm} ppm (--max-drift)."
+    :too_much_drift(drift_ppm) => drift_reason(drift_ppm, limits.max_drift_ppm)
     :start_unchecked(overlap, time) => """
       nothing shows that the alignment holds at the start.
       The tracks overlap from {seconds(overlap.start)} to {seconds(overlap.end)}, but the first trustworthy window is at {seconds(time)}.
@@ -97,6 +96,36 @@ fn reason(refusal: Refusal, limits: Limits) -> Text {
       A recorder may have been paused. To silence that part and align the rest, give --trim-ends.
       """
   }
+}
+
+fn off_line_reason(time: F64, miss: F64, tolerance: F64) -> Text {
+  places = enough_places(3, tried => {
+    as_printed(miss * 1000.0, tried) > as_printed(tolerance * 1000.0, tried)
+  })
+
+  """
+    the trustworthy windows don't agree on one offset and drift.
+    The one at {seconds(time)} is {milliseconds(miss, places)} off the best line, and --tolerance is {milliseconds(tolerance, places)}.
+    A track may have a gap or an edit, or the sound may have moved between the microphones.
+    """
+}
+
+fn drift_reason(drift_ppm: F64, limit_ppm: F64) -> Text {
+  places = enough_places(2, tried => as_printed(drift_ppm.abs(), tried) > limit_ppm)
+  "the drift is {signed(drift_ppm, places)} ppm, which exceeds the limit of {limit_ppm} ppm (--max-drift)."
+}
+
+// The fewest decimals, from `usual` up, that show a figure to be beyond its limit.
+fn enough_places(usual: Places, is_shown: fn(Places) -> Bool) -> Places {
+  for places in usual..=100 {
+    if is_shown(places) { return places }
+  }
+
+  usual
+}
+
+fn as_printed(value: F64, places: Places) -> F64 {
+  value.to_fixed(places).to_float() else panic("a printed number reads back")
 }
 
 fn split_reason(between: Span) -> Text {
@@ -137,11 +166,10 @@ fn windows(measurement: Measurement) -> Text {
 
 fn seconds(time: F64) -> Text { "{time.to_fixed(2)} s" }
 
-fn milliseconds(time: F64) -> Text { "{(time * 1000.0).to_fixed(3)} ms" }
+fn milliseconds(time: F64, places: Places = 3) -> Text { "{(time * 1000.0).to_fixed(places)} ms" }
 
-fn signed(value: F64, places: u8) -> Text {
-  rounded = value.round_to(places)
-  (if rounded < 0.0 { "-" } else { "+" }) + rounded.abs().to_fixed(places)
+fn signed(value: F64, places: Places) -> Text {
+  (if as_printed(value, places) < 0.0 { "-" } else { "+" }) + value.abs().to_fixed(places)
 }
 
 expect signed(1.5, 2) == "+1.50"

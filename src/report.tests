@@ -52,3 +52,16 @@ test "a match that's off the line is printed as beyond the tolerance, in the sam
   expect places_in(printed) >= 3
   if miss > tolerance + 0.001 { expect places_in(printed) == 3 }
 }
+
+test "a drift that two decimals show to be beyond the limit gets just two, at any limit" {
+  (drift_ppm, max_drift_ppm, printed) = each(
+    (200.004, 200.0, "+200.004"),
+    (-200.006, 200.0, "-200.01"),
+    (199.997, 199.996, "+200.00"),
+    (-2.2e-10, 0.0, "-0.0000000002"),
+    (3e-20, 1e-300, "+0.00000000000000000003"),
+  )
+
+  explanation = reason(:too_much_drift(drift_ppm), Limits { ..limits, max_drift_ppm })
+  expect word_after(explanation, "the drift is ") == printed
+}
