@@ -19,6 +19,11 @@ const rough_tolerance = 0.002
 const min_rough_matches = 3
 const fine_sections = 96
 
+// A trial that finds no line tries up to this many quieter windows, and unrelated tracks pay for
+// them all. Real clocks are within reach of the unstretched trial, so that one looks hardest.
+const unstretched_probes = 96
+const stretched_probes = 16
+
 // A window that's stretched wrongly by this much moves its match by at most 2.5 microseconds.
 const harmless_ppm = 10.0
 
@@ -92,8 +97,7 @@ fn search(surveyor: Surveyor, shorter: Track, longer: Track, bounds: Bounds?) ->
     pace = 1.0 + F64(drift_ppm) / 1e6
     rough = surveyor.survey(everywhere, rough_sections, pace)
     proposed = rough_line(matches_in(rough)) else {
-      // Real clocks are all within reach of the first trial, so that one looks hardest.
-      count = if drift_ppm == 0 { survey.probes_per_section } else { 1 }
+      count = if drift_ppm == 0 { unstretched_probes } else { stretched_probes }
       probed = surveyor.survey_under_bursts(everywhere, rough_sections, pace, count)
       rough_line(matches_in(rough + probed))
     }

@@ -13,10 +13,10 @@ pub const rival_share = 0.7
 // A section's clean sound is looked for this many seconds either side of the line. Beyond that,
 // only a probe can find it, which is a window that's picked blind.
 const reach = 3.0
-pub const probes_per_section = 3
+const probes_per_section = 3
 
 // Noise that drowns a match leaves the clean sound with less than this share of its power.
-const under_a_burst = 0.25
+const burst_share = 0.25
 
 // Two windows agree if their matches are the same distance from the line, to this many seconds.
 // It takes in the step between any two voices.
@@ -91,8 +91,8 @@ pub fn Surveyor.survey(self, span: Span, section_count: Int, pace: F64) -> List<
   parallel.map(@source_sections(span, section_count), slots => @examine(slots[0], resampler, pace))
 }
 
-// Examines up to `count` probes in each section, from the windows that are much quieter than its
-// loudest, in case that's a burst of noise.
+// Examines up to `count` probes, spread over the sections. Each is much quieter than its section's
+// loudest window, in case that's a burst of noise.
 pub fn Surveyor.survey_under_bursts(
   self,
   span: Span,
@@ -100,15 +100,23 @@ pub fn Surveyor.survey_under_bursts(
   pace: F64,
   count: Int,
 ) -> List<Window> {
+  quieter = @source_sections(span, section_count)
+    .map(slots => @under_a_burst(slots))
+    .filter(slots => slots.size > 0)
+
   var picked = List<Int>()
-  for section, slots in @source_sections(span, section_count) {
-    ceiling = under_a_burst * @source.power(slots[0], @window_size)
-    from = slots.partition_point(slot => @source.power(slot, @window_size) >= ceiling)
-    picked += probes(@audible(slots[from..]), section, count)
+  for at, slots in quieter {
+    picked += probes(slots, at * count / quieter.size, (at + 1) * count / quieter.size)
   }
 
   resampler = stretcher(pace)
   parallel.map(picked, slot => @examine(slot, resampler, pace))
+}
+
+// The slots are loudest first.
+fn Surveyor.under_a_burst(self, slots: [Int]) -> List<Int> {
+  ceiling = burst_share * @source.power(slots[0], @window_size)
+  @audible(slots[slots.partition_point(slot => @source.power(slot, @window_size) >= ceiling)..])
 }
 
 // Like `survey`, but a window that's drowned by noise gives way to a clean one of its section.
@@ -180,7 +188,8 @@ fn Surveyor.stand_in(
   audible = @audible(slots)
   var tries = try @clear_slots(audible, resampler, fitted)
   if loudest.finding is not :matched(_) {
-    for slot in probes(audible[1..], section, probes_per_section) { tries.push_unique(slot) }
+    (from, to) = (section * probes_per_section, (section + 1) * probes_per_section)
+    for slot in probes(audible[1..], from, to) { tries.push_unique(slot) }
   }
 
   for slot in tries.filter(slot => slot != loudest.start) {
@@ -299,13 +308,13 @@ fn loudest_first(slots: [Int], section_count: Int, power: pure fn(Int) -> F64) -
   })
 }
 
-// Picks up to `count` of a section's slots, which are loudest first. Steps of the golden ratio give
-// each section other ranks, so that no level is missed in them all. Talk is louder than its pauses,
-// so half of the picks are in the loudest quarter.
-fn probes(slots: [Int], section: Int, count: Int) -> List<Int> {
+// Picks a survey's probes from..to among a section's slots, which are loudest first. Steps of the
+// golden ratio give each probe another rank, so that no level is missed in every section. Talk is
+// louder than its pauses, so half of them are in the loudest quarter.
+fn probes(slots: [Int], from: Int, to: Int) -> List<Int> {
   var picked = List<Int>()
   if slots.is_empty() { return picked }
-  for step in section * count..(section + 1) * count {
+  for step in from..to {
     share = F64(step) * (5.0.sqrt() - 1.0) / 2.0 % 1.0
     picked.push_unique(slots[whole(share * share * F64(slots.size))])
   }
