@@ -1,7 +1,7 @@
 // Takes windows from one signal, looks for each in the other, and says which are evidence.
 import parallel
 import ./correlate { Correlation, Correlator }
-import ./line { Line, Match }
+import ./line { Line }
 import ./resample { Resampler, padded, whole }
 import ./signal { Signal }
 
@@ -116,7 +116,7 @@ pub fn Surveyor.survey_under_bursts(
 // The slots are loudest first.
 fn Surveyor.under_a_burst(self, slots: [Int]) -> List<Int> {
   ceiling = burst_share * @source.power(slots[0], @window_size)
-  @audible(slots[slots.partition_point(slot => @source.power(slot, @window_size) >= ceiling)..])
+  slots.filter(slot => signal.silence <= @source.power(slot, @window_size) < ceiling)
 }
 
 // Like `survey`, but a window that's drowned by noise gives way to a clean one of its section.
@@ -185,7 +185,7 @@ fn Surveyor.stand_in(
   needed = 2.0 * loudest.strength()
   if needed >= 1.0 { return none }
 
-  audible = @audible(slots)
+  audible = slots.filter(slot => not @source.is_silent(slot, @window_size))
   var tries = try @clear_slots(audible, resampler, fitted)
   if loudest.finding is not :matched(_) {
     (from, to) = (section * probes_per_section, (section + 1) * probes_per_section)
@@ -198,11 +198,6 @@ fn Surveyor.stand_in(
   }
 
   none
-}
-
-// The slots are loudest first.
-fn Surveyor.audible(self, slots: [Int]) -> [Int] {
-  slots[..slots.partition_point(slot => not @source.is_silent(slot, @window_size))]
 }
 
 // Returns the first slot whose match near the line is at least half as clear as any other's, and
