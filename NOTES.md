@@ -1,9 +1,7 @@
 # Notes
 
 ## Open questions
-- **Is it right that `--report` can't name a recording or `--out`?** The ticket allows any name. But
-  the report would then replace that track, which would break rules 5, 6 or 13. So it's a bad
-  option: the exit code is 2, and nothing is written. That goes for a link to one of them too.
+None.
 
 ## Rules that must always hold
 1. Silence in either track, or a sound that matches in several places as a steady tone does, is
@@ -83,7 +81,8 @@
   inward to a hundredth of a second, so the report gives it exactly. It's a hard cut, with no fade.
 - A refusal gives a drift to two decimals, and a distance from the line to three. It adds more only
   where those don't show that the figure is beyond its limit.
-- A refusal leaves an existing output file as it was. An accepted run replaces it.
+- A refusal leaves an existing output file as it was. An accepted run replaces it. So an earlier
+  run's track can be left beside a `--report` that says that none was written.
 - A run that's interrupted while it saves leaves a hidden `.NAME.*.saving~` beside the track or the
   report. The next save to that file removes it. One that's interrupted between the two leaves the new
   track beside the earlier report.
@@ -91,7 +90,9 @@
   is 101. `--out` has to be a file, and not a pipe or standard output.
 - `--report` is saved just before the printing, so it's kept even if that fails. A folder, a pipe or a
   device other than /dev/null counts as a FILE that can't be written. But if it's a folder that holds
-  a link to a track elsewhere, the limits deny that track, and the run fails.
+  a link to a track elsewhere, the limits deny that track, and the run fails. For a recording, that's
+  with exit code 2.
+- `--report` can't name a recording or `--out`, or a link to one. That exits with 2, and writes nothing.
 - On a disk that ignores case, `--report` and `--out` that differ only in case aren't seen to be one
   file until it exists. An accepted track is then kept, and the report counts as unwritable.
 - A WAV, Wave64, CAF or AIFF file, a file that ends partway through a frame, and a float sample

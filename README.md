@@ -41,13 +41,13 @@ window nearest the matches out to that end. The report ends with a line for each
 `trimmed: 560.21 s to 600.00 s`. An end that would pass anyway isn't trimmed.
 
 With `--report`, FILE gets the report or the explanation exactly as it's printed, in place of whatever
-it held. It can have any name but a recording's or `--out`'s. A bad option or input, or a track that
+it held. Naming a recording or `--out` is a bad option. A bad option or input, or a track that
 can't be saved, leaves it alone. If FILE can't be written, the rest goes ahead, and a last line on
 standard error says why. The exit code is then 3, or still 1 for a refusal.
 
 It exits with 0 if it aligned the tracks, 1 if it refused, 2 for a bad option or input, and 3 if it
 couldn't write. Two three-hour mono tracks at 48 kHz take 35 s on four cores, and 3 GB of memory.
-With `--spacing` they take 40 s, or 50 s if there's a split.
+With `--spacing` they take 40 s, or 50 s if there's a split. A rustle in every section takes about 50 s too.
 
 ## Speakers who sit apart
 Each speaker is a different distance from the two microphones, so their matches fall milliseconds
@@ -96,11 +96,12 @@ Both tracks are reduced to mono at 4 kHz, with their spectra flattened. About 12
 windows of the shorter track, or as many as fit, are each slid along the whole of the other. A
 window is discarded if it's *silent* (it or its match is below -80 dBFS), *unmatched* (its best
 correlation is under 0.2) or *ambiguous* (another match has 70% of the best one's strength, or it or
-its match has nothing above -80 dBFS but one steady tone, in the band that's compared). Each
-is the loudest of its section of the track, unless that one is drowned, as by a rustle in either
-track. A clean one then stands in for it, if some other window agrees on its offset. One more window
-is added at each end if the shared sound goes further. A line is fitted through those that aren't
-discarded, and it's accepted only if:
+its match has nothing above -80 dBFS but one steady tone, in the band that's compared).
+
+Each window is the loudest of its section, which is at most about a 96th of the overlap. If that one is
+drowned, as by a rustle in either track, a clean one stands in for it, so long as some other window
+agrees on its offset. One more window is added at each end if the shared sound goes further. A line is
+fitted through those that aren't discarded, and it's accepted only if:
 
 - at least five matches are on it;
 - in the overlap, the first and last matches are on it, and those off it are lone strays, at most
@@ -130,7 +131,7 @@ steady hiss that isn't loud. A tone or a buzz that both have doesn't make the re
 ## What's proved, and what's tested
 The proofs are about what's done with the measurements. The measuring itself is only tested: reading
 each file by its rate, format and channels, choosing the windows, finding their matches and where the
-tracks differ or are silent, and fitting the line or the voices. So "drift" here means the fitted
+tracks differ or are silent or a bare tone, and fitting the line or the voices. So "drift" here means the fitted
 drift, which may not be the true one.
 
 Proved:
@@ -172,7 +173,7 @@ Only tested, on synthetic recordings of up to an hour with a known offset and dr
   1 ppm for two at 1.5 or 1.8 ms.
 - Bursts of noise in either track don't hide a gap, or get a good take refused, if there's clean sound
   between them and at each end.
-- Silence in either track, tones, loops, unrelated tracks, lost samples and a paused recorder are
+- Silence in either track, tones of any pitch, loops, unrelated tracks, lost samples and a paused recorder are
   refused, with the reason. That includes a pause under a mains buzz, one before talk that's up to
   20 dB quieter, and a gap of under 50 ms a few seconds before a long silence at the end.
 - Silence, hiss, a shared tone or one track's hum at the ends isn't taken for a pause, and a track
@@ -193,11 +194,21 @@ Known to be missed, so that a track is saved with a part that's out of step:
 - with `--trim-ends`, what lies between a pause and the first window that's seen to differ. That's
   under a second of loud talk, a few seconds of talk near the 20 dB limit, and all of a stretch that
   the line above covers;
-- samples that are lost in the middle, and made up again before a second window sees it: up to about
-  40 s later, in an hour;
-- a gap of under 50 ms beyond the outermost matches, as before a loop of music at the end;
-- a small gap in a long stretch with no shared sound, if there's only a little of that at each end.
-  It's taken for drift;
+- samples that are lost in the middle, and made up again before a second window sees it. That can be
+  three sections later: nearly two minutes in an hour, or 20 s in ten minutes. It's longer still where
+  a section has no clean, shared sound. The only sign is a match that's left out as off the line, if that;
+- a gap of under 50 ms beyond the outermost matches, as before a loop of music or faint, echoing talk
+  at the end;
+- a gap of up to about twice `--tolerance`, anywhere. It's taken for drift, which 1.9 ms can put out by
+  about 50 ppm in a minute, or 5 ppm in ten;
+- a gap in a long stretch with no shared sound, if there's only a little of that at each end. It's taken
+  for drift, so it can be as large as `--max-drift` allows: 0.7 s in an hour, by default;
 - with `--spacing`, the gaps that are listed under "Speakers who sit apart".
+
+A gap that's taken for drift can also hide a true drift that's beyond `--max-drift`.
+
+Other sound in the middle is never held against a take, however much of it there is. `checked` runs
+from the first match to the last, even if nothing matched in between. The `windows` line is what shows
+that, with few of them trustworthy.
 
 It hasn't been tried on real microphones' recordings.

@@ -1,4 +1,6 @@
 # Reviews
+The bugs below have since been fixed, apart from the 70 s slip. That and the questions for the owner
+stay as limits, which README.md and NOTES.md give.
 
 ## 2027-01-07, at 92b4ab2
 I ran the built program on synthetic speech with echo and hiss: 500 good pairs, and 1,000 interviews of
