@@ -1,26 +1,19 @@
 # Notes
 
-## Open questions
-None.
-
 ## Rules that must always hold
-1. Silence in either track, or a sound that matches in several places as a steady tone does, is
-   never evidence.
+1. Silence is never evidence, in either track, or in the channel that I chose, whatever the other
+   channels hold. Nor is a sound that matches in several places, or a steady tone of any pitch.
 2. Tracks are never aligned on too few trustworthy windows.
-3. A drift beyond my limit is never accepted.
+3. A drift beyond my limit is never accepted, and dividing the matches into voices never hides one.
 4. An accepted alignment, trimmed or not, holds at the end of the recording as well as at the start.
-5. A refusal tells me why, and writes no track.
-6. My recordings are never overwritten, and I never get half an aligned track.
+   If there are several voices, it's the followed one that's in step at both.
+5. With `--spacing`, a step in timing that no voice spans is always refused or trimmed.
+6. Bursts of noise in one track never hide a gap that the clean sound between them shows.
 7. No sound is ever written from a part that the report calls trimmed.
-8. Silence in the channel that I chose is never evidence, whatever the other channels hold.
-9. With `--spacing`, a step in timing that no voice spans is always refused or trimmed.
-10. The followed voice is in step at the end as well as the start.
-11. Dividing matches into voices never hides a drift beyond my limit.
-12. A saved report is the whole of what one run printed as its report or explanation, and never a
-    part of it.
-13. A run never saves a report of an alignment unless it has saved the track.
-14. Bursts of noise in one track never hide a gap that the clean sound between them shows.
-15. A steady tone is never evidence, whatever its pitch.
+8. A refusal tells me why, and writes no track.
+9. My recordings are never overwritten, and I never get half an aligned track.
+10. A saved report is the whole of what one run printed as its report or explanation, and never a
+    part of it. A run never saves a report of an alignment unless it has saved the track.
 
 ## Other rules
 - A drift of up to about 9,000 ppm can be measured, whatever `--max-drift` is. Beyond that, as with
