@@ -7,7 +7,8 @@ import ./correlate { Correlation }
 import ./line { Line }
 import ./resample { whole }
 import ./signal { Signal }
-import ./survey { Span, Surveyor, Window }
+import ./span { Span }
+import ./survey { Surveyor, Window }
 
 // The same sound is looked for this many seconds either side of the line, for a far-off speaker.
 const reach = 0.05

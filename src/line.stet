@@ -1,5 +1,5 @@
 // The straight line that relates the two recorders' clocks.
-import ./survey { Span }
+import ./span { Span }
 
 // Windows couldn't match at this drift, so a steeper line only joins unrelated matches.
 pub const steepest_ppm = 100_000.0

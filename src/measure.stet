@@ -6,7 +6,8 @@ import ./line { Line, Match }
 import ./parallels { Bounds }
 import ./pcm { Track }
 import ./signal { Signal }
-import ./survey { Span, Surveyor, Window }
+import ./span { Span }
+import ./survey { Surveyor, Window }
 import ./verdict { Evidence }
 import ./voices { Voice, Voices }
 

@@ -1,7 +1,7 @@
 // What the editor reads. Times are in seconds on the first track.
 import ./measure { Measurement }
 import ./pcm { Layout }
-import ./survey { Span }
+import ./span { Span }
 import ./verdict { Alignment, Limits, Refusal }
 import ./voices { Voice, extent }
 

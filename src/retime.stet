@@ -3,7 +3,7 @@ import parallel
 import ./line { Line }
 import ./pcm { Rate, Track }
 import ./resample { Resampler, whole }
-import ./survey { Span }
+import ./span { Span }
 
 // This keeps frequencies up to 84% of the lower rate's Nyquist limit right to 80 dB.
 const sinc_crossings = 32

@@ -1,7 +1,7 @@
 // The terms of the claims on `verdict.judge`. They're written from README.md, and call none of the
 // code that they check, so that one slip can't change both. Don't merge them with it.
 import ./line { Line, Match }
-import ./survey { Span }
+import ./span { Span }
 import ./verdict { Evidence, Limits }
 import ./voices { Voice, Voices }
 

@@ -4,6 +4,7 @@ import ./correlate { Correlation, Correlator }
 import ./line { Line }
 import ./resample { Resampler, padded, whole }
 import ./signal { Signal }
+import ./span { Span }
 
 pub const min_strength = 0.2
 
@@ -64,10 +65,6 @@ pub spec fn is_trustworthy(reading: Reading) -> Bool {
     and found.best >= 0.2
     and found.rival < 0.7 * found.best
 }
-
-pub data Span { start: F64, end: F64 }
-
-pub fn Span.has(self, time: F64) -> Bool { @start <= time <= @end }
 
 pub type Surveyor {
   pub readonly source: read Signal,

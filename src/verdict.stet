@@ -2,7 +2,7 @@
 import ./line { Line, Match }
 import ./parallels { Bounds }
 import ./rules
-import ./survey { Span }
+import ./span { Span }
 import ./voices { Voice, Voices, extent }
 
 part proofs/strays

@@ -2,7 +2,7 @@
 import ./line { Line, Match }
 import ./parallels { Bounds }
 import ./rules
-import ./survey { Span }
+import ./span { Span }
 
 pub data Voice { line: Line, matches: List<Match> }
 
