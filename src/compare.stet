@@ -8,7 +8,8 @@ import ./line { Line }
 import ./resample { whole }
 import ./signal { Signal }
 import ./span { Span }
-import ./survey { Surveyor, Window }
+import ./survey { Surveyor }
+import ./trust { Window }
 
 // The same sound is looked for this many seconds either side of the line, for a far-off speaker.
 const reach = 0.05
@@ -76,11 +77,9 @@ pub fn along(surveyor: Surveyor, span: Span, fitted: Line, usual: Levels) -> Lis
   require surveyor.window_size <= surveyor.searched.size()
 
   (source, searched, size) = (surveyor.source, surveyor.searched, surveyor.window_size)
-  rate = F64(source.rate)
-  half = F64(size) / 2.0
   stretcher = survey.stretcher(fitted.pace())
   parallel.map(surveyor.slots(span), start => {
-    time = (F64(start) + half) / rate
+    time = surveyor.middle(F64(start))
     lag = surveyor.lag_at(start, fitted)
 
     // Silence isn't evidence of a difference either: a microphone that's off would miss any sound.
@@ -89,13 +88,13 @@ pub fn along(surveyor: Surveyor, span: Span, fitted: Line, usual: Levels) -> Lis
     }
 
     window = surveyor.stretched(start, stretcher, fitted.pace())
-    near = surveyor.correlator.slide_near(window, lag, whole(reach * rate))
+    near = surveyor.correlator.slide_near(window, lag, whole(reach * F64(source.rate)))
     (here, there) = (Sound.of(source, start, size), Sound.of(searched, lag, size))
     Comparison {
       start,
       time,
       likeness: likeness(here, there, usual, near),
-      match_time: (near.position + half) / rate,
+      match_time: surveyor.middle(near.position),
     }
   })
 }
@@ -123,7 +122,7 @@ pub fn falls_on_silence(surveyor: Surveyor, window: Window, time: F64) -> Bool {
 }
 
 fn likeness(source: Sound, searched: Sound, usual: Levels, near: Correlation) -> Likeness {
-  if near.best < survey.min_strength {
+  if near.best < trust.min_strength {
     is_loud = source.is_loud(usual.source) or searched.is_loud(usual.searched)
     return if is_loud or has_own_sound_in_each(source, searched, usual) {
       :different
@@ -132,7 +131,7 @@ fn likeness(source: Sound, searched: Sound, usual: Levels, near: Correlation) ->
     }
   }
 
-  if near.rival < survey.rival_share * near.best { return :same }
+  if near.rival < trust.rival_share * near.best { return :same }
   if near.best >= whole_match { return :unknown }
 
   // A buzz matches at every cycle, whatever is said over it. So an ambiguous match only vouches for

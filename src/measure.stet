@@ -7,7 +7,8 @@ import ./parallels { Bounds }
 import ./pcm { Track }
 import ./signal { Signal }
 import ./span { Span }
-import ./survey { Surveyor, Window }
+import ./survey { Surveyor }
+import ./trust { Window }
 import ./verdict { Evidence }
 import ./voices { Voice, Voices }
 
@@ -41,10 +42,10 @@ const windows_across_a_split = 3
 
 pub type Measurement { pub readonly evidence: Evidence, pub readonly windows: List<Window> }
   // There's one match for each trustworthy window, and no other.
-  claim @evidence.matches.size == @windows.count(window => survey.is_trustworthy(window.reading))
+  claim @evidence.matches.size == @windows.count(window => trust.is_trustworthy(window.reading))
   claim every found in @evidence.matches {
     any window in @windows {
-      survey.is_trustworthy(window.reading) and is_from(found, window)
+      trust.is_trustworthy(window.reading) and is_from(found, window)
     }
   }
 

@@ -1,15 +1,11 @@
-// Takes windows from one signal, looks for each in the other, and says which are evidence.
+// Takes windows from one signal, and looks for each in the other.
 import parallel
-import ./correlate { Correlation, Correlator }
+import ./correlate { Correlator }
 import ./line { Line }
 import ./resample { Resampler, padded, whole }
 import ./signal { Signal }
 import ./span { Span }
-
-pub const min_strength = 0.2
-
-// A rival with this share of the best match's strength, or more, is nearly equal to it.
-pub const rival_share = 0.7
+import ./trust { Reading, Window }
 
 // A section's clean sound is looked for this many seconds either side of the line. Beyond that,
 // only a probe can find it, which is a window that's picked blind.
@@ -23,47 +19,10 @@ const burst_share = 0.25
 // It takes in the step between any two voices.
 const agreement = 0.05
 
-// Only :matched is evidence. It has the time of the match's middle in the searched signal.
-pub type Finding = silent | unmatched | ambiguous | matched(time: F64)
-
-// `start` is the window's first sample, and `time` is its middle. Each time is in seconds, by its
-// own track's clock.
-pub type Window {
-  pub readonly start: Int,
-  pub readonly time: F64,
-  pub readonly reading: Reading,
-  pub readonly finding: Finding,
-}
-  claim (@finding is :matched(_)) == is_trustworthy(@reading)
-
-// The strength of its match, or 0 if it isn't evidence.
-fn Window.strength(self) -> F64 {
-  if @finding is :matched(_) and @reading.correlation is some(found) { found.best } else { 0.0 }
-}
-
-// How many seconds its match is after where the line puts it.
-fn Window.lead(self, fitted: Line) -> F64? {
-  :matched(time) = @finding else return none
-  time - fitted.second_time(@time)
-}
-
-// What's measured of a window. Flattening hides how loud a track is, so the powers are as recorded.
-pub data Reading {
-  power: F64,
-  correlation: Correlation?,
-  match_power: F64,  // the searched signal's power under the best match
-  beside_tone: F64,  // the window's or that match's power without its strongest pitch, if less
-}
-
-// A window is evidence just when it has a strong match with no close rival, and both it and that
-// match are above -80 dBFS, even without a steady tone.
-pub spec fn is_trustworthy(reading: Reading) -> Bool {
-  reading.power >= 1e-8
-    and reading.match_power >= 1e-8
-    and reading.beside_tone >= 1e-8
-    and reading.correlation is some(found)
-    and found.best >= 0.2
-    and found.rival < 0.7 * found.best
+// How many seconds a window's match is after where the line puts it.
+fn lead_of(window: Window, fitted: Line) -> F64? {
+  :matched(time) = window.finding else return none
+  time - fitted.second_time(window.time)
 }
 
 pub type Surveyor {
@@ -161,10 +120,10 @@ fn Surveyor.examine_each(
   })
 
   all = surveyed + tried.map(((loudest, stand_in)) => stand_in else loudest)
-  leads = all.filter_map(window => window.lead(fitted))
+  leads = all.filter_map(window => lead_of(window, fitted))
   tried.map(((loudest, stand_in)) => {
     window = stand_in else return loudest
-    lead = window.lead(fitted) else panic("a stand-in has a match")
+    lead = lead_of(window, fitted) else panic("a stand-in has a match")
     if leads.count(other => other.is_near(lead, agreement)) > 1 { window } else { loudest }
   })
 }
@@ -215,8 +174,7 @@ fn Surveyor.clear_slots(self, slots: [Int], resampler: Resampler, fitted: Line) 
 pub fn Surveyor.lag_at(self, start: Int, fitted: Line) -> Int {
   require @window_size <= @searched.size()
 
-  time = (F64(start) + F64(@window_size) / 2.0) / F64(@source.rate)
-  @start_at(fitted.second_time(time)).clamp(0, @searched.size() - @window_size)
+  @start_at(fitted.second_time(@middle(F64(start)))).clamp(0, @searched.size() - @window_size)
 }
 
 // Where each window starts, for as many as fit in a span of the source.
@@ -228,6 +186,11 @@ pub fn Surveyor.slots(self, span: Span) -> List<Int> {
 }
 
 pub fn Surveyor.window_seconds(self) -> F64 { F64(@window_size) / F64(@source.rate) }
+
+// The time of a window's middle, in either signal, if it starts here. That may be between samples.
+pub fn Surveyor.middle(self, start: F64) -> F64 {
+  (start + F64(@window_size) / 2.0) / F64(@source.rate)
+}
 
 // Where a window starts, in either signal, if its middle is at this time.
 pub fn Surveyor.start_at(self, time: F64) -> Int {
@@ -246,12 +209,11 @@ pub fn Surveyor.stretched(self, start: Int, resampler: Resampler, pace: F64) -> 
 
 // Looks for the window that starts here in the whole of the searched signal.
 pub fn Surveyor.examine(self, start: Int, resampler: Resampler, pace: F64) -> Window {
-  rate = F64(@source.rate)
-  half = F64(@window_size) / 2.0
   correlation = @correlator.slide(@stretched(start, resampler, pace))
   reading = Reading {
     power: @source.power(start, @window_size),
     correlation,
+    match_time: correlation.map(found => @middle(found.position)) else 0.0,
     match_power: correlation.map(found => @searched.power(found.lag, @window_size)) else 0.0,
     beside_tone: min(
       @source.power_beside_tone(start, @window_size),
@@ -259,31 +221,7 @@ pub fn Surveyor.examine(self, start: Int, resampler: Resampler, pace: F64) -> Wi
     ),
   }
 
-  Window { start, time: (F64(start) + half) / rate, reading, finding: assess(reading, half, rate) }
-}
-
-// `half` is the distance from a window's start to its middle, in samples.
-fn assess(reading: Reading, half: F64, rate: F64) -> Finding {
-  claim (result is :matched(_)) == is_trustworthy(reading)
-
-  // Neither digital silence, in either track, nor a tie ever is.
-  claim if reading.power == 0.0 { result is :silent }
-  claim if reading.match_power == 0.0 { result is not :matched(_) }
-  claim if reading.correlation is some(found) and found.rival >= found.best {
-    result is not :matched(_)
-  }
-
-  // Each test is written so that a NaN fails it.
-  if not (reading.power >= signal.silence) { return :silent }
-  found = reading.correlation else return :unmatched
-  if not (found.best >= min_strength) { return :unmatched }
-  if not (reading.match_power >= signal.silence) { return :silent }
-  prove rival_share * found.best <= found.best by bits
-  if not (found.rival < rival_share * found.best) { return :ambiguous }
-
-  // A tone outside the band can leave nothing there but its rounding, which matches in one place.
-  if not (reading.beside_tone >= signal.silence) { return :ambiguous }
-  :matched((found.position + half) / rate)
+  Window.new(start, @middle(F64(start)), reading)
 }
 
 // Spreads as many windows as fit from `start` to `end`, so that no sample is evidence twice.

@@ -111,7 +111,7 @@ test "a window that stands in for a burst counts only if another agrees with it"
     searched[start + 5000..start + 7000].copy_from(quiet)
   }
 
-  leads = surveyed_along(source, searched).filter_map(window => window.lead(level_line))
+  leads = surveyed_along(source, searched).filter_map(window => lead_of(window, level_line))
   expect leads.size == if starts.size == 1 { 0 } else { 2 }
   expect leads.all(lead => lead.is_near(5.0, 1e-4))
 }
