@@ -8,7 +8,7 @@ import ./line { Line }
 import ./resample { whole }
 import ./signal { Signal }
 import ./span { Span }
-import ./survey { Surveyor }
+import ./survey { Stretcher, Surveyor }
 import ./trust { Window }
 
 // The same sound is looked for this many seconds either side of the line, for a far-off speaker.
@@ -77,7 +77,7 @@ pub fn along(surveyor: Surveyor, span: Span, fitted: Line, usual: Levels) -> Lis
   require surveyor.window_size <= surveyor.searched.size()
 
   (source, searched, size) = (surveyor.source, surveyor.searched, surveyor.window_size)
-  stretcher = survey.stretcher(fitted.pace())
+  stretcher = Stretcher.new(fitted.pace())
   parallel.map(surveyor.slots(span), start => {
     time = surveyor.middle(F64(start))
     lag = surveyor.lag_at(start, fitted)
@@ -87,7 +87,7 @@ pub fn along(surveyor: Surveyor, span: Span, fitted: Line, usual: Levels) -> Lis
       return Comparison { start, time, likeness: :unknown }
     }
 
-    window = surveyor.stretched(start, stretcher, fitted.pace())
+    window = surveyor.stretched(start, stretcher)
     near = surveyor.correlator.slide_near(window, lag, whole(reach * F64(source.rate)))
     (here, there) = (Sound.of(source, start, size), Sound.of(searched, lag, size))
     Comparison {

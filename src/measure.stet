@@ -7,7 +7,7 @@ import ./parallels { Bounds }
 import ./pcm { Track }
 import ./signal { Signal }
 import ./span { Span }
-import ./survey { Surveyor }
+import ./survey { Stretcher, Surveyor }
 import ./trust { Window }
 import ./verdict { Evidence }
 import ./voices { Voice, Voices }
@@ -255,9 +255,9 @@ fn outermost_match(
       and taken.all(other => (other.start - window.start).abs() >= surveyor.window_size)
   })
 
-  stretcher = survey.stretcher(pace)
+  stretcher = Stretcher.new(pace)
   for candidate in candidates.first_items(outermost_tries) {
-    window = surveyor.examine(candidate.start, stretcher, pace)
+    window = surveyor.examine(candidate.start, stretcher)
     if window.finding is :matched(_) { return window }
   }
 
@@ -287,7 +287,7 @@ fn reach_padded_fifth(
     and compare.is_either_silent(surveyor, time + 1.5 * step, fitted)
   if not (has_sound and is_padded) { return }
 
-  window = surveyor.examine(surveyor.start_at(time), survey.stretcher(fitted.pace()), fitted.pace())
+  window = surveyor.examine(surveyor.start_at(time), Stretcher.new(fitted.pace()))
   if window.finding is :matched(_) {
     windows.retain(other => (other.start - window.start).abs() >= surveyor.window_size)
     windows.push(window)

@@ -43,8 +43,8 @@ pub fn Surveyor.new(source: Signal, searched: Signal) -> Surveyor {
 // `section_count` sections if the span is long enough, and some short ones near its ends. Each
 // window is first stretched by `pace`, the searched signal's seconds for each of the source's.
 pub fn Surveyor.survey(self, span: Span, section_count: Int, pace: F64) -> List<Window> {
-  resampler = stretcher(pace)
-  parallel.map(@source_sections(span, section_count), slots => @examine(slots[0], resampler, pace))
+  stretcher = Stretcher.new(pace)
+  parallel.map(@source_sections(span, section_count), slots => @examine(slots[0], stretcher))
 }
 
 // Examines up to `count` probes, spread over the sections. Each is much quieter than its section's
@@ -65,8 +65,8 @@ pub fn Surveyor.survey_under_bursts(
     picked += probes(slots, at * count / quieter.size, (at + 1) * count / quieter.size)
   }
 
-  resampler = stretcher(pace)
-  parallel.map(picked, slot => @examine(slot, resampler, pace))
+  stretcher = Stretcher.new(pace)
+  parallel.map(picked, slot => @examine(slot, stretcher))
 }
 
 // The slots are loudest first.
@@ -113,10 +113,10 @@ fn Surveyor.examine_each(
   fitted: Line,
   surveyed: [Window],
 ) -> List<Window> {
-  resampler = stretcher(fitted.pace())
+  stretcher = Stretcher.new(fitted.pace())
   tried = parallel.filled_by(ranked.size, section => {
-    loudest = @examine(ranked[section][0], resampler, fitted.pace())
-    (loudest, @stand_in(loudest, ranked[section], section, resampler, fitted))
+    loudest = @examine(ranked[section][0], stretcher)
+    (loudest, @stand_in(loudest, ranked[section], section, stretcher, fitted))
   })
 
   all = surveyed + tried.map(((loudest, stand_in)) => stand_in else loudest)
@@ -135,21 +135,21 @@ fn Surveyor.stand_in(
   loudest: Window,
   slots: [Int],
   section: Int,
-  resampler: Resampler,
+  stretcher: Stretcher,
   fitted: Line,
 ) -> Window? {
   needed = 2.0 * loudest.strength()
   if needed >= 1.0 { return none }
 
   audible = slots.filter(slot => not @source.is_silent(slot, @window_size))
-  var tries = try @clear_slots(audible, resampler, fitted)
+  var tries = try @clear_slots(audible, stretcher, fitted)
   if loudest.finding is not :matched(_) {
     (from, to) = (section * probes_per_section, (section + 1) * probes_per_section)
     for slot in probes(audible[1..], from, to) { tries.push_unique(slot) }
   }
 
   for slot in tries.filter(slot => slot != loudest.start) {
-    window = @examine(slot, resampler, fitted.pace())
+    window = @examine(slot, stretcher)
     if window.strength() > needed { return window }
   }
 
@@ -158,10 +158,10 @@ fn Surveyor.stand_in(
 
 // Returns the first slot whose match near the line is at least half as clear as any other's, and
 // then the clearest.
-fn Surveyor.clear_slots(self, slots: [Int], resampler: Resampler, fitted: Line) -> List<Int>? {
+fn Surveyor.clear_slots(self, slots: [Int], stretcher: Stretcher, fitted: Line) -> List<Int>? {
   radius = whole(reach * F64(@source.rate))
   clarities = slots.map(slot => {
-    window = @stretched(slot, resampler, fitted.pace())
+    window = @stretched(slot, stretcher)
     @correlator.clarity_near(window, @lag_at(slot, fitted), radius)
   })
 
@@ -197,19 +197,24 @@ pub fn Surveyor.start_at(self, time: F64) -> Int {
   whole(time * F64(@source.rate) - F64(@window_size) / 2.0)
 }
 
-pub fn stretcher(pace: F64) -> Resampler { Resampler.new(1.0 / pace, 16) }
+// Stretches the source's windows by a pace: the searched signal's seconds for each of the source's.
+pub type Stretcher { pace: F64, resampler: Resampler }
 
-// The source's window that starts here, stretched about its middle by `stretcher(pace)`.
-pub fn Surveyor.stretched(self, start: Int, resampler: Resampler, pace: F64) -> List<F32> {
+pub fn Stretcher.new(pace: F64) -> Stretcher {
+  Stretcher { pace, resampler: Resampler.new(1.0 / pace, 16) }
+}
+
+// The source's window that starts here, stretched about its middle.
+pub fn Surveyor.stretched(self, start: Int, stretcher: Stretcher) -> List<F32> {
   half = F64(@window_size) / 2.0
-  resampler.run(F64(start) + half - half / pace, @window_size, (from, to) => {
+  stretcher.resampler.run(F64(start) + half - half / stretcher.pace, @window_size, (from, to) => {
     padded(@source.flat, from, to)
   })
 }
 
 // Looks for the window that starts here in the whole of the searched signal.
-pub fn Surveyor.examine(self, start: Int, resampler: Resampler, pace: F64) -> Window {
-  correlation = @correlator.slide(@stretched(start, resampler, pace))
+pub fn Surveyor.examine(self, start: Int, stretcher: Stretcher) -> Window {
+  correlation = @correlator.slide(@stretched(start, stretcher))
   reading = Reading {
     power: @source.power(start, @window_size),
     correlation,
