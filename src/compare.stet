@@ -8,7 +8,7 @@ import ./line { Line }
 import ./resample { whole }
 import ./signal { Signal }
 import ./span { Span }
-import ./survey { Stretcher, Surveyor }
+import ./surveyor { Stretcher, Surveyor }
 import ./trust { Window }
 
 // The same sound is looked for this many seconds either side of the line, for a far-off speaker.

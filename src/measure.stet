@@ -7,7 +7,8 @@ import ./parallels { Bounds }
 import ./pcm { Track }
 import ./signal { Signal }
 import ./span { Span }
-import ./survey { Stretcher, Surveyor }
+import ./survey
+import ./surveyor { Stretcher, Surveyor }
 import ./trust { Window }
 import ./verdict { Evidence }
 import ./voices { Voice, Voices }
@@ -97,10 +98,10 @@ fn search(surveyor: Surveyor, shorter: Track, longer: Track, bounds: Bounds?) ->
   var unstretched = List<Window>()
   for drift_ppm in trial_drifts_ppm {
     pace = 1.0 + F64(drift_ppm) / 1e6
-    rough = surveyor.survey(everywhere, rough_sections, pace)
+    rough = survey.loudest_windows(surveyor, everywhere, rough_sections, pace)
     proposed = rough_line(matches_in(rough)) else {
       count = if drift_ppm == 0 { unstretched_probes } else { stretched_probes }
-      probed = surveyor.survey_under_bursts(everywhere, rough_sections, pace, count)
+      probed = survey.under_bursts(surveyor, everywhere, rough_sections, pace, count)
       rough_line(matches_in(rough + probed))
     }
 
@@ -110,7 +111,9 @@ fn search(surveyor: Surveyor, shorter: Track, longer: Track, bounds: Bounds?) ->
       outside = rough.filter(window => not overlap.has(window.time))
       fine = fine_survey(surveyor, overlap, found)
       if bounds is not none and Guide.fit(matches_in(fine), bounds) is some(guide) {
-        return outside + fine + surveyor.survey_other_side(overlap, fine_sections, guide.line, fine)
+        return outside
+          + fine
+          + survey.other_side(surveyor, overlap, fine_sections, guide.line, fine)
       }
 
       return outside + fine
@@ -123,12 +126,12 @@ fn search(surveyor: Surveyor, shorter: Track, longer: Track, bounds: Bounds?) ->
 }
 
 fn fine_survey(surveyor: Surveyor, overlap: Span, rough: Line) -> List<Window> {
-  windows = surveyor.survey_along(overlap, fine_sections, rough)
+  windows = survey.along(surveyor, overlap, fine_sections, rough)
 
   // On a short track, blurred windows can give a drift that's far enough out to bias these too.
   better = rough_line(matches_in(windows)) else return windows
   if better.drift_ppm.is_near(rough.drift_ppm, harmless_ppm) { return windows }
-  surveyor.survey_along(overlap, fine_sections, better)
+  survey.along(surveyor, overlap, fine_sections, better)
 }
 
 // What's found by laying the tracks together.

@@ -2,12 +2,13 @@ import math { tau }
 import random
 import ./events { Event, Grain, Recorder, speech }
 import ./pcm { Track }
+import ./signal { Signal }
 
 // The findings for 4 s of one event, looked for in 6 s of another that starts 1 s earlier.
 fn surveyed(source: Event, searched: Event, noise: F64 = 0.0) -> List<Window> {
   short = Signal.new(Recorder { seconds: 4.0, start: 1.0, noise }.track(source), 4000)
   long = Signal.new(Recorder { seconds: 6.0, noise }.track(searched), 4000)
-  windows = Surveyor.new(short, long).survey(Span { start: 0.0, end: 4.0 }, 32, 1.0)
+  windows = loudest_windows(Surveyor.new(short, long), Span { start: 0.0, end: 4.0 }, 32, 1.0)
   expect windows.size == 7
   windows
 }
@@ -51,19 +52,6 @@ test "speech doesn't match silence" {
   expect windows.all(window => window.finding is :unmatched)
 }
 
-test "windows stay inside their span, reach both its ends, and don't overlap" (
-  start: u8,
-  length: u16,
-) {
-  end = Int(start) + length
-  slots = slot_starts(start, end, 256)
-  expect slots.size == length / 256
-  for at in 1..slots.size { expect slots[at] - slots[at - 1] >= 256 }
-  if slots.size >= 2 {
-    expect (slots[0], slots[slots.size - 1] + 256) == (Int(start), end)
-  }
-}
-
 test "sections cover every slot once, and the outermost are single slots" (slot_count: u16) {
   ranges = sections(slot_count, 32)
   var covered = 0
@@ -91,7 +79,7 @@ fn surveyed_along(source: [F32], searched: [F32]) -> List<Window> {
     Signal.new(Track.new(pcm.encode([samples], :f32), layout), 1000)
   })
 
-  Surveyor.new(signals[0], signals[1]).survey_along(Span { start: 0.0, end: 30.0 }, 4, level_line)
+  along(Surveyor.new(signals[0], signals[1]), Span { start: 0.0, end: 30.0 }, 4, level_line)
 }
 
 test "a burst gives way to clean sound, even if it's faint enough to match" {
@@ -139,6 +127,7 @@ test "a steady tone is never evidence, whatever its pitch, level and phase" (
     Signal.new(Track.new(pcm.encode([samples], :s16), pcm.Layout { rate: 1000 }), 1000)
   })
 
-  windows = Surveyor.new(signals[0], signals[1]).survey(Span { start: 0.0, end: 3.0 }, 32, 1.0)
+  windows =
+    loudest_windows(Surveyor.new(signals[0], signals[1]), Span { start: 0.0, end: 3.0 }, 32, 1.0)
   expect windows.size == 3 and windows.all(window => window.finding is not :matched(_))
 }
