@@ -18,7 +18,9 @@ const steps_per_sample = 256
 // This is added to a stretch's power, so that silence correlates with nothing.
 const power_floor = 1e-3
 
-// A strength is 1 for a perfect match, of either polarity, and 0 for none.
+// A strength runs from 0 for no match, up to this for a perfect one of either polarity.
+pub const perfect_strength = 1.0
+
 pub data Correlation {
   lag: Int,       // where the window's first sample is in the best match
   position: F64,  // the same, to a fraction of a sample

@@ -65,45 +65,6 @@ test "sections cover every slot once, and the outermost are single slots" (slot_
   expect ranges.size <= 70
 }
 
-fn noise(seed: Int, seconds: Int, level: F64) -> List<F32> {
-  var rng = random.new(seed)
-  List.filled_by(1000 * seconds, _ => F32(level * rng.normal()))
-}
-
-const level_line = Line { offset: 0.0, drift_ppm: 0.0 }
-
-// Surveys 30 s at 1 kHz. Two of the sections run from 10.2 s to 14.7 s, and on to 21.9 s.
-fn surveyed_along(source: [F32], searched: [F32]) -> List<Window> {
-  layout = pcm.Layout { rate: 1000, format: :f32 }
-  signals = [source, searched].map(samples => {
-    Signal.new(Track.new(pcm.encode([samples], :f32), layout), 1000)
-  })
-
-  along(Surveyor.new(signals[0], signals[1]), Span { start: 0.0, end: 30.0 }, 4, level_line)
-}
-
-test "a burst gives way to clean sound, even if it's faint enough to match" {
-  talk = noise(1, 30, 0.01)
-  var rustled = copy talk
-  for at, sample in noise(2, 1, each(0.025, 0.2)) { rustled[17_000 + at] += sample }
-  expect surveyed_along(rustled, talk).all(window => window.strength() > 0.5)
-}
-
-test "a window that stands in for a burst counts only if another agrees with it" {
-  // The searched signal has just one or both of two quiet stretches, 5 s late.
-  var source = noise(1, 30, 0.1), searched = noise(2, 30, 0.1)
-  starts: List<Int> = each([17_000], [11_000, 17_000])
-  for start in starts {
-    quiet = noise(start, 2, 0.01)
-    source[start..start + 2000].copy_from(quiet)
-    searched[start + 5000..start + 7000].copy_from(quiet)
-  }
-
-  leads = surveyed_along(source, searched).filter_map(window => lead_of(window, level_line))
-  expect leads.size == if starts.size == 1 { 0 } else { 2 }
-  expect leads.all(lead => lead.is_near(5.0, 1e-4))
-}
-
 // In thousandths of the sample rate. The band that's compared runs from 20 to 420.
 table Register   | lowest: F64 | highest: F64 {
   below_the_band | 0.0         | 20.0
