@@ -2,7 +2,7 @@
 // it's just what a survey would choose. Here a section is a list of slots, loudest first.
 import parallel
 import ./correlate
-import ./line { Line }
+import ./guide { Guide }
 import ./resample { whole }
 import ./signal
 import ./surveyor { Stretcher, Surveyor }
@@ -48,32 +48,32 @@ fn under_a_burst(surveyor: Surveyor, slots: [Int]) -> List<Int> {
 pub fn loudest_or_clean(
   surveyor: Surveyor,
   sections: [List<Int>],
-  fitted: Line,
+  guide: Guide,
   surveyed: [Window],
 ) -> List<Window> {
-  stretcher = Stretcher.new(fitted.pace())
+  stretcher = Stretcher.new(guide.pace())
   tried = parallel.filled_by(sections.size, at => {
     loudest = surveyor.examine(sections[at][0], stretcher)
 
     // A probe's number sets its rank. If every section began at 0, they'd all try the same three
     // ranks, and clean sound at any other level would be missed throughout.
     first_probe = at * probes_per_section
-    (loudest, stand_in(surveyor, loudest, sections[at], first_probe, stretcher, fitted))
+    (loudest, stand_in(surveyor, loudest, sections[at], first_probe, stretcher, guide))
   })
 
   all = surveyed + tried.map(((loudest, clean)) => clean else loudest)
-  leads = all.filter_map(window => lead_of(window, fitted))
+  leads = all.filter_map(window => lead_of(window, guide))
   tried.map(((loudest, clean)) => {
     window = clean else return loudest
-    lead = lead_of(window, fitted) else panic("a stand-in has a match")
+    lead = lead_of(window, guide) else panic("a stand-in has a match")
     if leads.count(other => other.is_near(lead, agreement)) > 1 { window } else { loudest }
   })
 }
 
 // How many seconds a window's match is after where the line puts it.
-fn lead_of(window: Window, fitted: Line) -> F64? {
+fn lead_of(window: Window, guide: Guide) -> F64? {
   :matched(time) = window.finding else return none
-  time - fitted.second_time(window.time)
+  time - guide.searched_time(window.time)
 }
 
 // Returns a window of the section whose match is much stronger than its loudest's. A weak match
@@ -84,14 +84,14 @@ fn stand_in(
   slots: [Int],
   first_probe: Int,
   stretcher: Stretcher,
-  fitted: Line,
+  guide: Guide,
 ) -> Window? {
   // No match is stronger than a perfect one, so a section whose loudest is clean needs no search.
   to_beat = stand_in_gain * loudest.strength()
   if to_beat >= correlate.perfect_strength { return none }
 
   audible = slots.filter(slot => not surveyor.source.is_silent(slot, surveyor.window_size))
-  var tries = try clear_slots(surveyor, audible, stretcher, fitted)
+  var tries = try clear_slots(surveyor, audible, stretcher, guide)
   if loudest.finding is not :matched(_) {
     for slot in probes(audible[1..], first_probe, first_probe + probes_per_section) {
       tries.push_unique(slot)
@@ -108,11 +108,11 @@ fn stand_in(
 
 // Returns the first slot whose match near the line is at least half as clear as any other's, and
 // then the clearest.
-fn clear_slots(surveyor: Surveyor, slots: [Int], stretcher: Stretcher, fitted: Line) -> List<Int>? {
+fn clear_slots(surveyor: Surveyor, slots: [Int], stretcher: Stretcher, guide: Guide) -> List<Int>? {
   radius = whole(reach * F64(surveyor.source.rate))
   clarities = slots.map(slot => {
     window = surveyor.stretched(slot, stretcher)
-    surveyor.correlator.clarity_near(window, surveyor.lag_at(slot, fitted), radius)
+    surveyor.correlator.clarity_near(window, surveyor.lag_at(slot, guide), radius)
   })
 
   clearest = try clarities.find_max_by(clarity => clarity)

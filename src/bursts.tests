@@ -1,4 +1,5 @@
 import random
+import ./guide { exact_guide }
 import ./pcm { Track }
 import ./signal { Signal }
 import ./span { Span }
@@ -9,7 +10,7 @@ fn noise(seed: Int, seconds: Int, level: F64) -> List<F32> {
   List.filled_by(1000 * seconds, _ => F32(level * rng.normal()))
 }
 
-const level_line = Line { offset: 0.0, drift_ppm: 0.0 }
+fn in_step() -> Guide { exact_guide(0.0, 0.0) }
 
 // Surveys 30 s at 1 kHz. Two of the sections run from 10.2 s to 14.7 s, and on to 21.9 s.
 fn surveyed_along(source: [F32], searched: [F32]) -> List<Window> {
@@ -18,7 +19,7 @@ fn surveyed_along(source: [F32], searched: [F32]) -> List<Window> {
     Signal.new(Track.new(pcm.encode([samples], :f32), layout), 1000)
   })
 
-  survey.along(Surveyor.new(signals[0], signals[1]), Span { start: 0.0, end: 30.0 }, 4, level_line)
+  survey.along(Surveyor.new(signals[0], signals[1]), Span { start: 0.0, end: 30.0 }, 4, in_step())
 }
 
 test "a burst gives way to clean sound, even if it's faint enough to match" {
@@ -38,7 +39,7 @@ test "a window that stands in for a burst counts only if another agrees with it"
     searched[start + 5000..start + 7000].copy_from(quiet)
   }
 
-  leads = surveyed_along(source, searched).filter_map(window => lead_of(window, level_line))
+  leads = surveyed_along(source, searched).filter_map(window => lead_of(window, in_step()))
   expect leads.size == if starts.size == 1 { 0 } else { 2 }
   expect leads.all(lead => lead.is_near(5.0, 1e-4))
 }

@@ -4,7 +4,7 @@
 import math
 import parallel
 import ./correlate { Correlation }
-import ./line { Line }
+import ./guide { Guide }
 import ./resample { whole }
 import ./signal { Signal }
 import ./span { Span }
@@ -73,14 +73,14 @@ pub type Likeness = same | different | unknown
 pub data Comparison { start: Int, time: F64, likeness: Likeness, match_time: F64? = none }
 
 // Compares each window of a span, in order.
-pub fn along(surveyor: Surveyor, span: Span, fitted: Line, usual: Levels) -> List<Comparison> {
+pub fn along(surveyor: Surveyor, span: Span, guide: Guide, usual: Levels) -> List<Comparison> {
   require surveyor.window_size <= surveyor.searched.size()
 
   (source, searched, size) = (surveyor.source, surveyor.searched, surveyor.window_size)
-  stretcher = Stretcher.new(fitted.pace())
+  stretcher = Stretcher.new(guide.pace())
   parallel.map(surveyor.slots(span), start => {
     time = surveyor.middle(F64(start))
-    lag = surveyor.lag_at(start, fitted)
+    lag = surveyor.lag_at(start, guide)
 
     // Silence isn't evidence of a difference either: a microphone that's off would miss any sound.
     if source.is_silent(start, size) or searched.is_silent(lag, size) {
@@ -100,10 +100,10 @@ pub fn along(surveyor: Surveyor, span: Span, fitted: Line, usual: Levels) -> Lis
 }
 
 // Whether either signal is silent for half a window, around this time of the source.
-pub fn is_either_silent(surveyor: Surveyor, time: F64, fitted: Line) -> Bool {
+pub fn is_either_silent(surveyor: Surveyor, time: F64, guide: Guide) -> Bool {
   (size, inset) = (surveyor.window_size / 2, surveyor.window_size / 4)
   surveyor.source.is_silent(surveyor.start_at(time) + inset, size)
-    or surveyor.searched.is_silent(surveyor.start_at(fitted.second_time(time)) + inset, size)
+    or surveyor.searched.is_silent(surveyor.start_at(guide.searched_time(time)) + inset, size)
 }
 
 // Whether most of a window's sound falls on silence, if its middle is laid at this time of the

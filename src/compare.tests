@@ -1,4 +1,5 @@
 import ./events { Event, Grain, Recorder, buzz, speech }
+import ./guide { exact_guide }
 import ./pcm
 
 // How many windows of one event are mismatches, against another event that's recorded from 1 s
@@ -19,7 +20,7 @@ fn mismatch_count(
   along(
     Surveyor.new(short, long),
     Span { start: 0.0, end: seconds },
-    Line { offset: -1.0, drift_ppm },
+    exact_guide(-1.0, drift_ppm),
     Levels { source: 0.004, searched: 0.004 },
   ).count(window => window.likeness is :different)
 }

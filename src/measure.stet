@@ -2,16 +2,16 @@
 // puts its windows there, stretched by the rough drift so that their matches are sharp. Then the
 // tracks are compared beyond the outermost matches, which may give one more match at each end.
 import ./compare { Comparison, Levels }
-import ./line { Line, Match }
+import ./guide { Guide, speakers_tolerance, voices_and_splits }
+import ./line { Match }
 import ./parallels { Bounds }
 import ./pcm { Track }
 import ./signal { Signal }
 import ./span { Span }
 import ./survey
 import ./surveyor { Stretcher, Surveyor }
-import ./trust { Window }
+import ./trust { Pair, Window }
 import ./verdict { Evidence }
-import ./voices { Voice, Voices }
 
 // Drift blurs a window's match, so the first pass tries these in turn until it finds a line. They
 // don't depend on the editor's limit, so that a refusal can say what the drift really is.
@@ -29,9 +29,6 @@ const stretched_probes = 16
 
 // A window that's stretched wrongly by this much moves its match by at most 2.5 microseconds.
 const harmless_ppm = 10.0
-
-// The line that the ends are compared by takes in every speaker's matches, up to this far from it.
-const speakers_tolerance = 0.02
 
 // At each end, this many windows are tried for a match that's further out than the survey's. Each
 // takes a search of the whole track, and a loop of music would fail them all.
@@ -64,56 +61,62 @@ pub fn measure(first: Track, second: Track, bounds: Bounds? = none) -> Measureme
   claim identical(result.evidence.second_length, F64(second.frames()) / F64(second.layout.rate))
 
   // Windows come from the shorter track, since more of it is likely to be in the other.
-  is_first_shorter = first.seconds() <= second.seconds()
+  is_first_the_source = first.seconds() <= second.seconds()
   rate = signal.common_rate(first, second)
-  (shorter, longer) = if is_first_shorter { (first, second) } else { (second, first) }
-  source = Signal.new(shorter, rate)
-  searched = Signal.new(longer, rate)
+  (source_track, searched_track) = if is_first_the_source {
+    (first, second)
+  } else {
+    (second, first)
+  }
+
+  source = Signal.new(source_track, rate)
+  searched = Signal.new(searched_track, rate)
   surveyor = Surveyor.new(source, searched)
-  surveyed = search(surveyor, shorter, longer, bounds)
-  findings = lay_together(surveyor, surveyed, shorter, longer, bounds)
-  windows = findings.windows
+  findings = lay_together(surveyor, search(surveyor, bounds), bounds)
   Measurement {
     evidence: Evidence {
-      matches: matches_in(windows).map(pair => oriented(pair, is_first_shorter)),
-      mismatches: findings.mismatches.map(pair => oriented(pair, is_first_shorter).first),
-      facing_silence: findings.facing_silence.map(pair => oriented(pair, is_first_shorter)),
+      matches: matches_in(findings.windows, is_first_the_source),
+      mismatches: findings.mismatches.map(pair => oriented(pair, is_first_the_source).first),
+      facing_silence: matches_in(findings.facing_silence, is_first_the_source),
       window_length: surveyor.window_seconds(),
       first_length: first.seconds(),
       second_length: second.seconds(),
     },
-    windows,
+    windows: findings.windows,
   }
 }
 
-// Turns a pair of times in the shorter and the longer track into one in the first and the second.
-fn oriented(pair: Match, is_first_shorter: Bool) -> Match {
-  if is_first_shorter { pair } else { Match { first: pair.second, second: pair.first } }
+fn matches_in(windows: [Window], is_first_the_source: Bool) -> List<Match> {
+  windows.filter_map(window => window.pair().map(pair => oriented(pair, is_first_the_source)))
 }
 
-// From here down, a line's or a match's "first" track is the one that the windows come from.
-fn search(surveyor: Surveyor, shorter: Track, longer: Track, bounds: Bounds?) -> List<Window> {
-  everywhere = Span { start: 0.0, end: shorter.seconds() }
+fn oriented(pair: Pair, is_first_the_source: Bool) -> Match {
+  if is_first_the_source {
+    Match { first: pair.source, second: pair.searched }
+  } else {
+    Match { first: pair.searched, second: pair.source }
+  }
+}
+
+fn search(surveyor: Surveyor, bounds: Bounds?) -> List<Window> {
+  everywhere = Span { start: 0.0, end: surveyor.source.seconds }
 
   var unstretched = List<Window>()
   for drift_ppm in trial_drifts_ppm {
     pace = 1.0 + F64(drift_ppm) / 1e6
     rough = survey.loudest_windows(surveyor, everywhere, rough_sections, pace)
-    proposed = rough_line(matches_in(rough)) else {
+    proposed = rough_guide(rough) else {
       count = if drift_ppm == 0 { unstretched_probes } else { stretched_probes }
-      probed = survey.under_bursts(surveyor, everywhere, rough_sections, pace, count)
-      rough_line(matches_in(rough + probed))
+      rough_guide(rough + survey.under_bursts(surveyor, everywhere, rough_sections, pace, count))
     }
 
     if proposed is some(found) {
       // A window outside the overlap is kept, since a match there speaks against the line.
-      overlap = found.overlap(shorter.seconds(), longer.seconds())
+      overlap = surveyor.overlap(found)
       outside = rough.filter(window => not overlap.has(window.time))
       fine = fine_survey(surveyor, overlap, found)
-      if bounds is not none and Guide.fit(matches_in(fine), bounds) is some(guide) {
-        return outside
-          + fine
-          + survey.other_side(surveyor, overlap, fine_sections, guide.line, fine)
+      if bounds is not none and Guide.for_all_speakers(fine, bounds) is some(guide) {
+        return outside + fine + survey.other_side(surveyor, overlap, fine_sections, guide, fine)
       }
 
       return outside + fine
@@ -125,64 +128,33 @@ fn search(surveyor: Surveyor, shorter: Track, longer: Track, bounds: Bounds?) ->
   unstretched
 }
 
-fn fine_survey(surveyor: Surveyor, overlap: Span, rough: Line) -> List<Window> {
+fn fine_survey(surveyor: Surveyor, overlap: Span, rough: Guide) -> List<Window> {
   windows = survey.along(surveyor, overlap, fine_sections, rough)
 
   // On a short track, blurred windows can give a drift that's far enough out to bias these too.
-  better = rough_line(matches_in(windows)) else return windows
-  if better.drift_ppm.is_near(rough.drift_ppm, harmless_ppm) { return windows }
+  better = rough_guide(windows) else return windows
+  if better.drift_ppm().is_near(rough.drift_ppm(), harmless_ppm) { return windows }
   survey.along(surveyor, overlap, fine_sections, better)
 }
 
 // What's found by laying the tracks together.
 type Findings {
   windows: List<Window>,  // the survey's that are kept, and those that are added at the ends
-  mismatches: List<Match> = [],
-  facing_silence: List<Match> = [],
-}
-
-// The line that the tracks are laid together by. Every speaker's matches are within `tolerance`.
-data Guide { line: Line, tolerance: F64 }
-
-// With voices, it's midway between the outermost two.
-fn Guide.fit(matches: [Match], bounds: Bounds?) -> Guide? {
-  of_voices = bounds else return Guide {
-    line: try line.fit(matches, speakers_tolerance),
-    tolerance: speakers_tolerance,
-  }
-
-  lines = parallels.fit(matches, of_voices)
-  lowest = try lines.min_by(fitted => fitted.offset)
-  highest = try lines.max_by(fitted => fitted.offset)
-  half = (highest.offset - lowest.offset) / 2.0
-  Guide {
-    line: Line { ..lowest, offset: lowest.offset + half },
-    tolerance: speakers_tolerance + half,
-  }
-}
-
-fn Guide.agreeing(self, windows: [Window]) -> List<Match> {
-  @line.agreeing(matches_in(windows), @tolerance)
+  mismatches: List<Pair> = [],
+  facing_silence: List<Window> = [],
 }
 
 // Compares every window from each end of the overlap to the nearest match on the line, and finds
 // the matches whose windows the line lays on silence.
-fn lay_together(
-  surveyor: Surveyor,
-  windows: [Window],
-  shorter: Track,
-  longer: Track,
-  bounds: Bounds?,
-) -> Findings {
-  guide = Guide.fit(matches_in(windows), bounds) else return Findings { windows }
-  fitted = guide.line
-  times = guide.agreeing(windows).map(found => found.first)
+fn lay_together(surveyor: Surveyor, windows: [Window], bounds: Bounds?) -> Findings {
+  guide = Guide.for_all_speakers(windows, bounds) else return Findings { windows }
+  times = guide.matched_times(windows)
   (some(earliest), some(latest)) = (times.min(), times.max()) else return Findings { windows }
-  overlap = fitted.overlap(shorter.seconds(), longer.seconds())
+  overlap = surveyor.overlap(guide)
 
   usual = Levels.of(surveyor, windows)
-  early = compare.along(surveyor, Span { start: overlap.start, end: earliest }, fitted, usual)
-  late = compare.along(surveyor, Span { start: latest, end: overlap.end }, fitted, usual)
+  early = compare.along(surveyor, Span { start: overlap.start, end: earliest }, guide, usual)
+  late = compare.along(surveyor, Span { start: latest, end: overlap.end }, guide, usual)
   var kept = windows.filter(window => not is_drawn_to_an_edge(surveyor, window, guide))
   for inward in [early, late.reversed()] {
     kept += matches_at_an_end(surveyor, inward, windows, guide)
@@ -193,30 +165,30 @@ fn lay_together(
   }
 
   if bounds is some(of_voices) {
-    narrow_splits(surveyor, edit kept, fitted, overlap, usual, of_voices)
+    narrow_splits(surveyor, edit kept, guide, overlap, usual, of_voices)
   }
 
   Findings {
     windows: kept,
     mismatches: (early + late)
       .filter(window => window.likeness is :different)
-      .map(window => Match { first: window.time, second: fitted.second_time(window.time) }),
-    facing_silence: matches_in(kept.filter(window => faces_silence(surveyor, window, fitted))),
+      .map(window => Pair { source: window.time, searched: guide.searched_time(window.time) }),
+    facing_silence: kept.filter(window => faces_silence(surveyor, window, guide)),
   }
 }
 
 // Such a window has no true match to find.
-fn faces_silence(surveyor: Surveyor, window: Window, fitted: Line) -> Bool {
-  compare.falls_on_silence(surveyor, window, fitted.second_time(window.time))
+fn faces_silence(surveyor: Surveyor, window: Window, guide: Guide) -> Bool {
+  compare.falls_on_silence(surveyor, window, guide.searched_time(window.time))
 }
 
 // The last instant of sound beside a silence draws false matches, as a click would. They come first
 // or last in both tracks, so they'd pass for a gap, though they're mostly a match with silence.
 fn is_drawn_to_an_edge(surveyor: Surveyor, window: Window, guide: Guide) -> Bool {
-  window.finding is :matched(time)
-    and guide.line.miss(Match { first: window.time, second: time }) > guide.tolerance
-    and faces_silence(surveyor, window, guide.line)
-    and compare.falls_on_silence(surveyor, window, time)
+  window.pair() is some(pair)
+    and not guide.has(pair)
+    and faces_silence(surveyor, window, guide)
+    and compare.falls_on_silence(surveyor, window, pair.searched)
 }
 
 // An end that differs may be trimmed, and what's left has to be checked to its own end. So if the
@@ -228,14 +200,14 @@ fn matches_at_an_end(
   guide: Guide,
 ) -> List<Window> {
   var found = List<Window>()
-  if outermost_match(surveyor, inward, surveyed, guide.line.pace()) is some(window) {
+  if outermost_match(surveyor, inward, surveyed, guide.pace()) is some(window) {
     found.push(window)
   }
 
   if inward.count(window => window.likeness is :different) > verdict.max_mismatches
-      and guide.agreeing(found).is_empty()
+      and guide.matched_times(found).is_empty()
       and inward.find_last_where(window => window.likeness is :different) is some(edge)
-      and outermost_match(surveyor, inward[edge + 1..], surveyed + found, guide.line.pace())
+      and outermost_match(surveyor, inward[edge + 1..], surveyed + found, guide.pace())
         is some(window) {
     found.push(window)
   }
@@ -277,20 +249,19 @@ fn reach_padded_fifth(
   overlap: Span,
   outward: F64,
 ) {
-  fitted = guide.line
   end = if outward < 0.0 { overlap.start } else { overlap.end }
   fifth = end - outward * verdict.end_share * (overlap.end - overlap.start)
-  if guide.agreeing(windows).any(found => outward * (found.first - fifth) >= 0.0) { return }
+  if guide.matched_times(windows).any(time => outward * (time - fifth) >= 0.0) { return }
 
   // judge's own line may put the fifth a little further out.
   time = fifth + outward * speakers_tolerance
   step = outward * surveyor.window_seconds()
-  has_sound = not compare.is_either_silent(surveyor, time + 0.25 * step, fitted)
-  is_padded = overlap.has(time + 1.75 * step)
-    and compare.is_either_silent(surveyor, time + 1.5 * step, fitted)
+  has_sound = not compare.is_either_silent(surveyor, time + 0.25 * step, guide)
+  is_padded =
+    overlap.has(time + 1.75 * step) and compare.is_either_silent(surveyor, time + 1.5 * step, guide)
   if not (has_sound and is_padded) { return }
 
-  window = surveyor.examine(surveyor.start_at(time), Stretcher.new(fitted.pace()))
+  window = surveyor.examine(surveyor.start_at(time), Stretcher.new(guide.pace()))
   if window.finding is :matched(_) {
     windows.retain(other => (other.start - window.start).abs() >= surveyor.window_size)
     windows.push(window)
@@ -302,43 +273,40 @@ fn reach_padded_fifth(
 fn narrow_splits(
   surveyor: Surveyor,
   edit windows: List<Window>,
-  fitted: Line,
+  guide: Guide,
   overlap: Span,
   usual: Levels,
   bounds: Bounds,
 ) {
-  matches = matches_in(windows)
-  voiced = Voices.find(matches, bounds) else return
-  splits = voiced.splits(matches)
+  (voices, splits) = voices_and_splits(windows, bounds) else return
   if splits.is_empty() { return }
 
-  compared = compare.along(surveyor, overlap, fitted, usual)
-  for voice in voiced.kept {
-    own = compared.filter(window => is_heard(voice, window, bounds.tolerance))
-    reached = voices.extent(voice.matches)
+  compared = compare.along(surveyor, overlap, guide, usual)
+  for voice in voices {
+    own = compared.filter(window => is_heard(voice.guide, window))
     var searches = List<List<Comparison>>()
-    if splits.last_where(split => split.end <= reached.start) is some(split) {
-      earlier = own.filter(window => window.time < reached.start)
+    if splits.last_where(split => split.end <= voice.heard.start) is some(split) {
+      earlier = own.filter(window => window.time < voice.heard.start)
       searches.push(without_a_few(earlier, window => window.time <= split.start))
     }
 
-    if splits.first_where(split => split.start >= reached.end) is some(split) {
-      later = own.filter(window => window.time > reached.end).reversed()
+    if splits.first_where(split => split.start >= voice.heard.end) is some(split) {
+      later = own.filter(window => window.time > voice.heard.end).reversed()
       searches.push(without_a_few(later, window => window.time >= split.end))
     }
 
     for inward in searches {
-      if outermost_match(surveyor, inward, windows, fitted.pace()) is some(window) {
+      if outermost_match(surveyor, inward, windows, guide.pace()) is some(window) {
         windows.push(window)
       }
     }
   }
 }
 
-fn is_heard(voice: Voice, window: Comparison, tolerance: F64) -> Bool {
+fn is_heard(voice: Guide, window: Comparison) -> Bool {
   window.likeness is :same
-    and window.match_time is some(second)
-    and voice.line.miss(Match { first: window.time, second }) <= tolerance
+    and window.match_time is some(searched)
+    and voice.has(Pair { source: window.time, searched })
 }
 
 fn without_a_few(windows: [Comparison], is_across: fn(Comparison) -> Bool) -> List<Comparison> {
@@ -346,14 +314,7 @@ fn without_a_few(windows: [Comparison], is_across: fn(Comparison) -> Bool) -> Li
   windows.filter(window => are_enough or not is_across(window))
 }
 
-fn rough_line(matches: [Match]) -> Line? {
-  fitted = try line.fit(matches, rough_tolerance)
-  if fitted.agreeing(matches, rough_tolerance).size >= min_rough_matches { fitted } else { none }
-}
-
-fn matches_in(windows: [Window]) -> List<Match> {
-  windows.filter_map(window => match window.finding {
-    :matched(time) => Match { first: window.time, second: time }
-    :silent | :unmatched | :ambiguous => none
-  })
+fn rough_guide(windows: [Window]) -> Guide? {
+  guide = try Guide.fit(windows, rough_tolerance)
+  if guide.matched_times(windows).size >= min_rough_matches { guide } else { none }
 }

@@ -31,6 +31,7 @@ const tone_spread = 16.0
 
 pub type Signal {
   pub readonly rate: Int,
+  pub readonly seconds: F64,     // the track's length
   pub readonly flat: List<F32>,  // Its power is at most about 1, however loud the track is.
   plain: List<F32>,
 }
@@ -50,7 +51,7 @@ pub fn Signal.new(track: Track, rate: Int) -> Signal {
     )
   })
 
-  Signal { rate, flat: flattened(plain), plain }
+  Signal { rate, seconds: track.seconds(), flat: flattened(plain), plain }
 }
 
 pub fn Signal.size(self) -> Size { @plain.size }

@@ -2,7 +2,7 @@
 // one window from each.
 import parallel
 import ./bursts
-import ./line { Line }
+import ./guide { Guide }
 import ./span { Span }
 import ./surveyor { Stretcher, Surveyor }
 import ./trust { Window }
@@ -38,8 +38,8 @@ pub fn under_bursts(
 
 // Like `loudest_windows`, but a window that's drowned by noise gives way to a clean one of its
 // section.
-pub fn along(surveyor: Surveyor, span: Span, section_count: Int, fitted: Line) -> List<Window> {
-  bursts.loudest_or_clean(surveyor, source_sections(surveyor, span, section_count), fitted, [])
+pub fn along(surveyor: Surveyor, span: Span, section_count: Int, guide: Guide) -> List<Window> {
+  bursts.loudest_or_clean(surveyor, source_sections(surveyor, span, section_count), guide, [])
 }
 
 // A speaker who's near the other microphone is never the loudest in the source. So this goes by
@@ -49,18 +49,18 @@ pub fn other_side(
   surveyor: Surveyor,
   span: Span,
   section_count: Int,
-  fitted: Line,
+  guide: Guide,
   surveyed: [Window],
 ) -> List<Window> {
   taken = Set.of(surveyed.map(window => window.start))
   ranked = loudest_first(surveyor.slots(span), section_count, slot => {
-    surveyor.searched.power(surveyor.lag_at(slot, fitted), surveyor.window_size)
+    surveyor.searched.power(surveyor.lag_at(slot, guide), surveyor.window_size)
   })
 
   untaken = ranked
     .filter(slots => not taken.has(slots[0]))
     .map(slots => slots.filter(slot => not taken.has(slot)))
-  bursts.loudest_or_clean(surveyor, untaken, fitted, surveyed)
+  bursts.loudest_or_clean(surveyor, untaken, guide, surveyed)
 }
 
 fn source_sections(surveyor: Surveyor, span: Span, section_count: Int) -> List<List<Int>> {

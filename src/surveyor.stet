@@ -1,7 +1,7 @@
 // Takes a window from one signal, the source, and looks for it in the other. A slot is a place for
 // a window, given by its first sample.
 import ./correlate { Correlator }
-import ./line { Line }
+import ./guide { Guide }
 import ./resample { Resampler, padded, whole }
 import ./signal { Signal }
 import ./span { Span }
@@ -21,11 +21,15 @@ pub fn Surveyor.new(source: Signal, searched: Signal) -> Surveyor {
   Surveyor { source, searched, window_size, correlator: Correlator.new(searched.flat, window_size) }
 }
 
+pub fn Surveyor.overlap(self, guide: Guide) -> Span {
+  guide.overlap(@source.seconds, @searched.seconds)
+}
+
 // Where the line lays a window of the source in the searched signal, or as near that as it fits.
-pub fn Surveyor.lag_at(self, start: Int, fitted: Line) -> Int {
+pub fn Surveyor.lag_at(self, start: Int, guide: Guide) -> Int {
   require @window_size <= @searched.size()
 
-  @start_at(fitted.second_time(@middle(F64(start)))).clamp(0, @searched.size() - @window_size)
+  @start_at(guide.searched_time(@middle(F64(start)))).clamp(0, @searched.size() - @window_size)
 }
 
 // Where each window starts, for as many as fit in a span of the source.

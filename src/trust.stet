@@ -30,6 +30,9 @@ pub spec fn is_trustworthy(reading: Reading) -> Bool {
 // Only :matched is evidence. It has the time of the match's middle in the searched signal.
 pub type Finding = silent | unmatched | ambiguous | matched(time: F64)
 
+// One moment of the event, in seconds by each signal's clock.
+pub data Pair { source: F64, searched: F64 }
+
 // `start` is the window's first sample, and `time` is its middle. Each time is in seconds, by its
 // own track's clock.
 pub type Window {
@@ -42,6 +45,12 @@ pub type Window {
 
 pub fn Window.new(start: Int, time: F64, reading: Reading) -> Window {
   Window { start, time, reading, finding: assess(reading) }
+}
+
+// Its middle and its match's, if it's evidence.
+pub fn Window.pair(self) -> Pair? {
+  :matched(searched) = @finding else return none
+  Pair { source: @time, searched }
 }
 
 // The strength of its match, or 0 if it isn't evidence.
