@@ -1,34 +1,16 @@
-// Gathers the evidence in two passes. The first finds roughly where the tracks overlap. The second
-// puts its windows there, stretched by the rough drift so that their matches are sharp. Then the
-// tracks are compared beyond the outermost matches, which may give one more match at each end.
+// Gathers the evidence. It searches for the line, and then compares the tracks beyond the outermost
+// matches, which may give one more match at each end.
 import ./compare { Comparison, Levels }
 import ./guide { Guide, speakers_tolerance, voices_and_splits }
 import ./line { Match }
 import ./parallels { Bounds }
 import ./pcm { Track }
+import ./search
 import ./signal { Signal }
 import ./span { Span }
-import ./survey
 import ./surveyor { Stretcher, Surveyor }
 import ./trust { Pair, Window }
 import ./verdict { Evidence }
-
-// Drift blurs a window's match, so the first pass tries these in turn until it finds a line. They
-// don't depend on the editor's limit, so that a refusal can say what the drift really is.
-const trial_drifts_ppm = [0, 2000, -2000, 4000, -4000, 6000, -6000, 8000, -8000]
-
-const rough_sections = 32
-const rough_tolerance = 0.002
-const min_rough_matches = 3
-const fine_sections = 96
-
-// A trial that finds no line tries up to this many quieter windows, and unrelated tracks pay for
-// them all. Real clocks are within reach of the unstretched trial, so that one looks hardest.
-const unstretched_probes = 96
-const stretched_probes = 16
-
-// A window that's stretched wrongly by this much moves its match by at most 2.5 microseconds.
-const harmless_ppm = 10.0
 
 // At each end, this many windows are tried for a match that's further out than the survey's. Each
 // takes a search of the whole track, and a loop of music would fail them all.
@@ -72,7 +54,7 @@ pub fn measure(first: Track, second: Track, bounds: Bounds? = none) -> Measureme
   source = Signal.new(source_track, rate)
   searched = Signal.new(searched_track, rate)
   surveyor = Surveyor.new(source, searched)
-  findings = lay_together(surveyor, search(surveyor, bounds), bounds)
+  findings = lay_together(surveyor, search.for_the_line(surveyor, bounds), bounds)
   Measurement {
     evidence: Evidence {
       matches: matches_in(findings.windows, is_first_the_source),
@@ -96,45 +78,6 @@ fn oriented(pair: Pair, is_first_the_source: Bool) -> Match {
   } else {
     Match { first: pair.searched, second: pair.source }
   }
-}
-
-fn search(surveyor: Surveyor, bounds: Bounds?) -> List<Window> {
-  everywhere = Span { start: 0.0, end: surveyor.source.seconds }
-
-  var unstretched = List<Window>()
-  for drift_ppm in trial_drifts_ppm {
-    pace = 1.0 + F64(drift_ppm) / 1e6
-    rough = survey.loudest_windows(surveyor, everywhere, rough_sections, pace)
-    proposed = rough_guide(rough) else {
-      count = if drift_ppm == 0 { unstretched_probes } else { stretched_probes }
-      rough_guide(rough + survey.under_bursts(surveyor, everywhere, rough_sections, pace, count))
-    }
-
-    if proposed is some(found) {
-      // A window outside the overlap is kept, since a match there speaks against the line.
-      overlap = surveyor.overlap(found)
-      outside = rough.filter(window => not overlap.has(window.time))
-      fine = fine_survey(surveyor, overlap, found)
-      if bounds is not none and Guide.for_all_speakers(fine, bounds) is some(guide) {
-        return outside + fine + survey.other_side(surveyor, overlap, fine_sections, guide, fine)
-      }
-
-      return outside + fine
-    }
-
-    if drift_ppm == 0 { unstretched = rough }
-  }
-
-  unstretched
-}
-
-fn fine_survey(surveyor: Surveyor, overlap: Span, rough: Guide) -> List<Window> {
-  windows = survey.along(surveyor, overlap, fine_sections, rough)
-
-  // On a short track, blurred windows can give a drift that's far enough out to bias these too.
-  better = rough_guide(windows) else return windows
-  if better.drift_ppm().is_near(rough.drift_ppm(), harmless_ppm) { return windows }
-  survey.along(surveyor, overlap, fine_sections, better)
 }
 
 // What's found by laying the tracks together.
@@ -312,9 +255,4 @@ fn is_heard(voice: Guide, window: Comparison) -> Bool {
 fn without_a_few(windows: [Comparison], is_across: fn(Comparison) -> Bool) -> List<Comparison> {
   are_enough = windows.count(is_across) >= windows_across_a_split
   windows.filter(window => are_enough or not is_across(window))
-}
-
-fn rough_guide(windows: [Window]) -> Guide? {
-  guide = try Guide.fit(windows, rough_tolerance)
-  if guide.matched_times(windows).size >= min_rough_matches { guide } else { none }
 }
