@@ -58,7 +58,7 @@ pub fn Guide.matched_times(self, windows: [Window]) -> List<F64> {
 }
 
 // A voice's own guide, and the source's times from its first match to its last.
-pub data VoiceGuide { guide: Guide, heard: Span }
+pub data VoiceGuide { guide: Guide, matched: Span }
 
 // The voices among the windows' matches, and the splits between them, in the source's times.
 pub fn voices_and_splits(windows: [Window], bounds: Bounds) -> (List<VoiceGuide>, List<Span>)? {
@@ -66,7 +66,7 @@ pub fn voices_and_splits(windows: [Window], bounds: Bounds) -> (List<VoiceGuide>
   voiced = try Voices.find(matches, bounds)
   guides = voiced.kept.map(voice => VoiceGuide {
     guide: Guide { line: voice.line, tolerance: bounds.tolerance },
-    heard: voices.extent(voice.matches),
+    matched: voices.extent(voice.matches),
   })
 
   (guides, voiced.splits(matches))

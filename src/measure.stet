@@ -1,20 +1,18 @@
 // Gathers the evidence. It searches for the line, and then compares the tracks beyond the outermost
 // matches, which may give one more match at each end.
 import ./compare { Comparison, Levels }
-import ./guide { Guide, speakers_tolerance, voices_and_splits }
+import ./ends { Margin }
+import ./guide { Guide, VoiceGuide, speakers_tolerance, voices_and_splits }
 import ./line { Match }
 import ./parallels { Bounds }
 import ./pcm { Track }
 import ./search
 import ./signal { Signal }
-import ./span { Span }
+import ./span { End, Span }
+import ./survey
 import ./surveyor { Stretcher, Surveyor }
 import ./trust { Pair, Window }
 import ./verdict { Evidence }
-
-// At each end, this many windows are tried for a match that's further out than the survey's. Each
-// takes a search of the whole track, and a loop of music would fail them all.
-const outermost_tries = 8
 
 // A voice is only looked for across a split if it's heard in this many windows there. Some cough or
 // knock could have its offset by chance, and would hide a gap. Fewer are a second of talk to lose.
@@ -93,29 +91,20 @@ fn lay_together(surveyor: Surveyor, windows: [Window], bounds: Bounds?) -> Findi
   guide = Guide.for_all_speakers(windows, bounds) else return Findings { windows }
   times = guide.matched_times(windows)
   (some(earliest), some(latest)) = (times.min(), times.max()) else return Findings { windows }
-  overlap = surveyor.overlap(guide)
-
+  matched = Span { start: earliest, end: latest }
   usual = Levels.of(surveyor, windows)
-  early = compare.along(surveyor, Span { start: overlap.start, end: earliest }, guide, usual)
-  late = compare.along(surveyor, Span { start: latest, end: overlap.end }, guide, usual)
+  margins = End.all.map(end => Margin.new(surveyor, guide, usual, matched, end))
+
   var kept = windows.filter(window => not is_drawn_to_an_edge(surveyor, window, guide))
-  for inward in [early, late.reversed()] {
-    kept += matches_at_an_end(surveyor, inward, windows, guide)
-  }
-
-  for outward in [-1.0, 1.0] {
-    reach_padded_fifth(surveyor, edit kept, guide, overlap, outward)
-  }
-
-  if bounds is some(of_voices) {
-    narrow_splits(surveyor, edit kept, guide, overlap, usual, of_voices)
-  }
+  for margin in margins { kept += margin.further_matches(surveyor, guide, windows) }
+  for end in End.all { reach_padded_fifth(surveyor, guide, end, edit kept) }
+  if bounds is some(of_voices) { narrow_splits(surveyor, guide, usual, of_voices, edit kept) }
 
   Findings {
     windows: kept,
-    mismatches: (early + late)
-      .filter(window => window.likeness is :different)
-      .map(window => Pair { source: window.time, searched: guide.searched_time(window.time) }),
+    mismatches: margins
+      .flat_map(margin => margin.mismatches())
+      .map(time => Pair { source: time, searched: guide.searched_time(time) }),
     facing_silence: kept.filter(window => faces_silence(surveyor, window, guide)),
   }
 }
@@ -134,71 +123,16 @@ fn is_drawn_to_an_edge(surveyor: Surveyor, window: Window, guide: Guide) -> Bool
     and compare.falls_on_silence(surveyor, window, pair.searched)
 }
 
-// An end that differs may be trimmed, and what's left has to be checked to its own end. So if the
-// search ends in that part with nothing on the line, it starts again from the part's inner edge.
-fn matches_at_an_end(
-  surveyor: Surveyor,
-  inward: [Comparison],
-  surveyed: [Window],
-  guide: Guide,
-) -> List<Window> {
-  var found = List<Window>()
-  if outermost_match(surveyor, inward, surveyed, guide.pace()) is some(window) {
-    found.push(window)
-  }
-
-  if inward.count(window => window.likeness is :different) > verdict.max_mismatches
-      and guide.matched_times(found).is_empty()
-      and inward.find_last_where(window => window.likeness is :different) is some(edge)
-      and outermost_match(surveyor, inward[edge + 1..], surveyed + found, guide.pace())
-        is some(window) {
-    found.push(window)
-  }
-
-  found
-}
-
-// If the sound stops well before the overlap does, the survey's last match can be a whole section
-// short of that. A small gap in between would only show in a match that's beyond it.
-fn outermost_match(
-  surveyor: Surveyor,
-  inward: [Comparison],
-  surveyed: [Window],
-  pace: F64,
-) -> Window? {
-  // No sample is evidence twice.
-  taken = surveyed.filter(window => window.finding is :matched(_))
-  candidates = inward.filter(window => {
-    window.likeness is :same
-      and taken.all(other => (other.start - window.start).abs() >= surveyor.window_size)
-  })
-
-  stretcher = Stretcher.new(pace)
-  for candidate in candidates.first_items(outermost_tries) {
-    window = surveyor.examine(candidate.start, stretcher)
-    if window.finding is :matched(_) { return window }
-  }
-
-  none
-}
-
 // Where padding takes up nearly all of a fifth, what sound is left there can fall between two
 // windows' middles. So one is put just inside it, in place of those whose samples it shares.
-// `outward` is -1 for the first fifth, and 1 for the last.
-fn reach_padded_fifth(
-  surveyor: Surveyor,
-  edit windows: List<Window>,
-  guide: Guide,
-  overlap: Span,
-  outward: F64,
-) {
-  end = if outward < 0.0 { overlap.start } else { overlap.end }
-  fifth = end - outward * verdict.end_share * (overlap.end - overlap.start)
-  if guide.matched_times(windows).any(time => outward * (time - fifth) >= 0.0) { return }
+fn reach_padded_fifth(surveyor: Surveyor, guide: Guide, end: End, edit windows: List<Window>) {
+  overlap = surveyor.overlap(guide)
+  inner_edge = overlap.at(end) - end.outward * verdict.end_share * (overlap.end - overlap.start)
+  if guide.matched_times(windows).any(time => not end.is_beyond(inner_edge, time)) { return }
 
   // judge's own line may put the fifth a little further out.
-  time = fifth + outward * speakers_tolerance
-  step = outward * surveyor.window_seconds()
+  time = inner_edge + end.outward * speakers_tolerance
+  step = end.outward * surveyor.window_seconds()
   has_sound = not compare.is_either_silent(surveyor, time + 0.25 * step, guide)
   is_padded =
     overlap.has(time + 1.75 * step) and compare.is_either_silent(surveyor, time + 1.5 * step, guide)
@@ -215,44 +149,44 @@ fn reach_padded_fifth(
 // split, every window is compared, and each voice gets a match as far toward it as it's heard.
 fn narrow_splits(
   surveyor: Surveyor,
-  edit windows: List<Window>,
   guide: Guide,
-  overlap: Span,
   usual: Levels,
   bounds: Bounds,
+  edit windows: List<Window>,
 ) {
   (voices, splits) = voices_and_splits(windows, bounds) else return
   if splits.is_empty() { return }
 
-  compared = compare.along(surveyor, overlap, guide, usual)
+  compared = compare.along(surveyor, surveyor.overlap(guide), guide, usual)
   for voice in voices {
-    own = compared.filter(window => is_heard(voice.guide, window))
-    var searches = List<List<Comparison>>()
-    if splits.last_where(split => split.end <= voice.heard.start) is some(split) {
-      earlier = own.filter(window => window.time < voice.heard.start)
-      searches.push(without_a_few(earlier, window => window.time <= split.start))
-    }
-
-    if splits.first_where(split => split.start >= voice.heard.end) is some(split) {
-      later = own.filter(window => window.time > voice.heard.end).reversed()
-      searches.push(without_a_few(later, window => window.time >= split.end))
-    }
-
-    for inward in searches {
-      if outermost_match(surveyor, inward, windows, guide.pace()) is some(window) {
+    for end in End.all {
+      candidates = heard_toward_a_split(voice, end, splits, compared) else continue
+      if survey.match_toward(end, surveyor, guide, candidates, windows) is some(window) {
         windows.push(window)
       }
     }
   }
 }
 
+// The windows where a voice is heard beyond one end of its matches, if there's a split that way.
+fn heard_toward_a_split(
+  voice: VoiceGuide,
+  end: End,
+  splits: [Span],
+  compared: [Comparison],
+) -> List<Comparison>? {
+  outermost = voice.matched.at(end)
+  nearest = try end.inward(splits).last_where(split => end.is_beyond(split.at(end), outermost))
+  heard = compared.filter(window => {
+    end.is_beyond(window.time, outermost) and is_heard(voice.guide, window)
+  })
+
+  short_of_it = heard.filter(window => end.is_beyond(nearest.at(end), window.time))
+  if heard.size - short_of_it.size >= windows_across_a_split { heard } else { short_of_it }
+}
+
 fn is_heard(voice: Guide, window: Comparison) -> Bool {
   window.likeness is :same
     and window.match_time is some(searched)
     and voice.has(Pair { source: window.time, searched })
-}
-
-fn without_a_few(windows: [Comparison], is_across: fn(Comparison) -> Bool) -> List<Comparison> {
-  are_enough = windows.count(is_across) >= windows_across_a_split
-  windows.filter(window => are_enough or not is_across(window))
 }

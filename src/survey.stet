@@ -1,11 +1,16 @@
-// Chooses which windows of a span to examine. It divides the span into sections, and takes about
-// one window from each.
+// Chooses which windows to examine. A survey divides a span into sections, and takes about one
+// window from each.
 import parallel
 import ./bursts
+import ./compare { Comparison }
 import ./guide { Guide }
-import ./span { Span }
+import ./span { End, Span }
 import ./surveyor { Stretcher, Surveyor }
 import ./trust { Window }
+
+// This many windows are tried for a match toward an end. Each takes a search of the whole track,
+// and a loop of music would fail them all.
+const tries_toward_an_end = 8
 
 // Examines the loudest window in each section of a span of the source, in order. There are about
 // `section_count` sections if the span is long enough, and some short ones near its ends. Each
@@ -61,6 +66,31 @@ pub fn other_side(
     .filter(slots => not taken.has(slots[0]))
     .map(slots => slots.filter(slot => not taken.has(slot)))
   bursts.loudest_or_clean(surveyor, untaken, guide, surveyed)
+}
+
+// Looks for one more match among some windows that have been compared, which are in order. It's the
+// one that's furthest toward an end of them, whether that's at the overlap's end or at a split.
+pub fn match_toward(
+  end: End,
+  surveyor: Surveyor,
+  guide: Guide,
+  compared: [Comparison],
+  surveyed: [Window],
+) -> Window? {
+  // No sample is evidence twice.
+  taken = surveyed.filter(window => window.finding is :matched(_))
+  candidates = end.inward(compared).filter(window => {
+    window.likeness is :same
+      and taken.all(other => (other.start - window.start).abs() >= surveyor.window_size)
+  })
+
+  stretcher = Stretcher.new(guide.pace())
+  for candidate in candidates.first_items(tries_toward_an_end) {
+    window = surveyor.examine(candidate.start, stretcher)
+    if window.finding is :matched(_) { return window }
+  }
+
+  none
 }
 
 fn source_sections(surveyor: Surveyor, span: Span, section_count: Int) -> List<List<Int>> {
