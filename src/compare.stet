@@ -38,8 +38,6 @@ const whole_match = 0.85
 const min_agreement = 0.3
 const min_pitch_agreement = 0.2
 
-const silence_parts = 8
-
 // The power that's usual for the event's sound in each signal. Here a power is only that of the
 // band that's compared, since a rumble or a hum below it says nothing about the event.
 pub data Levels { source: F64, searched: F64 }
@@ -97,28 +95,6 @@ pub fn along(surveyor: Surveyor, span: Span, guide: Guide, usual: Levels) -> Lis
       match_time: surveyor.middle(near.position),
     }
   })
-}
-
-// Whether either signal is silent for half a window, around this time of the source.
-pub fn is_either_silent(surveyor: Surveyor, time: F64, guide: Guide) -> Bool {
-  (size, inset) = (surveyor.window_size / 2, surveyor.window_size / 4)
-  surveyor.source.is_silent(surveyor.start_at(time) + inset, size)
-    or surveyor.searched.is_silent(surveyor.start_at(guide.searched_time(time)) + inset, size)
-}
-
-// Whether most of a window's sound falls on silence, if its middle is laid at this time of the
-// searched signal. It's weighed in parts, since a silence can begin partway through a window.
-pub fn falls_on_silence(surveyor: Surveyor, window: Window, time: F64) -> Bool {
-  lag = surveyor.start_at(time)
-  size = surveyor.window_size / silence_parts
-  var total = 0.0, on_silence = 0.0
-  for part in 0..silence_parts {
-    power = surveyor.source.power(window.start + part * size, size)
-    total += power
-    if surveyor.searched.is_silent(lag + part * size, size) { on_silence += power }
-  }
-
-  on_silence > total / 2.0
 }
 
 fn likeness(source: Sound, searched: Sound, usual: Levels, near: Correlation) -> Likeness {

@@ -57,6 +57,12 @@ pub fn Guide.matched_times(self, windows: [Window]) -> List<F64> {
   @line.agreeing(matches_in(windows), @tolerance).map(found => found.first)
 }
 
+// From the first of those times to the last.
+pub fn Guide.matched_span(self, windows: [Window]) -> Span? {
+  times = @matched_times(windows)
+  Span { start: try times.min(), end: try times.max() }
+}
+
 // A voice's own guide, and the source's times from its first match to its last.
 pub data VoiceGuide { guide: Guide, matched: Span }
 

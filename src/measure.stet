@@ -1,22 +1,19 @@
-// Gathers the evidence. It searches for the line, and then compares the tracks beyond the outermost
-// matches, which may give one more match at each end.
-import ./compare { Comparison, Levels }
+// Gathers the evidence for a verdict. The modules that it calls take windows from a source signal,
+// and look for them in a searched one. Only this one knows which of those is the first track.
+import ./compare { Levels }
 import ./ends { Margin }
-import ./guide { Guide, VoiceGuide, speakers_tolerance, voices_and_splits }
+import ./guide { Guide }
 import ./line { Match }
+import ./padding
 import ./parallels { Bounds }
 import ./pcm { Track }
 import ./search
 import ./signal { Signal }
-import ./span { End, Span }
-import ./survey
-import ./surveyor { Stretcher, Surveyor }
+import ./span { End }
+import ./splits
+import ./surveyor { Surveyor }
 import ./trust { Pair, Window }
 import ./verdict { Evidence }
-
-// A voice is only looked for across a split if it's heard in this many windows there. Some cough or
-// knock could have its offset by chance, and would hide a gap. Fewer are a second of talk to lose.
-const windows_across_a_split = 3
 
 pub type Measurement { pub readonly evidence: Evidence, pub readonly windows: List<Window> }
   // There's one match for each trustworthy window, and no other.
@@ -78,115 +75,41 @@ fn oriented(pair: Pair, is_first_the_source: Bool) -> Match {
   }
 }
 
-// What's found by laying the tracks together.
+// What's found by laying the signals together.
 type Findings {
-  windows: List<Window>,  // the survey's that are kept, and those that are added at the ends
-  mismatches: List<Pair> = [],
-  facing_silence: List<Window> = [],
+  windows: List<Window>,              // the search's that are kept, and those that are added
+  mismatches: List<Pair> = [],        // where the ends have different sound
+  facing_silence: List<Window> = [],  // the windows that the line lays on silence
 }
 
-// Compares every window from each end of the overlap to the nearest match on the line, and finds
-// the matches whose windows the line lays on silence.
-fn lay_together(surveyor: Surveyor, windows: [Window], bounds: Bounds?) -> Findings {
-  guide = Guide.for_all_speakers(windows, bounds) else return Findings { windows }
-  times = guide.matched_times(windows)
-  (some(earliest), some(latest)) = (times.min(), times.max()) else return Findings { windows }
-  matched = Span { start: earliest, end: latest }
-  usual = Levels.of(surveyor, windows)
+// The search examines only some of the windows. Once it has a line, the signals can be laid
+// together, to look more closely wherever a verdict depends on it.
+fn lay_together(surveyor: Surveyor, surveyed: [Window], bounds: Bounds?) -> Findings {
+  guide = Guide.for_all_speakers(surveyed, bounds) else return Findings { windows: surveyed }
+  matched = guide.matched_span(surveyed) else return Findings { windows: surveyed }
+  usual = Levels.of(surveyor, surveyed)
+
+  // Compare every window that's beyond the outermost matches.
   margins = End.all.map(end => Margin.new(surveyor, guide, usual, matched, end))
+  mismatches = margins
+    .flat_map(margin => margin.mismatches())
+    .map(time => Pair { source: time, searched: guide.searched_time(time) })
 
-  var kept = windows.filter(window => not is_drawn_to_an_edge(surveyor, window, guide))
-  for margin in margins { kept += margin.further_matches(surveyor, guide, windows) }
-  for end in End.all { reach_padded_fifth(surveyor, guide, end, edit kept) }
-  if bounds is some(of_voices) { narrow_splits(surveyor, guide, usual, of_voices, edit kept) }
+  // Drop the false matches at the edge of a silence.
+  var windows = surveyed.filter(window => not padding.is_drawn_to_an_edge(surveyor, window, guide))
 
-  Findings {
-    windows: kept,
-    mismatches: margins
-      .flat_map(margin => margin.mismatches())
-      .map(time => Pair { source: time, searched: guide.searched_time(time) }),
-    facing_silence: kept.filter(window => faces_silence(surveyor, window, guide)),
+  // Add matches toward each end, then in a fifth that's nearly all padding, and then beside each
+  // split. Each step goes by the matches that the earlier ones have found.
+  for margin in margins { windows += margin.further_matches(surveyor, guide, surveyed) }
+  for end in End.all {
+    padding.add_match_in_fifth(surveyor, guide, end, edit windows)
   }
-}
 
-// Such a window has no true match to find.
-fn faces_silence(surveyor: Surveyor, window: Window, guide: Guide) -> Bool {
-  compare.falls_on_silence(surveyor, window, guide.searched_time(window.time))
-}
-
-// The last instant of sound beside a silence draws false matches, as a click would. They come first
-// or last in both tracks, so they'd pass for a gap, though they're mostly a match with silence.
-fn is_drawn_to_an_edge(surveyor: Surveyor, window: Window, guide: Guide) -> Bool {
-  window.pair() is some(pair)
-    and not guide.has(pair)
-    and faces_silence(surveyor, window, guide)
-    and compare.falls_on_silence(surveyor, window, pair.searched)
-}
-
-// Where padding takes up nearly all of a fifth, what sound is left there can fall between two
-// windows' middles. So one is put just inside it, in place of those whose samples it shares.
-fn reach_padded_fifth(surveyor: Surveyor, guide: Guide, end: End, edit windows: List<Window>) {
-  overlap = surveyor.overlap(guide)
-  inner_edge = overlap.at(end) - end.outward * verdict.end_share * (overlap.end - overlap.start)
-  if guide.matched_times(windows).any(time => not end.is_beyond(inner_edge, time)) { return }
-
-  // judge's own line may put the fifth a little further out.
-  time = inner_edge + end.outward * speakers_tolerance
-  step = end.outward * surveyor.window_seconds()
-  has_sound = not compare.is_either_silent(surveyor, time + 0.25 * step, guide)
-  is_padded =
-    overlap.has(time + 1.75 * step) and compare.is_either_silent(surveyor, time + 1.5 * step, guide)
-  if not (has_sound and is_padded) { return }
-
-  window = surveyor.examine(surveyor.start_at(time), Stretcher.new(guide.pace()))
-  if window.finding is :matched(_) {
-    windows.retain(other => (other.start - window.start).abs() >= surveyor.window_size)
-    windows.push(window)
+  if bounds is some(of_voices) {
+    splits.narrow(surveyor, guide, usual, of_voices, edit windows)
   }
-}
 
-// The survey skips most windows, so a voice can be heard well beyond its matches. If there's a
-// split, every window is compared, and each voice gets a match as far toward it as it's heard.
-fn narrow_splits(
-  surveyor: Surveyor,
-  guide: Guide,
-  usual: Levels,
-  bounds: Bounds,
-  edit windows: List<Window>,
-) {
-  (voices, splits) = voices_and_splits(windows, bounds) else return
-  if splits.is_empty() { return }
-
-  compared = compare.along(surveyor, surveyor.overlap(guide), guide, usual)
-  for voice in voices {
-    for end in End.all {
-      candidates = heard_toward_a_split(voice, end, splits, compared) else continue
-      if survey.match_toward(end, surveyor, guide, candidates, windows) is some(window) {
-        windows.push(window)
-      }
-    }
-  }
-}
-
-// The windows where a voice is heard beyond one end of its matches, if there's a split that way.
-fn heard_toward_a_split(
-  voice: VoiceGuide,
-  end: End,
-  splits: [Span],
-  compared: [Comparison],
-) -> List<Comparison>? {
-  outermost = voice.matched.at(end)
-  nearest = try end.inward(splits).last_where(split => end.is_beyond(split.at(end), outermost))
-  heard = compared.filter(window => {
-    end.is_beyond(window.time, outermost) and is_heard(voice.guide, window)
-  })
-
-  short_of_it = heard.filter(window => end.is_beyond(nearest.at(end), window.time))
-  if heard.size - short_of_it.size >= windows_across_a_split { heard } else { short_of_it }
-}
-
-fn is_heard(voice: Guide, window: Comparison) -> Bool {
-  window.likeness is :same
-    and window.match_time is some(searched)
-    and voice.has(Pair { source: window.time, searched })
+  // Note which windows had no true match to find.
+  facing_silence = windows.filter(window => padding.faces_silence(surveyor, window, guide))
+  Findings { windows, mismatches, facing_silence }
 }
