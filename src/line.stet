@@ -67,16 +67,41 @@ pub fn fit(matches: [Match], tolerance: F64) -> Line? {
 
 fn least_squares(matches: [Match]) -> Line? {
   if matches.size < 2 { return none }
-  count = F64(matches.size)
-  mean_first = matches.sum(found => found.first) / count
-  mean_second = matches.sum(found => found.second) / count
-  spread = matches.sum(found => (found.first - mean_first).powi(2))
-  pace = matches.sum(found => (found.first - mean_first) * (found.second - mean_second)) / spread
-
-  drift_ppm = (pace - 1.0) * 1e6
-  if not is_plausible(drift_ppm) { return none }
-  Line { offset: mean_first - mean_second / pace, drift_ppm }
+  scatter = Scatter.of(matches)
+  pace = try closest_pace([scatter])
+  Line { offset: scatter.mean.first - scatter.mean.second / pace, drift_ppm: drift_of(pace) }
 }
+
+// What least squares needs of one line's matches. The sums are of their distances from the mean.
+pub type Scatter {
+  mean: Match,
+  spread: F64,  // the first times' squares
+  rise: F64,    // the two times' products
+}
+
+pub fn Scatter.of(matches: [Match]) -> Scatter {
+  count = F64(matches.size)
+  mean = Match {
+    first: matches.sum(found => found.first) / count,
+    second: matches.sum(found => found.second) / count,
+  }
+
+  Scatter {
+    mean,
+    spread: matches.sum(found => (found.first - mean.first).powi(2)),
+    rise: matches.sum(found => (found.first - mean.first) * (found.second - mean.second)),
+  }
+}
+
+// The pace at which parallel lines, one through each mean, fit their matches most closely. Returns
+// none if it isn't plausible.
+pub fn closest_pace(scatters: [Scatter]) -> F64? {
+  pace = scatters.sum(scatter => scatter.rise) / scatters.sum(scatter => scatter.spread)
+  if is_plausible(drift_of(pace)) { pace } else { none }
+}
+
+// In parts per million.
+pub fn drift_of(pace: F64) -> F64 { (pace - 1.0) * 1e6 }
 
 // It's false for the drift of matches that are all at one moment, too.
 pub fn is_plausible(drift_ppm: F64) -> Bool { drift_ppm.abs() <= steepest_ppm }

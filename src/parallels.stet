@@ -1,5 +1,5 @@
 // Fits parallel lines to the matches of several speakers: one drift, and an offset for each line.
-import ./line { Line, Match }
+import ./line { Line, Match, Scatter }
 
 // Drifts are tried at which the most pairs of matches agree to within each of these shares of the
 // tolerance. The widest finds one line wherever one fits, and the others aren't misled by a step.
@@ -28,13 +28,18 @@ pub data Bounds {
   span: F64,       // how far the lines' offsets may be from each other
 }
 
-type Group { line: Line, matches: List<Match> }
+// One speaker's line, and the matches that are on it.
+pub data Voice { line: Line, matches: List<Match> }
 
-// Every match is in one group, and within `width` of its group's middle. `error` is the sum of
+pub fn Voice.spans(self, time: F64) -> Bool {
+  @matches.any(found => found.first <= time) and @matches.any(found => found.first > time)
+}
+
+// Every match is in one voice, and within `width` of its voice's middle. `error` is the sum of
 // their squared misses.
-type Division { groups: List<Group>, drift_ppm: F64, width: F64, error: F64 }
-  claim every a in @groups {
-    every b in @groups { identical(a.line.drift_ppm, b.line.drift_ppm) }
+type Division { voices: List<Voice>, drift_ppm: F64, width: F64, error: F64 }
+  claim every a in @voices {
+    every b in @voices { identical(a.line.drift_ppm, b.line.drift_ppm) }
   }
 
 // Returns no lines if no two matches are on a plausible one.
@@ -50,22 +55,22 @@ pub fn fit(matches: [Match], bounds: Bounds) -> List<Line> {
   // The span plays no part in choosing the drift, or a wrong one could be chosen to take in a
   // stray.
   all = best_division(matches, bounds.tolerance) else return []
-  near = within_span(all.groups, bounds.span).flat_map(group => group.matches)
+  near = within_span(all.voices, bounds.span).flat_map(voice => voice.matches)
   without_strays = best_division(near, bounds.tolerance) else return []
-  within_span(without_strays.groups, bounds.span).map(group => group.line)
+  within_span(without_strays.voices, bounds.span).map(voice => voice.line)
 }
 
-// The groups that hold the most matches, of those whose offsets are within the span.
-fn within_span(groups: [Group], span: F64) -> List<Group> {
-  lowest = groups.max_by(low => from_offset(groups, low.line.offset, span)
-      .sum(group => { group.matches.size }))
+// The voices that hold the most matches, of those whose offsets are within the span.
+fn within_span(voices: [Voice], span: F64) -> List<Voice> {
+  lowest = voices.max_by(low => from_offset(voices, low.line.offset, span)
+      .sum(voice => { voice.matches.size }))
     else return []
 
-  from_offset(groups, lowest.line.offset, span)
+  from_offset(voices, lowest.line.offset, span)
 }
 
-fn from_offset(groups: [Group], lowest: F64, span: F64) -> List<Group> {
-  groups.filter(group => lowest <= group.line.offset <= lowest + span)
+fn from_offset(voices: [Voice], lowest: F64, span: F64) -> List<Voice> {
+  voices.filter(voice => lowest <= voice.line.offset <= lowest + span)
 }
 
 // The fewest lines, at the drift that fits them most closely. But a wrong drift can save a line by
@@ -79,13 +84,14 @@ fn best_division(matches: [Match], tolerance: F64) -> Division? {
       var drift_ppm = agreed_ppm
       for _ in 0..rounds {
         division = divide(matches, drift_ppm, width_share * tolerance, tolerance)
-        drift_ppm = closest_drift(division.groups) else break
+        pace = line.closest_pace(division.voices.map(voice => Scatter.of(voice.matches))) else break
+        drift_ppm = line.drift_of(pace)
         tried.push(division)
       }
     }
   }
 
-  fewest = try tried.min_by(division => (division.groups.size, division.error))
+  fewest = try tried.min_by(division => (division.voices.size, division.error))
   sharpest = try tried.min_by(division => division.blur(tolerance))
   if not (much_sharper * sharpest.blur(tolerance) < fewest.blur(tolerance)) { return fewest }
   divide(matches, sharpest.drift_ppm, max(sharpest.width, narrowest_share * tolerance), tolerance)
@@ -94,7 +100,7 @@ fn best_division(matches: [Match], tolerance: F64) -> Division? {
 // It's about the same if a line is cut in two, which halves its misses. A little error is added,
 // since a line for each match would have none.
 fn Division.blur(self, tolerance: F64) -> F64 {
-  F64(@groups.size).powi(2) * (@error + (tolerance / 4.0).powi(2))
+  F64(@voices.size).powi(2) * (@error + (tolerance / 4.0).powi(2))
 }
 
 // The drift at which the most pairs of matches have offsets within `width` of each other.
@@ -102,7 +108,7 @@ fn most_agreed_drift(matches: [Match], width: F64) -> F64? {
   var lows = List<F64>(), highs = List<F64>()
   for at, a in matches {
     for b in matches[..at] {
-      drift_ppm = ((a.second - b.second) / (a.first - b.first) - 1.0) * 1e6
+      drift_ppm = line.drift_of((a.second - b.second) / (a.first - b.first))
       slack = width / (a.first - b.first).abs() * 1e6
       if not line.is_plausible(drift_ppm) { continue }
       lows.push(max(drift_ppm - slack, -line.steepest_ppm))
@@ -123,7 +129,7 @@ fn most_agreed_drift(matches: [Match], width: F64) -> F64? {
   best
 }
 
-// The best way to divide the matches up to some point. Its last group begins at `from`, and has its
+// The best way to divide the matches up to some point. Its last voice begins at `from`, and has its
 // line at `lead`.
 data Step { lines: Int, error: F64, from: Int, lead: F64 }
 
@@ -138,12 +144,12 @@ fn divide(matches: [Match], drift_ppm: F64, width: F64, tolerance: F64) -> Divis
     steps.push(best_step(leads[..to], steps, inside_share * width, inside_share * tolerance))
   }
 
-  var groups = List<Group>(), end = leads.size
+  var voices = List<Voice>(), end = leads.size
   while end > 0 {
-    invariant every group in groups { identical(group.line.drift_ppm, drift_ppm) }
+    invariant every voice in voices { identical(voice.line.drift_ppm, drift_ppm) }
 
     step = steps[end]
-    groups.push(Group {
+    voices.push(Voice {
       line: Line { offset: -step.lead / level.pace(), drift_ppm },
       matches: in_order[step.from..end],
     })
@@ -151,7 +157,7 @@ fn divide(matches: [Match], drift_ppm: F64, width: F64, tolerance: F64) -> Divis
     end = step.from
   }
 
-  Division { groups, drift_ppm, width, error: steps[leads.size].error }
+  Division { voices, drift_ppm, width, error: steps[leads.size].error }
 }
 
 // The leads are in order, and `earlier` has the best step for each shorter run of them.
@@ -172,19 +178,4 @@ fn best_step(leads: [F64], earlier: [Step], width: F64, tolerance: F64) -> Step 
   }
 
   choices.min_by(step => (step.lines, step.error)) else panic("one match fits on a line")
-}
-
-// By least squares, with each group measured from its own mean.
-fn closest_drift(groups: [Group]) -> F64? {
-  var spread = 0.0, rise = 0.0
-  for group in groups {
-    count = F64(group.matches.size)
-    mean_first = group.matches.sum(found => found.first) / count
-    mean_second = group.matches.sum(found => found.second) / count
-    spread += group.matches.sum(found => (found.first - mean_first).powi(2))
-    rise += group.matches.sum(found => (found.first - mean_first) * (found.second - mean_second))
-  }
-
-  drift_ppm = (rise / spread - 1.0) * 1e6
-  if line.is_plausible(drift_ppm) { drift_ppm } else { none }
 }

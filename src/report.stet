@@ -1,9 +1,10 @@
 // What the editor reads. Times are in seconds on the first track.
 import ./measure { Measurement }
+import ./parallels { Voice }
 import ./pcm { Layout }
 import ./span { Span }
 import ./verdict { Alignment, Limits, Refusal }
-import ./voices { Voice, extent }
+import ./voices { extent }
 
 // The voices' span at the largest --spacing, in seconds.
 const widest_span = 0.048

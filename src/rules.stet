@@ -1,9 +1,10 @@
 // The terms of the claims on `verdict.judge`. They're written from README.md, and call none of the
 // code that they check, so that one slip can't change both. Don't merge them with it.
 import ./line { Line, Match }
+import ./parallels { Voice }
 import ./span { Span }
 import ./verdict { Evidence, Limits }
-import ./voices { Voice, Voices }
+import ./voices { Voices }
 
 // The match is within the tolerance of where the line puts that moment in the second track.
 pub spec fn is_on_line(fitted: Line, found: Match, tolerance: F64) -> Bool {

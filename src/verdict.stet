@@ -1,9 +1,9 @@
 // Decides whether the evidence is good enough to align by.
 import ./line { Line, Match }
-import ./parallels { Bounds }
+import ./parallels { Bounds, Voice }
 import ./rules
 import ./span { Span }
-import ./voices { Voice, Voices, extent }
+import ./voices { Voices, extent }
 
 part proofs/strays
 

@@ -1,10 +1,8 @@
 // The matches that lie on each speaker's line.
 import ./line { Line, Match }
-import ./parallels { Bounds }
+import ./parallels { Bounds, Voice }
 import ./rules
 import ./span { Span }
-
-pub data Voice { line: Line, matches: List<Match> }
 
 pub data Voices {
   kept: List<Voice>,          // in the order of their first matches
@@ -150,10 +148,6 @@ fn unspanned(kept: [Voice], times: [F64]) -> List<Span> {
   times
     .filter(time => not kept.any(voice => voice.spans(time)))
     .filter_map(start => times.first_where(time => time > start).map(end => Span { start, end }))
-}
-
-fn Voice.spans(self, time: F64) -> Bool {
-  @matches.any(found => found.first <= time) and @matches.any(found => found.first > time)
 }
 
 // From the earliest match to the latest.
