@@ -6,7 +6,7 @@ import ./measure
 import ./pcm { Channels, Format, Layout, Rate, Track }
 import ./report
 import ./retime
-import ./verdict { Alignment, Limits }
+import ./verdict { Alignment, Limits, Spacing }
 
 // Measures the offset and clock drift between two recordings of one event, and writes the second
 // retimed to the first. Tracks are raw, little-endian samples with no header. It exits with 1 if it
@@ -26,7 +26,7 @@ data Options {
   max_drift: Ppm = 200.0,  // refuse a drift beyond this, in parts per million
   tolerance: Milliseconds = 1.0,  // how far a window's match may be from the fitted line
   trim_ends: Bool,  // silence an end that differs or is split off, instead of refusing
-  spacing: Metres?,  // the distance between the microphones, if the speakers sit apart
+  spacing: Spacing?,  // the distance between the microphones, if the speakers sit apart
   follow: VoiceNumber?,  // retime by this voice, and not by the one with the most matches
   report: cli.File?,  // also save the report, or the explanation of a refusal, in this file
 }
@@ -36,7 +36,6 @@ data Options {
 
 type Ppm = F64 where it >= 0.0, "can't be negative"
 type Milliseconds = F64 where it > 0.0, "has to be above 0"
-type Metres = F64 where 0.0 < it <= 8.0, "has to be above 0, and at most 8"
 type VoiceNumber = Int where it >= 1, "has to be 1 or more"
 
 Options is cli.Cli {

@@ -6,9 +6,6 @@ import ./span { Span }
 import ./verdict { Alignment, Limits, Refusal }
 import ./voices { extent }
 
-// The voices' span at the largest --spacing, in seconds.
-const widest_span = 0.048
-
 // As many decimals as `to_fixed` takes.
 type Places = Int where 0 <= it <= 100
 
@@ -149,7 +146,7 @@ fn why_not_followed(follow: Int?, voice_count: Int) -> Text {
 fn spacing_advice(miss: F64, limits: Limits) -> Text {
   if limits.bounds() is some(bounds) {
     "\nThe voices' offsets may span {milliseconds(bounds.span)}. If the microphones were further apart, raise --spacing."
-  } else if miss <= widest_span {
+  } else if miss <= verdict.widest_span {
     "\nIf the speakers sit apart, give the distance between the microphones as --spacing METRES."
   } else {
     ""

@@ -26,6 +26,13 @@ const rival_tolerance = 0.02
 // Sound takes nearly 3 ms to cross a metre, and it may reach either microphone first.
 const seconds_per_metre = 0.006
 
+// The metres between the microphones, as the editor gives them.
+const max_spacing = 8.0
+pub type Spacing = F64 where 0.0 < it <= max_spacing, "has to be above 0, and at most 8"
+
+// The most seconds that the voices' offsets may span, at any spacing.
+pub const widest_span = seconds_per_metre * max_spacing
+
 pub data Limits {
   max_drift_ppm: F64,
   tolerance: F64,  // how many seconds a match may be from the line
