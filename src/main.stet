@@ -91,30 +91,30 @@ fn read_track(path: Path, name: Str, layout: Layout) -> Track {
   }
 }
 
-fn check_not_an_input(out: Path, input: Path) {
-  is_input = io.is_same_file(out, input) catch e { fail Failure.bad_input("{e}") }
-  if is_input { fail Failure.bad_input("--out is one of the recordings") }
+fn is_a_recording(file: Path, options: Options) -> Bool {
+  io.is_same_file(file, options.first.path()) or io.is_same_file(file, options.second.path())
 }
 
-fn is_a_track(file: Path, options: Options) -> Bool {
-  io.is_same_file(file, options.first.path())
-    or io.is_same_file(file, options.second.path())
-    or io.is_same_file(file, options.out.path())
-}
-
-// Whether saving to either path would make the same file, which needn't exist yet.
-fn is_same_target(a: Path, b: Path) -> Bool {
+// Like `io.is_same_file`, for a file that needn't exist yet.
+fn is_same_file_once_saved(a: Path, b: Path) -> Bool {
+  if io.is_same_file(a, b) { return true }
   (target_a, target_b) = (file_details.resolve_link(a), file_details.resolve_link(b))
   io.is_within(target_a, target_b) and io.is_within(target_b, target_a)
 }
 
-fn check_not_a_track(file: Path, options: Options) {
-  // A path that can't be looked at mustn't stop the alignment. Saving to it will say what's wrong.
-  is_taken = (is_a_track(file, options) or is_same_target(file, options.out.path())) catch _ {
+// Fails if --out or --report would replace a recording, or one would replace the other.
+fn check_outputs(options: Options) {
+  out = options.out.path()
+  is_out_taken = is_a_recording(out, options) catch e { fail Failure.bad_input("{e}") }
+  if is_out_taken { fail Failure.bad_input("--out is one of the recordings") }
+
+  // A report that can't be looked at mustn't stop the alignment. Saving it will say what's wrong.
+  file = options.report?.path() else return
+  is_report_taken = (is_a_recording(file, options) or is_same_file_once_saved(file, out)) catch _ {
     false
   }
 
-  if is_taken {
+  if is_report_taken {
     fail Failure.bad_input("--report is one of the recordings, or is --out")
   }
 }
@@ -145,7 +145,9 @@ fn save_report(file: Path, text: Str, options: Options) -> Text? {
 
   {
     // On a disk that ignores case, two names are only seen to be one file once it's there.
-    if is_a_track(file, options) { return "it's one of the recordings, or is --out" }
+    if is_a_recording(file, options) or io.is_same_file(file, options.out.path()) {
+      return "it's one of the recordings, or is --out"
+    }
 
     // Unlike `io.save`, this never writes straight to a device or to standard output.
     io.save_with(file, add => add("{text}\n"))
@@ -221,9 +223,7 @@ fn run(options: Options) -> Text {
   claim save.calls.size <= 1
   claim if succeeds { save returned _ }
 
-  check_not_an_input(options.out.path(), options.first.path())
-  check_not_an_input(options.out.path(), options.second.path())
-  if options.report is some(file) { check_not_a_track(file.path(), options) }
+  check_outputs(options)
 
   first = read_track(options.first.path(), options.first.text(), Layout {
     rate: options.first_rate,
