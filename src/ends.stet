@@ -48,7 +48,7 @@ pub fn Margin.further_matches(
   // An end that differs may be trimmed, and what's left has to be checked to its own end. So if
   // nothing was found on the guide, the search starts again from that part's inner edge.
   mismatches = @end.inward(@mismatches())
-  if mismatches.size > verdict.max_mismatches and guide.matched_times(found).is_empty() {
+  if verdict.are_too_many(mismatches) and guide.matched_times(found).is_empty() {
     inner_edge = mismatches[mismatches.size - 1]
     left = @compared.filter(window => @end.is_beyond(inner_edge, window.time))
     if survey.match_toward(@end, surveyor, guide, left, surveyed + found) is some(window) {

@@ -2,7 +2,7 @@
 import ./line { Line, Match }
 import ./parallels { Bounds, Voice }
 import ./rules
-import ./span { Span }
+import ./span { End, Span }
 import ./voices { Voices, extent }
 
 part proofs/strays
@@ -17,7 +17,7 @@ const matches_per_stray = 10
 
 // Beyond the outermost match, this many mismatches are let off, for the bump of a hand that starts
 // or stops a recorder.
-pub const max_mismatches = 4
+const max_mismatches = 4
 
 // False matches are scattered over the whole track, so they're seldom within this many seconds of
 // one line. A rival's matches can be further from it than the tolerance, as its drift isn't fitted.
@@ -181,13 +181,13 @@ pub fn judge(evidence: Evidence, limits: Limits) -> Alignment {
     fail Refusal.too_much_drift(fitted.drift_ppm)
   }
 
-  check_ends(support, overlap)
+  check_ends_are_reached(support, overlap)
   if not limits.trims_ends {
     if (voiced.early_split else voiced.late_split) is some(between) {
       fail Refusal.split_near_an_end(between)
     }
 
-    check_beyond(support, evidence.mismatches)
+    check_ends_are_alike(support, evidence.mismatches)
   }
 
   if not (followed is some(voice) and voice.matches.size >= min_windows) {
@@ -336,7 +336,7 @@ fn beyond_a_gap(matches: [Match], voiced: Voices) -> Match? {
 fn is_before(a: Match, b: Match) -> Bool { a.first < b.first and a.second < b.second }
 
 // A line that's only known in one part of the recording could be far out in another.
-fn check_ends(support: [Match], overlap: Span) {
+fn check_ends_are_reached(support: [Match], overlap: Span) {
   require support.size > 0
   claim succeeds == rules.is_near_both_ends(support, overlap.start, overlap.end)
 
@@ -351,20 +351,31 @@ fn check_ends(support: [Match], overlap: Span) {
 }
 
 // A recorder that was paused leaves no stray, if the other one missed all that it recorded after
-// that. The line is then right up to the last match, and wrong from there on.
-fn check_beyond(support: [Match], mismatches: [F64]) {
-  require support.size > 0
-
-  early = before_all(support, mismatches).size
-  if early > max_mismatches { fail Refusal.start_differs(extent(support).start, early) }
-  late = after_all(support, mismatches).size
-  if late > max_mismatches { fail Refusal.end_differs(extent(support).end, late) }
+// that. The line is then right up to the last match, and wrong from there on. So this returns the
+// mismatches that are beyond all the matches at one end, if there are too many to let off.
+fn differences_at(end: End, support: [Match], mismatches: [F64]) -> List<F64>? {
+  beyond = mismatches.filter(time => support.all(found => end.is_beyond(time, found.first)))
+  if are_too_many(beyond) { beyond } else { none }
 }
 
-// Each end that `check_beyond` would refuse, from the differing window that's nearest the matches,
-// and each that's beyond a split, up to the nearest kept match's window. An end that's both gets
-// the longer. The edge is moved inward to a hundredth of a second, so that the report gives it
-// exactly.
+// Whether an end that has these mismatches differs.
+pub fn are_too_many(mismatches: [F64]) -> Bool { mismatches.size > max_mismatches }
+
+fn check_ends_are_alike(support: [Match], mismatches: [F64]) {
+  require support.size > 0
+
+  if differences_at(:early, support, mismatches) is some(times) {
+    fail Refusal.start_differs(extent(support).start, times.size)
+  }
+
+  if differences_at(:late, support, mismatches) is some(times) {
+    fail Refusal.end_differs(extent(support).end, times.size)
+  }
+}
+
+// Each end that differs, from the differing window that's nearest the matches, and each that's
+// beyond a split, up to the nearest kept match's window. An end that's both gets the longer. The
+// edge is moved inward to a hundredth of a second, so that the report gives it exactly.
 fn trimmed_ends(evidence: Evidence, fitted: Line, voiced: Voices) -> List<Span> {
   claim identical(result, rules.trimmed_ends(fitted, evidence, voiced))
   claim result.is_empty()
@@ -378,28 +389,31 @@ fn trimmed_ends(evidence: Evidence, fitted: Line, voiced: Voices) -> List<Span> 
   support = voiced.agreeing(evidence.matches)
   prove identical(support, rules.support(evidence, voiced))
   overlap = fitted.overlap(evidence.first_length, evidence.second_length)
-  (early, late) =
-    (before_all(support, evidence.mismatches), after_all(support, evidence.mismatches))
+  early = differences_at(:early, support, evidence.mismatches)
+  late = differences_at(:late, support, evidence.mismatches)
+  prove (early is none)
+    == (evidence.mismatches.count(time => support.all(found => time < found.first)) <= 4)
+  prove (late is none)
+    == (evidence.mismatches.count(time => support.all(found => time > found.first)) <= 4)
   half = evidence.window_length / 2.0
-  prove early.size == evidence.mismatches.count(time => support.all(found => time < found.first))
-  prove late.size == evidence.mismatches.count(time => support.all(found => time > found.first))
+
   var early_edge = voiced.early_split.map(split => round_up(split.end - half))
-  if early.size > max_mismatches and early.max() is some(time) {
+  if early is some(times) and times.max() is some(time) {
     edge = round_up(time + half)
     if not (early_edge is some(other) and other > edge) { early_edge = edge }
     prove if rules.is_ordinary(evidence) {
-      -1e6 <= time <= 1e6 and early.all(other => other <= time)
+      -1e6 <= time <= 1e6 and times.all(other => other <= time)
     }
 
     prove if rules.is_ordinary(evidence) { time <= round_up(time + half) }
   }
 
   var late_edge = voiced.late_split.map(split => round_down(split.start + half))
-  if late.size > max_mismatches and late.min() is some(time) {
+  if late is some(times) and times.min() is some(time) {
     edge = round_down(time - half)
     if not (late_edge is some(other) and other < edge) { late_edge = edge }
     prove if rules.is_ordinary(evidence) {
-      -1e6 <= time <= 1e6 and late.all(other => other >= time)
+      -1e6 <= time <= 1e6 and times.all(other => other >= time)
     }
 
     prove if rules.is_ordinary(evidence) { time >= round_down(time - half) }
@@ -413,11 +427,3 @@ fn trimmed_ends(evidence: Evidence, fitted: Line, voiced: Voices) -> List<Span> 
 
 fn round_up(time: F64) -> F64 { (time * 100.0).ceil() / 100.0 }
 fn round_down(time: F64) -> F64 { (time * 100.0).floor() / 100.0 }
-
-fn before_all(support: [Match], times: [F64]) -> List<F64> {
-  times.filter(time => support.all(found => time < found.first))
-}
-
-fn after_all(support: [Match], times: [F64]) -> List<F64> {
-  times.filter(time => support.all(found => time > found.first))
-}
