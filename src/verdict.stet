@@ -79,32 +79,10 @@ pub type Alignment {
   pub readonly trimmed: List<Span>,   // the ends that are to be silent, earliest first
 }
 
+// The claims follow "How it decides" in README.md, and src/rules.stet has their terms.
 pub fn judge(evidence: Evidence, limits: Limits) -> Alignment {
-  claim if evidence.matches.size < 5 { fails }
-  claim if succeeds {
-    -limits.max_drift_ppm <= result.line.drift_ppm <= limits.max_drift_ppm
-  }
-
+  // The alignment has the editor's tolerance, the matches that are within it, and its overlap.
   claim if succeeds { identical(result.voices.tolerance, limits.tolerance) }
-
-  claim if succeeds and limits.spacing is none { rules.is_one_line(result.voices, result.line) }
-  claim if succeeds and limits.spacing is some(metres) {
-    rules.are_parallel(result.voices, 0.006 * metres)
-  }
-
-  claim if succeeds { rules.voices_fit(result.voices, evidence.matches) }
-  claim if succeeds { rules.is_unsplit(result.voices, evidence.matches) }
-  claim if succeeds { rules.crew_are_split_off(result.voices) }
-  claim if succeeds { rules.follows(result.line, result.voices, limits.follow) }
-
-  // No voice's drift is beyond the limit, whichever is followed.
-  claim if succeeds {
-    every voice in result.voices.kept {
-      -limits.max_drift_ppm <= voice.line.drift_ppm <= limits.max_drift_ppm
-    }
-  }
-
-  claim if succeeds { result.support.size >= 5 }
   claim if succeeds {
     identical(result.support, rules.support(evidence, result.voices))
   }
@@ -114,25 +92,51 @@ pub fn judge(evidence: Evidence, limits: Limits) -> Alignment {
       and identical(result.overlap.end, rules.overlap_end(result.line, evidence))
   }
 
+  // Tracks are never aligned on too few matches, or if those off the line speak against it.
+  claim if succeeds { result.support.size >= 5 }
+  claim if succeeds {
+    rules.is_uncontradicted(result.line, evidence, result.voices)
+  }
+
+  // No voice's drift is beyond the limit, so neither is that of the one that's followed.
+  claim if succeeds {
+    every voice in result.voices.kept {
+      -limits.max_drift_ppm <= voice.line.drift_ppm <= limits.max_drift_ppm
+    }
+  }
+
+  // The alignment holds at both ends: it has a match in the first fifth and the last, and no end
+  // that differs is written.
   claim if succeeds {
     rules.reaches_both_ends(result.line, evidence, result.voices)
-  }
-
-  claim if succeeds and not limits.trims_ends {
-    rules.ends_are_alike(evidence, result.voices) and result.trimmed.is_empty()
-  }
-
-  claim if succeeds {
-    identical(result.trimmed, rules.trimmed_ends(result.line, evidence, result.voices))
   }
 
   claim if succeeds and rules.is_ordinary(evidence) {
     rules.leaves_no_end_differing(result.line, evidence, result.voices, result.trimmed)
   }
 
+  // Just the ends that differ or are split off are trimmed, and only with --trim-ends.
   claim if succeeds {
-    rules.is_uncontradicted(result.line, evidence, result.voices)
+    identical(result.trimmed, rules.trimmed_ends(result.line, evidence, result.voices))
   }
+
+  claim if succeeds and not limits.trims_ends {
+    rules.ends_are_alike(evidence, result.voices) and result.trimmed.is_empty()
+  }
+
+  // There's one line, or with --spacing, parallel ones within 6 ms for each metre. Each fits its
+  // voice's matches, and the track follows the right one.
+  claim if succeeds and limits.spacing is none { rules.is_one_line(result.voices, result.line) }
+  claim if succeeds and limits.spacing is some(metres) {
+    rules.are_parallel(result.voices, 0.006 * metres)
+  }
+
+  claim if succeeds { rules.voices_fit(result.voices, evidence.matches) }
+  claim if succeeds { rules.follows(result.line, result.voices, limits.follow) }
+
+  // A step that no voice spans is refused or trimmed, and only what's beyond it counts as crew.
+  claim if succeeds { rules.is_unsplit(result.voices, evidence.matches) }
+  claim if succeeds { rules.crew_are_split_off(result.voices) }
 
   // It refuses for no other reason: the fitted line is accepted if it meets all those rules.
   claim if limits.spacing is none
@@ -148,7 +152,7 @@ pub fn judge(evidence: Evidence, limits: Limits) -> Alignment {
     succeeds and identical(result.line, best)
   }
 
-  // The same goes for the voices that are found.
+  // The same goes for the voices that are found, whatever the options.
   claim if voices_in(evidence, limits) is some(found)
       and found.chosen(limits.follow) is some(voice)
       and voice.matches.size >= 5
