@@ -3,14 +3,14 @@
 import parallel
 import ./correlate
 import ./guide { Guide }
-import ./resample { whole }
+import ./resample { floor_to_int }
 import ./signal
 import ./surveyor { Stretcher, Surveyor }
 import ./trust { Window }
 
 // A section's clean sound is looked for this many seconds either side of the line. Beyond that,
 // only a probe can find it, which is a window that's picked blind.
-const reach = 3.0
+const clean_sound_radius = 3.0
 const probes_per_section = 3
 
 // Noise that drowns a match leaves the clean sound with less than this share of its power.
@@ -21,7 +21,7 @@ const stand_in_gain = 2.0
 
 // Two windows agree if their matches are the same distance from the line, to this many seconds.
 // It takes in the step between any two voices.
-const agreement = 0.05
+const lead_tolerance = 0.05
 
 // Picks up to `count` probes, spread over the sections. Each is much quieter than its section's
 // loudest window, in case that's a burst.
@@ -66,7 +66,7 @@ pub fn loudest_or_clean(
   tried.map(((loudest, clean)) => {
     window = clean else return loudest
     lead = lead_of(window, guide) else panic("a stand-in has a match")
-    if leads.count(other => other.is_near(lead, agreement)) > 1 { window } else { loudest }
+    if leads.count(other => other.is_near(lead, lead_tolerance)) > 1 { window } else { loudest }
   })
 }
 
@@ -109,7 +109,7 @@ fn stand_in(
 // Returns the first slot whose match near the line is at least half as clear as any other's, and
 // then the clearest.
 fn clear_slots(surveyor: Surveyor, slots: [Int], stretcher: Stretcher, guide: Guide) -> List<Int>? {
-  radius = whole(reach * F64(surveyor.source.rate))
+  radius = floor_to_int(clean_sound_radius * F64(surveyor.source.rate))
   clarities = slots.map(slot => {
     window = surveyor.stretched(slot, stretcher)
     surveyor.correlator.clarity_near(window, surveyor.lag_at(slot, guide), radius)
@@ -127,7 +127,7 @@ fn probes(slots: [Int], from: Int, to: Int) -> List<Int> {
   if slots.is_empty() { return picked }
   for number in from..to {
     share = F64(number) * (5.0.sqrt() - 1.0) / 2.0 % 1.0
-    picked.push_unique(slots[whole(share * share * F64(slots.size))])
+    picked.push_unique(slots[floor_to_int(share * share * F64(slots.size))])
   }
 
   picked

@@ -5,14 +5,14 @@ import math
 import parallel
 import ./correlate { Correlation }
 import ./guide { Guide }
-import ./resample { whole }
+import ./resample { floor_to_int }
 import ./signal { Signal }
 import ./span { Span }
 import ./surveyor { Stretcher, Surveyor }
 import ./trust { Window }
 
 // The same sound is looked for this many seconds either side of the line, for a far-off speaker.
-const reach = 0.05
+const far_speaker_radius = 0.05
 
 // A window is loud if it has this share of its track's usual power. Hiss is steady, and so is a
 // room's hum, so the part that comes and goes needs less.
@@ -34,9 +34,9 @@ const lull_share = 0.1
 // A match this strong leaves no room for other sound, even if it's ambiguous.
 const whole_match = 0.85
 
-// Two windows change alike if their changes have at least this correlation.
-const min_agreement = 0.3
-const min_pitch_agreement = 0.2
+// Two windows change alike if their changes have at least this similarity.
+const min_similarity = 0.3
+const min_pitch_similarity = 0.2
 
 // The power that's usual for the event's sound in each signal. Here a power is only that of the
 // band that's compared, since a rumble or a hum below it says nothing about the event.
@@ -86,7 +86,11 @@ pub fn along(surveyor: Surveyor, span: Span, guide: Guide, usual: Levels) -> Lis
     }
 
     window = surveyor.stretched(start, stretcher)
-    near = surveyor.correlator.slide_near(window, lag, whole(reach * F64(source.rate)))
+    near = surveyor.correlator.slide_near(
+      window,
+      lag,
+      floor_to_int(far_speaker_radius * F64(source.rate)),
+    )
     (here, there) = (Sound.of(source, start, size), Sound.of(searched, lag, size))
     Comparison {
       start,
@@ -113,7 +117,7 @@ fn likeness(source: Sound, searched: Sound, usual: Levels, near: Correlation) ->
   // A buzz matches at every cycle, whatever is said over it. So an ambiguous match only vouches for
   // the steady sound, and the rest has to come and go alike.
   is_changing = source.is_changing(usual.source) or searched.is_changing(usual.searched)
-  is_different = (is_changing and agreement(source.changes(), searched.changes()) < min_agreement)
+  is_different = (is_changing and similarity(source.changes(), searched.changes()) < min_similarity)
     or has_own_sound_in_each(source, searched, usual)
   if is_different { :different } else { :unknown }
 }
@@ -122,7 +126,7 @@ fn likeness(source: Sound, searched: Sound, usual: Levels, near: Correlation) ->
 fn has_own_sound_in_each(source: Sound, searched: Sound, usual: Levels) -> Bool {
   source.comes_and_goes(usual.source)
     and searched.comes_and_goes(usual.searched)
-    and agreement(source.pitch_changes(), searched.pitch_changes()) < min_pitch_agreement
+    and similarity(source.pitch_changes(), searched.pitch_changes()) < min_pitch_similarity
 }
 
 // The power at each frequency, in each piece of a window.
@@ -188,7 +192,7 @@ fn Sound.pitch_changes(self) -> List<F64> {
 }
 
 // It's 1 if two lists are in proportion, and about 0 if they're unrelated.
-fn agreement(a: [F64], b: [F64]) -> F64 {
+fn similarity(a: [F64], b: [F64]) -> F64 {
   spread = (math.dot(a, a) * math.dot(b, b)).sqrt()
   if spread > 0.0 { math.dot(a, b) / spread } else { 0.0 }
 }

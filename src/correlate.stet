@@ -1,7 +1,7 @@
 // Slides a window along a whole signal, by normalized cross-correlation.
 import math
 import ./fft { Complexes, Fft, cross_spectrum }
-import ./resample { Resampler, padded, whole }
+import ./resample { Resampler, floor_to_int, padded }
 
 const fft_size = 16_384
 
@@ -167,6 +167,6 @@ fn Correlator.peak_near(self, window: [F32], lag: Int) -> Peak {
   position = F64(lag - 1) + F64(step) / F64(steps_per_sample)
 
   // The scale is that of the peak's own lag, so it's the same from whichever side it's reached.
-  nearest = whole(position + 0.5).clamp(0, @scales.size - 1)
+  nearest = floor_to_int(position + 0.5).clamp(0, @scales.size - 1)
   Peak { lag: nearest, position, strength: F64(sums[step].abs() * @scales[nearest]) * window_scale }
 }

@@ -4,7 +4,7 @@ import server/scenarios {
   run_command, write_file,
 }
 import ./events { Event, Recorder, speech }
-import ./resample { whole }
+import ./resample { floor_to_int }
 
 const command = "a b --first-rate 8000 --second-rate 8000 -o out"
 
@@ -323,7 +323,7 @@ fn checked_trims(result: CommandResult) -> List<(F64, F64)> {
   result.stdout.lines()[6..].map(line => {
     ["trimmed:", from, "s", "to", to, "s"] = line.words().list() else panic("it's a trimmed part")
     (some(start), some(end)) = (from.to_float(), to.to_float()) else panic("they're times")
-    (low, high) = (whole(start * 4000.0 + 0.5), whole(end * 4000.0 + 0.5))
+    (low, high) = (floor_to_int(start * 4000.0 + 0.5), floor_to_int(end * 4000.0 + 0.5))
     (silent, beside) = if start < 2.0 {
       (out.mono(0, high + 1), high + 2400)
     } else {

@@ -269,9 +269,9 @@ fn expect_aligned_when_padded(seed: Int, padding: Padding, rate: pcm.Rate) {
   if padding.ends is :start | :both { samples[..2 * rate].fill(0.0) }
   if padding.ends is :end | :both { samples[12 * rate..].fill(0.0) }
 
-  (padded, whole) =
+  (padded, intact) =
     (Track.new(pcm.encode([samples], :s16), pcm.Layout { rate }), recorder.track(talk))
-  alignment = if padding.is_first { aligned(padded, whole) } else { aligned(whole, padded) }
+  alignment = if padding.is_first { aligned(padded, intact) } else { aligned(intact, padded) }
   expect alignment.line.offset.is_near(0.0, 1e-4)
 }
 

@@ -18,13 +18,13 @@ pub fn Resampler.new(step: F64, crossings: Int) -> Resampler {
 
   stretch = max(step, 1.0)
   half_width = F64(crossings) * stretch
-  radius = whole(half_width.ceil())
-  last_row = whole((rows_per_crossing / stretch).ceil())
+  radius = floor_to_int(half_width.ceil())
+  last_row = floor_to_int((rows_per_crossing / stretch).ceil())
   rows = List.filled_by(last_row + 1, row => {
     position = F64(radius - 1) + F64(row) / F64(last_row)
     List.filled_by(2 * radius, tap => {
       distance = F64(tap) - position
-      F32(sinc(distance / stretch) * taper(distance / half_width) / stretch)
+      F32(sinc(distance / stretch) * blackman_harris(distance / half_width) / stretch)
     })
   })
 
@@ -41,8 +41,8 @@ pub fn Resampler.run(
 ) -> List<F32> {
   origin = start.floor()
   fraction = start - origin
-  first = whole(origin) - (@radius - 1)
-  size = whole(fraction + F64(count) * @step) + 2 * @radius
+  first = floor_to_int(origin) - (@radius - 1)
+  size = floor_to_int(fraction + F64(count) * @step) + 2 * @radius
   @interpolate(source(first, first + size), fraction, count)
 }
 
@@ -51,11 +51,11 @@ simd fn Resampler.interpolate(self, samples: [F32], start: F64, count: Size) -> 
   var values = List.filled(count, F32(0))
   for index, edit value in values {
     position = start + F64(index) * @step
-    at = whole(position)
+    at = floor_to_int(position)
     nearby = samples[at..at + 2 * @radius]
 
     between_rows = (position - F64(at)) * F64(@rows.size - 1)
-    row = min(whole(between_rows), @rows.size - 2)  // Rounding can land on the last row.
+    row = min(floor_to_int(between_rows), @rows.size - 2)  // Rounding can land on the last row.
     below = math.dot(nearby, @rows[row])
     above = math.dot(nearby, @rows[row + 1])
     value = below + (above - below) * F32(between_rows - F64(row))
@@ -68,14 +68,14 @@ fn sinc(x: F64) -> F64 {
   if x == 0.0 { 1.0 } else { (pi * x).sin() / (pi * x) }
 }
 
-// The Blackman-Harris window, over -1..1.
-fn taper(x: F64) -> F64 {
+// A bell that falls to 0 at -1 and 1.
+fn blackman_harris(x: F64) -> F64 {
   if x.abs() >= 1.0 { return 0.0 }
   0.35875 + 0.48829 * (pi * x).cos() + 0.14128 * (tau * x).cos() + 0.01168 * (3.0 * pi * x).cos()
 }
 
 // Rounds a position in a track down.
-pub inline fn whole(position: F64) -> Int {
+pub inline fn floor_to_int(position: F64) -> Int {
   position.floor().to_int() else panic("a position in a track fits in an Int")
 }
 

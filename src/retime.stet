@@ -2,7 +2,7 @@
 import parallel
 import ./line { Line }
 import ./pcm { Rate, Track }
-import ./resample { Resampler, whole }
+import ./resample { Resampler, floor_to_int }
 import ./span { Span }
 
 // This keeps frequencies up to 84% of the lower rate's Nyquist limit right to 80 dB.
@@ -32,7 +32,7 @@ pub fn retime<E>(
     end: fitted.second_time(part.end),
   })
 
-  piece_frames = 1 + whole(piece_samples / max(step, 1.0) / F64(second.layout.channels))
+  piece_frames = 1 + floor_to_int(piece_samples / max(step, 1.0) / F64(second.layout.channels))
   starts = List.filled_by(first.frames().ceil_div(piece_frames), piece => piece * piece_frames)
   for batch in starts.chunks(pieces_per_batch) {
     pieces = parallel.map(batch, start => {

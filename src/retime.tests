@@ -75,10 +75,10 @@ test "nothing that's trimmed is written, whatever it holds, and the rest is reti
   expect result.channel(1, 0, first.frames()) == written
 
   // The interpolation reaches this many seconds.
-  reach = 34.0 / F64(min(rates.0, rates.1))
+  radius = 34.0 / F64(min(rates.0, rates.1))
   for at, sample in usual.channel(0, 0, first.frames()) {
     time = F64(at) / F64(rates.0)
     if time <= from or time >= to { expect written[at].bits() == 0 }
-    if from + reach < time < to - reach { expect written[at] == sample }
+    if from + radius < time < to - radius { expect written[at] == sample }
   }
 }

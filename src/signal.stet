@@ -25,7 +25,7 @@ const noise_share = 0.1
 // second.
 const pieces_per_stretch = 8
 
-// Under the taper that `power_beside_tone` uses, a tone spreads less than -100 dB of its power
+// Under a squared Hann taper, a tone spreads less than -100 dB of its power
 // further than this many cycles per stretch.
 const tone_spread = 16.0
 
@@ -75,13 +75,13 @@ pub fn Signal.spectra(self, start: Int, size: Size) -> List<List<F64>> {
   while piece * pieces_per_stretch < size { piece *= 2 }
   fft = Fft.new(piece)
   band = List.filled_by(piece, k => k).filter(k => is_in_band(fft.frequency(k)))
-  taper = List.filled_by(piece, k => F32((pi * (F64(k) + 0.5) / F64(piece)).sin().powi(2)))
-  scale = 1.0 / (F64(piece) * F64(math.dot(taper, taper)))
+  hann = sine_taper(piece, 2)
+  scale = 1.0 / (F64(piece) * F64(math.dot(hann, hann)))
 
   count = 2 * size / piece - 1
   List.filled_by(count, at => {
     from = start + at * (size - piece) / (count - 1)
-    values = spectrum_of(@plain[from..from + piece], taper, fft)
+    values = spectrum_of(@plain[from..from + piece], hann, fft)
     band.map(k => scale * (F64(values.re[k]).powi(2) + F64(values.im[k]).powi(2)))
   })
 }
@@ -94,11 +94,8 @@ pub fn Signal.power_beside_tone(self, start: Int, size: Size) -> F64 {
   var fft_size = frame_size
   while fft_size < length { fft_size *= 2 }
   fft = Fft.new(fft_size)
-  taper = List.filled_by(fft_size, k => {
-    if k < length { F32((pi * (F64(k) + 0.5) / F64(length)).sin().powi(4)) } else { 0.0 }
-  })
-
-  values = spectrum_of(padded(@plain, from, from + fft_size), taper, fft)
+  squared_hann = padded(sine_taper(length, 4), 0, fft_size)
+  values = spectrum_of(padded(@plain, from, from + fft_size), squared_hann, fft)
   band = List
     .filled_by(fft_size, k => {
       (fft.frequency(k), F64(values.re[k]).powi(2) + F64(values.im[k]).powi(2))
@@ -107,10 +104,15 @@ pub fn Signal.power_beside_tone(self, start: Int, size: Size) -> F64 {
 
   (tone, _) = band.max_by(((_, power)) => power) else panic("the band isn't empty")
   rest = band.filter(((frequency, _)) => (frequency - tone).abs() * F64(length) > tone_spread)
-  rest.sum(((_, power)) => power) / (F64(fft_size) * F64(math.dot(taper, taper)))
+  rest.sum(((_, power)) => power) / (F64(fft_size) * F64(math.dot(squared_hann, squared_hann)))
 }
 
 fn is_in_band(frequency: F64) -> Bool { lowest_frequency <= frequency <= highest_frequency }
+
+// Half a cycle of a sine, raised to a power. The Hann taper's is 2.
+inline fn sine_taper(size: Size, power: Int) -> List<F32> {
+  List.filled_by(size, k => F32((pi * (F64(k) + 0.5) / F64(size)).sin().powi(power)))
+}
 
 // Leaves out any DC offset.
 fn spectrum_of(frame: [F32], taper: [F32], fft: Fft) -> Complexes {
@@ -132,15 +134,15 @@ fn flattened(samples: [F32]) -> List<F32> {
   in_band = List.filled_by(frame_size, k => is_in_band(fft.frequency(k)))
 
   // It's applied before and after, and its squares add up to 1 where the frames overlap by half.
-  taper = List.filled_by(frame_size, k => F32((pi * (F64(k) + 0.5) / F64(frame_size)).sin()))
+  root_hann = sine_taper(frame_size, 1)
 
   var flat = List.filled(samples.size, F32(0))
   for start in -frame_size / 2..samples.size by frame_size / 2 {
-    var values = spectrum_of(padded(samples, start, start + frame_size), taper, fft)
+    var values = spectrum_of(padded(samples, start, start + frame_size), root_hann, fft)
     level_out(edit values, in_band)
     fft.inverse(edit values)
     for at in max(start, 0)..min(start + frame_size, samples.size) {
-      flat[at] += values.re[at - start] * taper[at - start] / F32(frame_size).sqrt()
+      flat[at] += values.re[at - start] * root_hann[at - start] / F32(frame_size).sqrt()
     }
   }
 

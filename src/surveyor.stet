@@ -2,7 +2,7 @@
 // a window, given by its first sample.
 import ./correlate { Correlator }
 import ./guide { Guide }
-import ./resample { Resampler, padded, whole }
+import ./resample { Resampler, floor_to_int, padded }
 import ./signal { Signal }
 import ./span { Span }
 import ./trust { Reading, Window }
@@ -35,8 +35,8 @@ pub fn Surveyor.lag_at(self, start: Int, guide: Guide) -> Int {
 // Where each window starts, for as many as fit in a span of the source.
 pub fn Surveyor.slots(self, span: Span) -> List<Int> {
   rate = F64(@source.rate)
-  start = whole(max(span.start * rate, 0.0)) + signal.frame_size
-  end = whole(min(span.end * rate, F64(@source.size()))) - signal.frame_size
+  start = floor_to_int(max(span.start * rate, 0.0)) + signal.frame_size
+  end = floor_to_int(min(span.end * rate, F64(@source.size()))) - signal.frame_size
   slot_starts(start, end, @window_size)
 }
 
@@ -49,7 +49,7 @@ pub fn Surveyor.middle(self, start: F64) -> F64 {
 
 // Where a window starts, in either signal, if its middle is at this time.
 pub fn Surveyor.start_at(self, time: F64) -> Int {
-  whole(time * F64(@source.rate) - F64(@window_size) / 2.0)
+  floor_to_int(time * F64(@source.rate) - F64(@window_size) / 2.0)
 }
 
 // Stretches the source's windows by a pace: the searched signal's seconds for each of the source's.

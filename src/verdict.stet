@@ -344,12 +344,12 @@ fn check_ends_are_reached(support: [Match], overlap: Span) {
   require support.size > 0
   claim succeeds == rules.is_near_both_ends(support, overlap.start, overlap.end)
 
-  reach = end_share * (overlap.end - overlap.start)
-  if not support.any(found => found.first <= overlap.start + reach) {
+  fifth = end_share * (overlap.end - overlap.start)
+  if not support.any(found => found.first <= overlap.start + fifth) {
     fail Refusal.start_unchecked(overlap, extent(support).start)
   }
 
-  if not support.any(found => found.first >= overlap.end - reach) {
+  if not support.any(found => found.first >= overlap.end - fifth) {
     fail Refusal.end_unchecked(overlap, extent(support).end)
   }
 }
@@ -401,26 +401,26 @@ fn trimmed_ends(evidence: Evidence, fitted: Line, voiced: Voices) -> List<Span> 
     == (evidence.mismatches.count(time => support.all(found => time > found.first)) <= 4)
   half = evidence.window_length / 2.0
 
-  var early_edge = voiced.early_split.map(split => round_up(split.end - half))
+  var early_edge = voiced.early_split.map(split => up_to_a_hundredth(split.end - half))
   if early is some(times) and times.max() is some(time) {
-    edge = round_up(time + half)
+    edge = up_to_a_hundredth(time + half)
     if not (early_edge is some(other) and other > edge) { early_edge = edge }
     prove if rules.is_ordinary(evidence) {
       -1e6 <= time <= 1e6 and times.all(other => other <= time)
     }
 
-    prove if rules.is_ordinary(evidence) { time <= round_up(time + half) }
+    prove if rules.is_ordinary(evidence) { time <= up_to_a_hundredth(time + half) }
   }
 
-  var late_edge = voiced.late_split.map(split => round_down(split.start + half))
+  var late_edge = voiced.late_split.map(split => down_to_a_hundredth(split.start + half))
   if late is some(times) and times.min() is some(time) {
-    edge = round_down(time - half)
+    edge = down_to_a_hundredth(time - half)
     if not (late_edge is some(other) and other < edge) { late_edge = edge }
     prove if rules.is_ordinary(evidence) {
       -1e6 <= time <= 1e6 and times.all(other => other >= time)
     }
 
-    prove if rules.is_ordinary(evidence) { time >= round_down(time - half) }
+    prove if rules.is_ordinary(evidence) { time >= down_to_a_hundredth(time - half) }
   }
 
   var ends = List<Span>()
@@ -429,5 +429,5 @@ fn trimmed_ends(evidence: Evidence, fitted: Line, voiced: Voices) -> List<Span> 
   ends
 }
 
-fn round_up(time: F64) -> F64 { (time * 100.0).ceil() / 100.0 }
-fn round_down(time: F64) -> F64 { (time * 100.0).floor() / 100.0 }
+fn up_to_a_hundredth(time: F64) -> F64 { (time * 100.0).ceil() / 100.0 }
+fn down_to_a_hundredth(time: F64) -> F64 { (time * 100.0).floor() / 100.0 }

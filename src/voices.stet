@@ -50,14 +50,15 @@ fn voice_on(lines: [Line], at: Int, matches: [Match], tolerance: F64) -> Voice {
   }
 }
 
-// Leaves out the voices beyond each split that's within `reach` seconds of an end of the overlap.
-// The rest are found again by themselves, so that their drift owes nothing to what's trimmed.
+// Leaves out the voices beyond each split that's in the overlap's first or last `fifth`, in
+// seconds. The rest are found again by themselves, so that their drift owes nothing to what's
+// trimmed.
 pub fn Voices.without_crew(
   self,
   matches: [Match],
   bounds: Bounds,
   overlap: Span,
-  reach: F64,
+  fifth: F64,
 ) -> Voices? {
   proved require identical(@tolerance, bounds.tolerance)
   proved require rules.voices_fit(self, matches), rules.are_parallel(self, bounds.span)
@@ -66,8 +67,8 @@ pub fn Voices.without_crew(
   claim if result is some(voiced) { rules.are_parallel(voiced, bounds.span) }
 
   splits = @splits(matches)
-  early_split = splits.last_where(split => split.end <= overlap.start + reach)
-  late_split = splits.first_where(split => split.start >= overlap.end - reach)
+  early_split = splits.last_where(split => split.end <= overlap.start + fifth)
+  late_split = splits.first_where(split => split.start >= overlap.end - fifth)
   if early_split is none and late_split is none { return self }
 
   rest =

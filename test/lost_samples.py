@@ -26,10 +26,10 @@ def align(first, second):
 
 for _ in range(4):
     start, end = rng.uniform(10, 300), SECONDS - rng.uniform(10, 300)
-    whole = bytes(at(start)) + rng.randbytes(at(end) - at(start)) + bytes(at(SECONDS) - at(end))
+    intact = bytes(at(start)) + rng.randbytes(at(end) - at(start)) + bytes(at(SECONDS) - at(end))
 
     # What's checked runs from where the sound begins to where it ends.
-    run = align(whole, whole)
+    run = align(intact, intact)
     assert run.returncode == 0, run
     earliest, latest = map(float, re.search(r"checked: (\S+) s to (\S+) s", run.stdout).groups())
     assert earliest < start + 2 and latest > end - 2, (start, end, run)
@@ -37,7 +37,7 @@ for _ in range(4):
     # So it's refused if either track has lost samples near either edge, however few.
     for time in (start + rng.uniform(3, 15), end - rng.uniform(3, 15)):
         lost = rng.uniform(0.005, 0.05)
-        damaged = whole[:at(time)] + whole[at(time + lost):] + bytes(at(rng.choice((0, 1))))
-        for first, second in ((whole, damaged), (damaged, whole)):
+        damaged = intact[:at(time)] + intact[at(time + lost):] + bytes(at(rng.choice((0, 1))))
+        for first, second in ((intact, damaged), (damaged, intact)):
             run = align(first, second)
             assert run.returncode == 1 and "off the best line" in run.stderr, (time, lost, run)
