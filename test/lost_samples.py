@@ -1,12 +1,13 @@
 #!/usr/bin/env python3
 # Runs the built program, $PROGRAM, on half-hour recordings that begin and end in silence. They're
 # long enough that the survey looks at just one window in about forty.
-import os
 import random
 import re
-import subprocess
+
+from harness import Program
 
 SECONDS, RATE, WIDTH = 1800, 1000, 2
+program = Program(RATE, RATE)
 rng = random.Random(1)
 
 
@@ -14,22 +15,12 @@ def at(seconds):
     return round(seconds * RATE) * WIDTH
 
 
-def align(first, second):
-    for name, track in (("first", first), ("second", second)):
-        with open(name, "wb") as file:
-            file.write(track)
-
-    rates = ["--first-rate", str(RATE), "--second-rate", str(RATE)]
-    command = [os.environ["PROGRAM"], "first", "second", "-o", "out", *rates]
-    return subprocess.run(command, capture_output=True, text=True)
-
-
 for _ in range(4):
     start, end = rng.uniform(10, 300), SECONDS - rng.uniform(10, 300)
     intact = bytes(at(start)) + rng.randbytes(at(end) - at(start)) + bytes(at(SECONDS) - at(end))
 
     # What's checked runs from where the sound begins to where it ends.
-    run = align(intact, intact)
+    run = program.align_tracks(intact, intact)
     assert run.returncode == 0, run
     earliest, latest = map(float, re.search(r"checked: (\S+) s to (\S+) s", run.stdout).groups())
     assert earliest < start + 2 and latest > end - 2, (start, end, run)
@@ -39,5 +30,5 @@ for _ in range(4):
         lost = rng.uniform(0.005, 0.05)
         damaged = intact[:at(time)] + intact[at(time + lost):] + bytes(at(rng.choice((0, 1))))
         for first, second in ((intact, damaged), (damaged, intact)):
-            run = align(first, second)
+            run = program.align_tracks(first, second)
             assert run.returncode == 1 and "off the best line" in run.stderr, (time, lost, run)

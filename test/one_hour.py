@@ -4,12 +4,14 @@ import array
 import math
 import os
 import random
-import subprocess
+
+from harness import Program, aligned_samples, save
 
 SECONDS = 3600
 OFFSET, DRIFT_PPM = 12.3456, -37.5
 FIRST_RATE, SECOND_RATE = 8000, 11025
 PHASES = 256
+program = Program(FIRST_RATE, SECOND_RATE)
 
 
 def click_times():
@@ -19,8 +21,8 @@ def click_times():
         time += 0.006 + 0.03 * rng.random()
 
 
-def record(name, rate, start, drift_ppm):
-    """Saves what a recorder hears of the clicks, each drawn at its exact place between samples."""
+def record(rate, start, drift_ppm):
+    """What a recorder hears of the clicks, each drawn at its exact place between samples."""
     true_rate, radius = rate * (1 + drift_ppm / 1e6), rate // 400
 
     def click(phase):
@@ -36,35 +38,23 @@ def record(name, rate, start, drift_ppm):
         if radius <= at <= len(samples) - radius:
             samples[at - radius:at + radius] = clicks[phase]
 
-    save(name, samples)
     return samples
 
 
-def save(name, samples):
-    with open(name, "wb") as file:
-        samples.tofile(file)
+first = record(FIRST_RATE, 0, 0)
+second = record(SECOND_RATE, OFFSET, DRIFT_PPM)
+save(first=first, second=second)
 
-
-def align(*options):
-    rates = ["--first-rate", str(FIRST_RATE), "--second-rate", str(SECOND_RATE)]
-    command = [os.environ["PROGRAM"], "first", "second", "-o", "out", *rates, *options]
-    return subprocess.run(command, capture_output=True, text=True)
-
-
-first = record("first", FIRST_RATE, 0, 0)
-second = record("second", SECOND_RATE, OFFSET, DRIFT_PPM)
-
-run = align("--max-drift", "30")
+run = program.align("--max-drift", "30")
 assert run.returncode == 1 and "-37.50 ppm, which exceeds the limit of 30" in run.stderr, run
 assert not os.path.exists("out")
 
-run = align()
+run = program.align()
 assert run.returncode == 0, run
 report = {line.split(":")[0]: line.split()[1] for line in run.stdout.splitlines()}
 assert abs(float(report["offset"]) - OFFSET) < 5e-6 and report["drift"] == "-37.50", run
 
-with open("out", "rb") as file:
-    out = array.array("h", file.read())
+out = aligned_samples()
 assert len(out) == len(first)
 for start in (13, SECONDS // 2, SECONDS - 2):
     frames = range(start * FIRST_RATE, (start + 1) * FIRST_RATE)
@@ -74,32 +64,32 @@ for start in (13, SECONDS // 2, SECONDS - 2):
 # The second recorder loses 20 ms, ten seconds before the first one stops.
 os.remove("out")
 gap = round((SECONDS - OFFSET - 10) * SECOND_RATE)
-save("second", second[:gap] + second[gap + SECOND_RATE // 50:])
-run = align()
+save(second=second[:gap] + second[gap + SECOND_RATE // 50:])
+run = program.align()
 assert run.returncode == 1 and "don't agree on one offset and drift" in run.stderr, run
 assert not os.path.exists("out")
 
 # A link to a recording isn't the output either.
 for link, recording in ((os.symlink, "first"), (os.link, "second")):
     link(recording, "out")
-    run = align()
+    run = program.align()
     assert run.returncode == 2 and "--out is one of the recordings" in run.stderr, run
     os.remove("out")
 
 # From here on the first track is ten minutes long, and the second is the shorter or the longer.
-save("first", first[:600 * FIRST_RATE])
+save(first=first[:600 * FIRST_RATE])
 for length in (550, 650):
     # It's paused long before the end or just before, and resumed after the first has stopped.
     end = min(600 - OFFSET, length)
     for pause in (490, end - 4):
         resumed = second[1000 * SECOND_RATE:round((1000 + length - pause) * SECOND_RATE)]
-        save("second", second[:round(pause * SECOND_RATE)] + resumed)
-        run = align()
+        save(second=second[:round(pause * SECOND_RATE)] + resumed)
+        run = program.align()
         assert run.returncode == 1 and "different sound at the end" in run.stderr, run
 
     # It's at about -110 dBFS.
-    save("second", array.array("f", (sample * 1e-9 for sample in second[:length * SECOND_RATE])))
-    run = align("--second-format", "f32")
+    save(second=array.array("f", (sample * 1e-9 for sample in second[:length * SECOND_RATE])))
+    run = program.align("--second-format", "f32")
     assert run.returncode == 1 and "windows: 0 of " in run.stderr, run
     assert "too few trustworthy windows" in run.stderr, run
 

@@ -6,9 +6,11 @@ import math
 import os
 import random
 import re
-import subprocess
+
+from harness import Program, aligned_samples
 
 RATE, SECONDS, PAUSE = 2000, 600, 560
+program = Program(RATE, RATE, "--second-channels", "2", "--second-listen", "2")
 rng = random.Random(1)
 
 
@@ -21,32 +23,27 @@ def talk(seconds, level):
     return samples[:seconds * RATE]
 
 
-def align(first, second, *options):
-    # The second track's two channels cancel, so one has to be chosen.
-    for name, samples in (("first", first), ("second", (x * s for x in second for s in (1, -1)))):
-        with open(name, "wb") as file:
-            array.array("h", map(round, samples)).tofile(file)
-
-    layouts = f"--first-rate {RATE} --second-rate {RATE} --second-channels 2 --second-listen 2"
-    command = [os.environ["PROGRAM"], "first", "second", "-o", "out", *layouts.split(), *options]
-    return subprocess.run(command, capture_output=True, text=True)
+def encoded(samples, signs):
+    """A channel of s16 samples for each sign."""
+    return array.array("h", (round(sample * sign) for sample in samples for sign in signs))
 
 
 shared = talk(PAUSE, 4000)
 for decibels in (12, 20):
     level = 4000 * 10 ** (-decibels / 20)
     first, second = (shared + talk(SECONDS - PAUSE + extra, level) for extra in (0, 5))
-    run = align(first, second)
+
+    # The second track's two channels cancel, so one has to be chosen.
+    run = program.align_tracks(encoded(first, [1]), encoded(second, [1, -1]))
     assert run.returncode == 1 and "different sound at the end" in run.stderr, run
     assert not os.path.exists("out")
 
-    run = align(first, second, "--trim-ends")
+    run = program.align("--trim-ends")
     assert run.returncode == 0, run
     start = float(re.search(r"\ntrimmed: (\S+) s to 600.00 s\n$", run.stdout).group(1))
     assert PAUSE - 1 < start < PAUSE + 3, run
 
-    with open("out", "rb") as file:
-        out = array.array("h", file.read())
+    out = aligned_samples()
     assert len(out) == 2 * len(first) and not any(out[2 * round(start * RATE):])
     for at in range((PAUSE - 2) * RATE, (PAUSE - 1) * RATE):
         assert abs(out[2 * at] - first[at]) < 40 and out[2 * at + 1] == -out[2 * at], at

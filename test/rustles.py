@@ -2,12 +2,13 @@
 # Runs the built program, $PROGRAM, on takes in which one track has bursts of noise. Each has to get
 # the verdict that its clean sound calls for.
 import array
-import os
 import random
 import re
-import subprocess
+
+from harness import Program
 
 RATE = 1000
+program = Program(RATE, RATE)
 rng = random.Random(1)
 
 
@@ -44,16 +45,6 @@ def slip(track, time, lost, made_up=None):
     del track[at(time):at(time) + at(lost)]
 
 
-def align(first, second, *options):
-    for name, track in (("first", first), ("second", second)):
-        with open(name, "wb") as file:
-            track.tofile(file)
-
-    rates = ["--first-rate", str(RATE), "--second-rate", str(RATE)]
-    command = [os.environ["PROGRAM"], "first", "second", "-o", "out", *rates, *options]
-    return subprocess.run(command, capture_output=True, text=True)
-
-
 def draw_take(quiet=0):
     """Ten minutes, with bursts of any length and spacing in either track, but not at its ends."""
     tracks = record(600, pause=rng.choice((0, 1)), quiet=quiet)
@@ -65,7 +56,7 @@ def draw_take(quiet=0):
 
 def align_either_way(first, second):
     """The second starts 1 s late, and is the shorter or the longer."""
-    return align(first, second[at(1):] + noise(rng.choice((0, 15)), 0))
+    return program.align_tracks(first, second[at(1):] + noise(rng.choice((0, 15)), 0))
 
 
 def expect_gap(run, case):
@@ -90,7 +81,7 @@ for case in ((1800, 0.1), (1000, 2, 2500)):
     first, second = record(3600)
     rustle(second, range(35, 3560, 20), 1, 16000)
     slip(second, *case)
-    expect_gap(align(first, second[at(1):]), case)
+    expect_gap(program.align_tracks(first, second[at(1):]), case)
 
 # Nothing is lost, and there's no shared sound but what's between the bursts.
 for case in range(8):
@@ -98,4 +89,4 @@ for case in range(8):
 
 first, second = record(3600, quiet=30)
 rustle(second, range(35, 3560, 20), 1, 16000)
-expect_aligned(align(first, second[at(1):]), "an hour")
+expect_aligned(program.align_tracks(first, second[at(1):]), "an hour")

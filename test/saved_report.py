@@ -5,20 +5,14 @@ import array
 import os
 import random
 import signal
-import subprocess
 from pathlib import Path
 
+from harness import Program, save
+
+program = Program(1000, 1000, text=False, timeout=60)
 rng = random.Random(1)
 sound = array.array("h", (round(rng.gauss(0, 3000)) for _ in range(8000))).tobytes()
-Path("first").write_bytes(sound)
-Path("second").write_bytes(sound[2000:])
-Path("silence").write_bytes(bytes(len(sound)))
-
-
-def align(*options, second="second", stdout=subprocess.PIPE):
-    rates = "--first-rate 1000 --second-rate 1000".split()
-    command = [os.environ["PROGRAM"], "first", second, "-o", "out", *rates, *options]
-    return subprocess.run(command, stdout=stdout, stderr=subprocess.PIPE, timeout=60)
+save(first=sound, second=sound[2000:], silence=bytes(len(sound)))
 
 
 def take(name):
@@ -28,11 +22,11 @@ def take(name):
     return contents
 
 
-report, track = align().stdout, take("out")
+report, track = program.align().stdout, take("out")
 assert report.startswith(b"offset:  +1.0000"), report
 
 for name in ("take 1.wav", "two\nlines", "./-", b"\xff".decode(errors="surrogateescape"), "n" * 255):
-    run = align("--report", name)
+    run = program.align("--report", name)
     assert (run.returncode, run.stdout, run.stderr) == (0, report, b""), run
     assert take(name) == report and take("out") == track
 
@@ -45,7 +39,7 @@ for link, target, name in (
 ):
     link(target, name)
     for second in ("second", "silence"):
-        run = align("--report", "take", second=second)
+        run = program.align("--report", "take", second=second)
         assert run.returncode == 2 and b"--report" in run.stderr, run
         assert Path("first").read_bytes() == sound and not os.path.exists("out")
     os.remove(name)
@@ -55,13 +49,13 @@ os.mkdir("folder")
 os.mkfifo("pipe")
 os.symlink("loop", "loop")
 for name in ("folder", "pipe", "loop", "/dev/stdout", "missing/two\nlines", "n" * 256):
-    run = align("--report", name)
+    run = program.align("--report", name)
     assert (run.returncode, run.stdout) == (3, report) and take("out") == track, run
     assert run.stderr.count(b"\n") == 1 and b"--report" in run.stderr, run
 
 # The report is kept even if nothing is reading what's printed.
 reader, writer = os.pipe()
 os.close(reader)
-run = align("--report", "take", stdout=writer)
+run = program.align("--report", "take", stdout=writer)
 assert run.returncode == -signal.SIGPIPE, run
 assert take("take") == report and take("out") == track

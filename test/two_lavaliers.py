@@ -5,10 +5,12 @@ import math
 import os
 import random
 import re
-import subprocess
+
+from harness import Program, aligned_samples, save
 
 RATE, SECONDS, OFFSET, DRIFT_PPM = 4000, 600, 1.0, 42.0
 RADIUS = 8
+program = Program(RATE, RATE)
 
 # How much later the second microphone hears each seat, and the seat's level in each microphone.
 HOST, GUEST, CREW = (0.0043, 1, 0.25), (-0.0043, 0.25, 1), (0, 0.6, 0.6)
@@ -30,8 +32,7 @@ def record(seed, usual_turn, crew_until=0):
             add_click(second, heard - OFFSET, RATE * (1 + DRIFT_PPM / 1e6), second_gain)
             time += rng.uniform(0.006, 0.036)
 
-    save("first", first)
-    save("second", second)
+    save(first=first, second=second)
     return first, second, turns
 
 
@@ -49,21 +50,14 @@ def add_click(samples, time, true_rate, gain):
             samples[at] += round(10000 * gain * click)
 
 
-def save(name, samples):
-    with open(name, "wb") as file:
-        samples.tofile(file)
-
-
-def align(options, exit_code):
+def expect_exit(options, exit_code):
     """Returns what was printed, and the track if one was saved."""
-    arguments = f"first second -o out --first-rate {RATE} --second-rate {RATE} {options}"
-    run = subprocess.run([os.environ["PROGRAM"], *arguments.split()], capture_output=True, text=True)
+    run = program.align(*options.split())
     assert run.returncode == exit_code and os.path.exists("out") == (exit_code == 0), run
     if exit_code != 0:
         return run.stderr, None
 
-    with open("out", "rb") as file:
-        out = array.array("h", file.read())
+    out = aligned_samples()
     os.remove("out")
     return run.stdout, out
 
@@ -86,21 +80,21 @@ def is_in_step(first, out, time):
 
 for seed, usual_turn in enumerate((3, 100)):
     first, second, turns = record(seed, usual_turn)
-    assert "--spacing" in align("", 1)[0]
-    assert "--max-drift" in align("--spacing 1.5 --max-drift 41.7", 1)[0]
+    assert "--spacing" in expect_exit("", 1)[0]
+    assert "--max-drift" in expect_exit("--spacing 1.5 --max-drift 41.7", 1)[0]
     for number, followed in ((1, HOST), (2, GUEST)):
-        report, out = align(f"--spacing 1.5 --follow {number}", 0)
+        report, out = expect_exit(f"--spacing 1.5 --follow {number}", 0)
         check_voices(report)
         times = [start + 0.5 for seat, start, _ in turns if seat == followed and 1 < start < 598]
         assert is_in_step(first, out, times[0]) and is_in_step(first, out, times[-1]), report
 
     # The second recorder loses 4 ms halfway.
-    save("second", second[:300 * RATE] + second[300 * RATE + 16:])
-    assert "may be a gap" in align("--spacing 3 --trim-ends", 1)[0]
+    save(second=second[:300 * RATE] + second[300 * RATE + 16:])
+    assert "may be a gap" in expect_exit("--spacing 3 --trim-ends", 1)[0]
 
 record(2, 20, crew_until=45)
-assert "--trim-ends" in align("--spacing 1.5", 1)[0]
-report, out = align("--spacing 1.5 --trim-ends", 0)
+assert "--trim-ends" in expect_exit("--spacing 1.5", 1)[0]
+report, out = expect_exit("--spacing 1.5 --trim-ends", 0)
 check_voices(report)
 end = float(re.search(r"\ntrimmed: 1.00 s to (\S+) s\n$", report).group(1))
 assert 44.5 < end < 47 and not any(out[:round(end * RATE)]), report
