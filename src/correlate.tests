@@ -1,9 +1,4 @@
-import random
-
-fn noise(seed: Int, size: Size) -> List<F32> {
-  var rng = random.new(seed)
-  List.filled_by(size, _ => F32(rng.normal()))
-}
+import ./helpers { noise }
 
 // Noise with nothing above a quarter of the sample rate, which can be read between its samples.
 fn smooth_noise(start: F64, size: Size) -> List<F32> {

@@ -2,6 +2,7 @@
 // any offset and drift is exact, and owes nothing to the program's own resampler.
 import math { tau }
 import random
+import ./helpers { track_of }
 import ./pcm { Track }
 
 // A burst of a tone, with a Gaussian envelope.
@@ -115,8 +116,4 @@ pub fn Recorder.samples(self, event: Event) -> List<F32> {
 
 pub fn Recorder.file(self, event: Event) -> List<u8> { pcm.encode([@samples(event)], @format) }
 
-pub fn Recorder.track(self, event: Event) -> Track {
-  Track.new(@file(event), pcm.Layout { rate: @rate, format: @format }) catch _ {
-    panic("it's whole frames")
-  }
-}
+pub fn Recorder.track(self, event: Event) -> Track { track_of(@samples(event), @rate, @format) }

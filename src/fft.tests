@@ -1,13 +1,14 @@
-import random
+import ./helpers { noise }
 
-fn noise(seed: Int, size: Size) -> List<F32> {
-  var rng = random.new(seed)
-  List.filled_by(size, _ => F32(rng.float() - 0.5))
-}
+const level = 0.3
 
 test "the inverse undoes the transform" (seed: u8) {
   fft = Fft.new(each(4, 8, 16, 256))
-  original = Complexes { re: noise(seed, fft.size), im: noise(Int(seed) + 1, fft.size) }
+  original = Complexes {
+    re: noise(seed, fft.size, level),
+    im: noise(Int(seed) + 1, fft.size, level),
+  }
+
   var values = copy original
   fft.forward(edit values)
   fft.inverse(edit values)
@@ -34,7 +35,7 @@ test "a tone shows only at its own frequency" {
 
 test "a cross spectrum gives the plain circular correlation" (seed: u8) {
   fft = Fft.new(32)
-  (signal, window) = (noise(seed, 32), noise(Int(seed) + 1, 32))
+  (signal, window) = (noise(seed, 32, level), noise(Int(seed) + 1, 32, level))
   var a = Complexes { re: signal, im: List.filled(32, F32(0)) }
   var b = Complexes { re: window, im: List.filled(32, F32(0)) }
   fft.forward(edit a)

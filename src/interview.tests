@@ -1,9 +1,10 @@
 // Recordings in which the two microphones hear different things, as they do in an interview.
 import random
 import ./events { Event, Grain, Recorder, speech }
+import ./helpers { add_rustle, track_of }
 import ./line { Line }
 import ./measure
-import ./pcm { Layout, Track }
+import ./pcm { Track }
 import ./verdict { Alignment, Limits }
 import ./voices { extent }
 
@@ -124,10 +125,7 @@ fn long_take(seconds: Int, seat_at: fn(F64) -> Seat) -> (Track, Track) {
     b[at + seat.delay] += F32(seat.gains.1 * sound)
   }
 
-  (
-    Track.new(pcm.encode([a[..size]], :s16), Layout { rate: low_rate }),
-    Track.new(pcm.encode([b[..size + each(-20, 20)]], :s16), Layout { rate: low_rate }),
-  )
+  (track_of(a[..size], low_rate), track_of(b[..size + each(-20, 20)], low_rate))
 }
 
 fn with_spacing(tracks: (Track, Track), spacing: F64, trims_ends: Bool = false) -> Alignment {
@@ -164,7 +162,7 @@ test "the ends that differ are found beyond the outermost match of any voice" {
   // The second microphone has other sound where it has missed the first's.
   var samples = tracks.1.mono(0, tracks.1.frames())
   for at in 55 * low_rate + 12..samples.size { samples[at] = samples[samples.size - at + 100] }
-  other = Track.new(pcm.encode([samples], :s16), Layout { rate: low_rate })
+  other = track_of(samples, low_rate)
   expect with_spacing((tracks.0, other), 8.0) fails :end_differs(_, _)
 
   // At this rate, the first window that's compared starts 1.024 s after the last match. If it's
@@ -198,10 +196,10 @@ test "so they do if the track that one of them is loud in has a rustle in every 
   (clean, other) = long_take(300, quick_turns)
   var rng = random.new(4), samples = other.mono(0, other.frames())
   for time in 90..210 by 3 {
-    for at in 0..250 { samples[low_rate * time + at] += F32(rng.normal()) }
+    add_rustle(edit samples[low_rate * time..low_rate * time + 250], 1.0, edit rng)
   }
 
-  rustled = Track.new(pcm.encode([samples], :f32), Layout { rate: low_rate, format: :f32 })
+  rustled = track_of(samples, low_rate, :f32)
   voices = with_spacing((clean, rustled), 1.5).voices.kept
   expect voices.size == 2
   for voice in voices {
@@ -279,7 +277,7 @@ fn close_speakers(step: F64, drift_ppm: F64, lost: Int = 0) -> (Track, Track) {
   recorder = Recorder { seconds: 60.0, rate: 1000 }
   var samples = Recorder { ..recorder, start: 1.0, drift_ppm }.samples(at_second)
   samples.remove_range(29_000, 29_000 + lost)
-  (recorder.track(at_first), Track.new(pcm.encode([samples], :s16), Layout { rate: 1000 }))
+  (recorder.track(at_first), track_of(samples, 1000))
 }
 
 test "close speakers don't hide a drift beyond the limit" {

@@ -1,6 +1,7 @@
 import math { tau }
 import random
 import ./events { Event, Grain, Recorder, buzz, hum, speech }
+import ./helpers { add_rustle, track_of }
 import ./verdict { Alignment, Limits }
 
 fn aligned(first: Track, second: Track) -> Alignment {
@@ -269,8 +270,7 @@ fn expect_aligned_when_padded(seed: Int, padding: Padding, rate: pcm.Rate) {
   if padding.ends is :start | :both { samples[..2 * rate].fill(0.0) }
   if padding.ends is :end | :both { samples[12 * rate..].fill(0.0) }
 
-  (padded, intact) =
-    (Track.new(pcm.encode([samples], :s16), pcm.Layout { rate }), recorder.track(talk))
+  (padded, intact) = (track_of(samples, rate), recorder.track(talk))
   alignment = if padding.is_first { aligned(padded, intact) } else { aligned(intact, padded) }
   expect alignment.line.offset.is_near(0.0, 1e-4)
 }
@@ -296,17 +296,12 @@ test "any talk is aligned, whichever track is padded, and at whichever end" (
 // The tracks overlap from 1 s to 12 s, so the fifths end at 3.2 s and begin at 9.8 s. The second
 // has sound for this many seconds of one of those, and is padded from there outward.
 fn padded_into_a_fifth(seconds: F64, is_at_end: Bool) -> (Track, Track) {
-  var rng = random.new(8)
-  sound = List.filled_by(14_000, _ => F32(0.07 * rng.normal()))
+  sound = helpers.noise(8, 14_000, 0.07)
   inside = (1000.0 * seconds).to_int() else panic("it's a few seconds")
   var padded = copy sound[1000..]
   if is_at_end { padded[8800 + inside..].fill(0.0) } else { padded[..2200 - inside].fill(0.0) }
 
-  layout = pcm.Layout { rate: 1000 }
-  (
-    Track.new(pcm.encode([sound[..12_000]], :s16), layout),
-    Track.new(pcm.encode([padded], :s16), layout),
-  )
+  (track_of(sound[..12_000], 1000), track_of(padded, 1000))
 }
 
 test "padding that leaves any sound in a fifth is aligned, wherever the windows fall" {
@@ -341,21 +336,19 @@ test "a recorder that was paused for long, just after it started, is refused" {
 test "a recorder that lost 20 ms just before a long silence is refused" {
   set_time_limit(120s)
   var rng = random.new(1)
-  layout = pcm.Layout { rate: 500 }
 
   // The last two seconds are quieter, so no window there is the loudest of its section.
   sound =
     List.filled_by(500 * 480, at => F32(rng.normal() * if at < 500 * 478 { 0.2 } else { 0.1 }))
   (kept, silence) = (500 * 478, List.filled(500 * 60, F32(0)))
-  first = Track.new(pcm.encode([sound + silence], :s16), layout)
-  second = Track.new(pcm.encode([sound[..kept] + sound[kept + 10..] + silence], :s16), layout)
+  first = track_of(sound + silence, 500)
+  second = track_of(sound[..kept] + sound[kept + 10..] + silence, 500)
   expect aligned(first, second) fails :off_line(_, _)
 }
 
 test "so is one that lost them just before an end that would be trimmed" {
   set_time_limit(120s)
   var rng = random.new(1)
-  layout = pcm.Layout { rate: 500 }
   sound =
     List.filled_by(500 * 480, at => F32(rng.normal() * if at < 500 * 478 { 0.2 } else { 0.1 }))
 
@@ -369,12 +362,9 @@ test "so is one that lost them just before an end that would be trimmed" {
     })
   })
 
-  first = Track.new(pcm.encode([sound + endings[0]], :s16), layout)
+  first = track_of(sound + endings[0], 500)
   evidence = [0, 10].map(lost => {
-    second = Track.new(
-      pcm.encode([sound[..500 * 478] + sound[500 * 478 + lost..] + endings[1]], :s16),
-      layout,
-    )
+    second = track_of(sound[..500 * 478] + sound[500 * 478 + lost..] + endings[1], 500)
     measure(first, second).evidence
   })
 
@@ -394,13 +384,13 @@ fn rustled_take(quiet: Int, lost: Int) -> (Track, Track) {
 
   var second = copy first
   for time in max(quiet, 4)..min(240 - quiet, 237) by 2 {
-    for at in 0..750 { second[1000 * time + at] += F32(0.19 * rng.normal()) }
+    add_rustle(edit second[1000 * time..1000 * time + 750], 0.19, edit rng)
   }
 
   second.remove_range(120_000, 120_000 + lost)
   tracks = [first[..], second[1000..]].map(samples => {
     with_tone = samples.map(sample => sample + F32(0.0003 * rng.normal()))
-    Track.new(pcm.encode([with_tone], :s16), pcm.Layout { rate: 1000 })
+    track_of(with_tone, 1000)
   })
 
   (tracks[0], tracks[1])
@@ -425,10 +415,10 @@ test "a drift that blurs every unstretched window is measured between rustles to
   var rng = random.new(2)
   var samples = Recorder { start: 0.5, seconds: 54.0, drift_ppm: 4000.0, rate: 4000 }.samples(talk)
   for time in 4..51 by 2 {
-    for at in 0..4000 { samples[4000 * time + at] += F32(rng.normal()) }
+    add_rustle(edit samples[4000 * time..4000 * (time + 1)], 1.0, edit rng)
   }
 
-  second = Track.new(pcm.encode([samples], :f32), pcm.Layout { rate: 4000, format: :f32 })
+  second = track_of(samples, 4000, :f32)
   fitted = aligned(Recorder { seconds: 55.0, rate: 4000 }.track(talk), second).line
   expect fitted.offset.is_near(0.5, 1e-4) and fitted.drift_ppm.is_near(4000.0, 2.0)
 }
@@ -439,7 +429,7 @@ test "a very low tone isn't evidence" {
       F32(1000.0 / 32_768.0 * (phase + tau * 16.2 * F64(at) / 8000.0).sin())
     })
 
-    Track.new(pcm.encode([samples], :s16), pcm.Layout { rate: 8000 })
+    track_of(samples, 8000)
   })
 
   expect measure(tracks[0], tracks[1]).evidence.matches.size == 0

@@ -1,12 +1,9 @@
 import math { tau }
-import ./pcm
+import ./helpers { track_of }
 
 fn signal_of(sound: fn(F64) -> F64) -> Signal {
   samples = List.filled_by(12_000, at => F32(sound(F64(at) / 12_000.0)))
-  Signal.new(
-    Track.new(pcm.encode([samples], :f32), pcm.Layout { rate: 12_000, format: :f32 }),
-    4000,
-  )
+  Signal.new(track_of(samples, 12_000, :f32), 4000)
 }
 
 // The amplitude of a sine wave with this frequency in the middle half of the flattened signal.

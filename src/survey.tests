@@ -1,7 +1,7 @@
 import math { tau }
 import random
 import ./events { Event, Grain, Recorder, speech }
-import ./pcm { Track }
+import ./helpers { track_of }
 import ./signal { Signal }
 
 // The findings for 4 s of one event, looked for in 6 s of another that starts 1 s earlier.
@@ -85,7 +85,7 @@ test "a steady tone is never evidence, whatever its pitch, level and phase" (
   signals = [0.0, if is_in_phase { 0.0 } else { tau * rng.float() }].map(phase => {
     samples =
       List.filled_by(3000, at => F32(level * (phase + tau * hertz * F64(at) / 1000.0).sin()))
-    Signal.new(Track.new(pcm.encode([samples], :s16), pcm.Layout { rate: 1000 }), 1000)
+    Signal.new(track_of(samples, 1000), 1000)
   })
 
   windows =

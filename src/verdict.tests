@@ -1,3 +1,5 @@
+import ./helpers { trimmed_text }
+
 const limits = Limits { max_drift_ppm: 100.0, tolerance: 0.001 }
 
 // The second track starts at 10 s, so the overlap is 10 s to 110 s.
@@ -71,17 +73,15 @@ fn with_both_ends_differing() -> Evidence {
   Evidence { ..evidence_at([29, 40, 60, 80, 91]), mismatches: late_five + [50.0] + early_five }
 }
 
-fn trimmed_text(evidence: Evidence) -> Text {
-  judge(evidence, trimming).trimmed.map(part => "{part.start.round_to(6)} to {part.end}").join(", ")
-}
-
 test "each end that differs is trimmed, from the far side of the window nearest the matches" {
   both = with_both_ends_differing()
-  expect trimmed_text(both) == "10 to 20.38, 94.87 to 110"
-  expect trimmed_text(Evidence { ..both, mismatches: early_five + late_five[1..] }) == "10 to 20.38"
-  expect trimmed_text(Evidence { ..both, mismatches: early_five[1..] + late_five })
+  expect trimmed_text(both, trimming) == "10 to 20.38, 94.87 to 110"
+  expect trimmed_text(Evidence { ..both, mismatches: early_five + late_five[1..] }, trimming)
+    == "10 to 20.38"
+  expect trimmed_text(Evidence { ..both, mismatches: early_five[1..] + late_five }, trimming)
     == "94.87 to 110"
-  expect trimmed_text(Evidence { ..both, mismatches: early_five[1..] + late_five[1..] }) == ""
+  expect trimmed_text(Evidence { ..both, mismatches: early_five[1..] + late_five[1..] }, trimming)
+    == ""
 }
 
 test "a stray in a trimmed part is judged as one outside the overlap is" {

@@ -1,4 +1,5 @@
 // These go through `verdict.judge`, on matches that are made up.
+import ./helpers { trimmed_text }
 import ./verdict { Evidence, Limits }
 
 const limits = Limits { max_drift_ppm: 200.0, tolerance: 0.001, spacing: 3.0 }
@@ -120,11 +121,6 @@ test "a match that's within the tolerance of two lines doesn't join them" {
 
 const trimming = Limits { ..limits, trims_ends: true }
 
-fn trimmed_text(evidence: Evidence) -> Text {
-  parts = verdict.judge(evidence, trimming).trimmed
-  parts.map(part => "{part.start.round_to(6)} to {part.end}").join(", ")
-}
-
 test "a split in the first or last fifth is refused as such, or trimmed to the nearest kept window" {
   (turns, start, parts) = each(
     ("44400220002200220020", 15.0, "10 to 16.75"),
@@ -134,7 +130,7 @@ test "a split in the first or last fifth is refused as such, or trimmed to the n
   )
   between = Span { start, end: start + 2.0 }
   expect verdict.judge(heard(turns), limits) fails :split_near_an_end(between)
-  expect trimmed_text(heard(turns)) == parts
+  expect trimmed_text(heard(turns), trimming) == parts
 }
 
 test "any other split is refused, with --trim-ends or without" {
@@ -143,7 +139,7 @@ test "any other split is refused, with --trim-ends or without" {
 }
 
 test "crew who are heard again aren't trimmed" {
-  expect trimmed_text(heard("44400220002200220044")) == ""
+  expect trimmed_text(heard("44400220002200220044"), trimming) == ""
 }
 
 test "the kept voices are numbered and counted without the crew" {
@@ -163,7 +159,8 @@ test "the kept matches have to pass by themselves" {
 }
 
 test "a stray among the crew is judged as one in any trimmed part is" {
-  expect trimmed_text(heard(each("x44", "494", "44x") + "00220002200220020")) == "10 to 16.75"
+  expect trimmed_text(heard(each("x44", "494", "44x") + "00220002200220020"), trimming)
+    == "10 to 16.75"
   turns = each("944", "499") + "00220002200220020"
   expect verdict.judge(heard(turns), trimming) fails :off_line(_, _)
 }
@@ -171,9 +168,9 @@ test "a stray among the crew is judged as one in any trimmed part is" {
 test "an end that's split off and also differs is trimmed once, by the longer" {
   evidence = heard("44400220002200220333")
   four: List<F64> = [10.1, 10.2, 10.3, 10.4, 49.6, 49.7, 49.8, 49.9]
-  expect trimmed_text(Evidence { ..evidence, mismatches: four + [10.5, 49.5] })
+  expect trimmed_text(Evidence { ..evidence, mismatches: four + [10.5, 49.5] }, trimming)
     == "10 to 16.75, 43.25 to 50"
-  expect trimmed_text(Evidence { ..evidence, mismatches: four + [16.625, 43.375] })
+  expect trimmed_text(Evidence { ..evidence, mismatches: four + [16.625, 43.375] }, trimming)
     == "10 to 16.88, 43.12 to 50"
 }
 
