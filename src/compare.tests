@@ -40,7 +40,7 @@ test "other speech is a mismatch, even if it's quieter or has the same hum" {
   expect mismatch_count(heard[0], heard[1]) == 7
 }
 
-test "so is the same speech at another time" {
+test "the same speech at another time is a mismatch" {
   expect mismatch_count(talk(), talk().delayed(each(0.4, -0.4))) == 7
 }
 
@@ -113,7 +113,7 @@ test "steady hiss doesn't differ from hiss, or from quiet talk in just one track
   expect mismatch_count(murmur, room, noise) + mismatch_count(room, murmur, noise) <= 1
 }
 
-test "nor does it at a low rate, where it wavers more" {
+test "steady hiss doesn't differ from hiss at a low rate, where it wavers more" {
   expect mismatch_count(Event {}, Event {}, each(0.005, 0.01, 0.02), seconds: 60.0, rate: 1000) == 0
 }
 

@@ -191,7 +191,7 @@ test "each speaker has matches throughout, though just one is loud in each track
   }
 }
 
-test "so they do if the track that one of them is loud in has a rustle in every section" {
+test "each speaker has matches throughout, though one's loud track has a rustle in every section" {
   set_time_limit(120s)
   (clean, other) = long_take(300, quick_turns)
   var rng = random.new(4), samples = other.mono(0, other.frames())
@@ -240,7 +240,7 @@ test "a speaker who talks among the crew spans them, though the survey misses th
   expect with_spacing(take_with_a_remark(2.2), 1.5).voices.kept.size == 3
 }
 
-test "but a moment's sound at a speaker's offset doesn't hide a step" {
+test "a moment's sound at a speaker's offset doesn't hide a step" {
   set_time_limit(120s)
   expect with_spacing(take_with_a_remark(0.6), 1.5) fails :split_near_an_end(_)
 }
@@ -289,7 +289,7 @@ test "close speakers don't hide a drift beyond the limit" {
   panic("it was accepted")
 }
 
-test "nor do they if 2 ms are lost as well" {
+test "close speakers don't hide a drift beyond the limit if 2 ms are lost as well" {
   expect with_spacing(close_speakers(each(0.0015, 0.0018), 215.0, lost: 2), 1.5) fails
 }
 

@@ -286,7 +286,8 @@ test "a recorder that was paused near the start is refused, and the report says 
   })
 }
 
-test "so is one that was paused near the end" with scenarios {
+test "a recorder that was paused near the end is refused, and the report says where"
+    with scenarios {
   with_other_talk(20.5, 24.0, result => {
     expect result == refusal("""
       the tracks have different sound at the end.
@@ -491,7 +492,7 @@ test "speakers who sit apart are refused, with the advice to give --spacing" wit
   })
 }
 
-test "that advice is only for a match up to 48 ms off the line" with scenarios {
+test "the advice to give --spacing is only for a match up to 48 ms off the line" with scenarios {
   with_recordings(talk(), () => {
     (lost, is_advised) = each((380, true), (388, false))
     samples = Recorder { seconds: 6.0 }.samples(talk())
@@ -730,7 +731,7 @@ test "a track is never the report, whether or not --out is there yet" with scena
   })
 }
 
-test "nor does the report replace the new track on a disk that ignores case" with scenarios {
+test "the report doesn't replace the new track on a disk that ignores case" with scenarios {
   with_pair(() => {
     main_host().edit_disk(disk => { disk.ignores_case = true })
     accepted = run_command("{aligned_pair} -o plain")

@@ -40,13 +40,13 @@ test "the line is found whichever track starts first, and whichever is longer" {
   expect_true_line(speech(1, -2.0, 12.0), Recorder { seconds: 8.0 }, second)
 }
 
-test "it's found for any talk, offset and drift" (seed: u16, offset: i8, drift: i8) {
+test "the line is found for any talk, offset and drift" (seed: u16, offset: i8, drift: i8) {
   set_time_limit(120s)
   second = Recorder { start: F64(offset) / 101.0, seconds: 6.0, drift_ppm: 3.0 * F64(drift) }
   expect_true_line(speech(seed, -2.0, 8.0), Recorder { seconds: 6.0 }, second)
 }
 
-test "it's found across rates, gains, polarity, hiss and a shared hum" {
+test "the line is found across rates, gains, polarity, hiss and a shared hum" {
   event = speech(2, 0.0, 9.0).plus(Event { tone: 0.1 })
   second = Recorder {
     start: 0.7,
@@ -168,26 +168,26 @@ test "a recorder that was paused, and resumed after the other had stopped, is re
   }) fails :end_differs(_, _)
 }
 
-test "so is one that was paused before the other had started" {
+test "a recorder that was paused before the other had started is refused" {
   shared = speech(14, 3.5, 25.0)
   (first, second) = either_way(shared.plus(speech(15, 0.0, 3.5)), shared.plus(speech(16, 0.0, 3.5)))
   expect aligned(first, second) fails :start_differs(_, _)
 }
 
-test "so is one that was resumed in a quiet room, at any gain" {
+test "a recorder that was paused, and resumed in a quiet room, is refused at any gain" {
   (shared, gain) = (speech(14, 0.0, 20.5), each(1.0, 0.05))
   (first, second) = either_way(shared.plus(speech(15, 20.5, 25.0)).scaled(gain), shared, 0.0003)
   expect aligned(first, second) fails :end_differs(_, _)
 }
 
-test "so is one that was paused in a room with a buzz" {
+test "a recorder that was paused in a room with a buzz is refused" {
   shared = speech(14, 0.0, 20.5).plus(buzz(50, 0.1, 25))
   (first, second) =
     either_way(shared.plus(speech(15, 20.5, 25.0)), shared.plus(speech(16, 20.5, 25.0)))
   expect aligned(first, second) fails :end_differs(_, _)
 }
 
-test "so is one that was paused before talk that's 12 dB quieter" {
+test "a recorder that was paused before talk that's 12 dB quieter is refused" {
   shared = speech(14, 0.0, 20.5)
   (first, second) = either_way(
     shared.plus(speech(19, 20.5, 25.0).scaled(0.25)),
@@ -217,13 +217,13 @@ test "silence, hiss or a shared tone at both ends isn't a pause" {
   expect_offset(first, second, 1e-4)
 }
 
-test "nor is a mains hum in one track" {
+test "a mains hum in one track isn't a pause" {
   talk = speech(14, 4.0, 20.0)
   (first, second) = either_way(talk.plus(hum(50.0, 0.1)), talk)
   expect_offset(first, second, 1e-4)
 }
 
-test "nor is a moment of handling at each end" {
+test "a moment of handling at each end isn't a pause" {
   shared = speech(14, 1.5, 20.5)
   handled = shared.plus(speech(15, 0.0, 1.5)).plus(speech(16, 22.5, 25.0))
   (first, second) = either_way(handled, shared)
@@ -279,7 +279,7 @@ test "a padded track is aligned, though a window that faces its silence has a fa
   expect_aligned_when_padded(19, Padding { ends: :end }, 2000)
 }
 
-test "so is one whose false match is at the very edge of its sound" {
+test "a padded track is aligned, though it has a false match at the very edge of its sound" {
   expect_aligned_when_padded(23, Padding { ends: :start, is_first: each(false, true) }, 4000)
 }
 
@@ -346,7 +346,7 @@ test "a recorder that lost 20 ms just before a long silence is refused" {
   expect aligned(first, second) fails :off_line(_, _)
 }
 
-test "so is one that lost them just before an end that would be trimmed" {
+test "a recorder that lost 20 ms just before an end that would be trimmed is refused" {
   set_time_limit(120s)
   var rng = random.new(1)
   sound =
@@ -402,7 +402,7 @@ test "a rustle in every section doesn't hide lost samples" {
   expect aligned(first, second) fails :off_line(_, _)
 }
 
-test "nor does it get a good take refused, if that begins and ends with room tone" {
+test "a rustle in every section doesn't get a good take refused, with room tone at each end" {
   set_time_limit(120s)
   (first, second) = rustled_take(5, 0)
   fitted = aligned(first, second).line

@@ -38,7 +38,7 @@ test "a refused drift is printed as beyond the limit, with no more decimals than
   for fewer in 2..places { expect number(drift.to_fixed(fewer)) <= limit }
 }
 
-test "a match that's off the line is printed as beyond the tolerance, in the same way" (
+test "a match that's off the line is printed as beyond the tolerance" (
   thousandths: u16,
   excess: Digits,
   power: Power,

@@ -133,7 +133,7 @@ test "a split in the first or last fifth is refused as such, or trimmed to the n
   expect trimmed_text(heard(turns), trimming) == parts
 }
 
-test "any other split is refused, with --trim-ends or without" {
+test "a split outside the first and last fifths is refused, with --trim-ends or without" {
   turns = each("44440022002200220020", "00220022002200204444", "44002200220113311331")
   expect verdict.judge(heard(turns), each(limits, trimming)) fails :split(_)
 }
@@ -192,7 +192,7 @@ test "two speakers are never accepted if a track has lost 2.5 to 12 ms" (
   expect verdict.judge(evidence, Limits { ..limits, spacing: each(3.0, 8.0) }) fails
 }
 
-test "with --trim-ends, all that's kept of them is on one side of the gap" (
+test "with --trim-ends, all that's kept of two speakers is on one side of a gap" (
   turns: Turns,
   place: u8,
   lost: Tenths,
