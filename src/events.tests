@@ -32,6 +32,17 @@ pub fn speech(seed: Int, start: F64, end: F64) -> Event {
   Event { grains }
 }
 
+// Clicks at random times, which are low enough for a rate of 1 kHz to carry.
+pub fn clicks(seed: Int, start: F64, end: F64) -> Event {
+  var rng = random.new(seed), grains = List<Grain>(), time = start
+  while time < end {
+    grains.push(Grain { time, width: 0.002, hertz: 200.0, level: 0.3 })
+    time += 0.02 + 0.05 * rng.float()
+  }
+
+  Event { grains }
+}
+
 // A steady tone of any pitch. It's one grain that's far wider than any test's track.
 pub fn hum(hertz: F64, level: F64) -> Event {
   Event { grains: [Grain { time: 0.0, width: 1e4, hertz, level }] }

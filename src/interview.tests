@@ -1,6 +1,6 @@
 // Recordings in which the two microphones hear different things, as they do in an interview.
 import random
-import ./events { Event, Grain, Recorder, speech }
+import ./events { Event, Grain, Recorder, clicks, speech }
 import ./helpers { add_rustle, track_of }
 import ./line { Line }
 import ./measure
@@ -266,12 +266,11 @@ test "a gap in a long take is refused, and is placed to within two seconds" {
 // starts 1 s late, and hears the second speaker `step` seconds sooner. It loses `lost` milliseconds
 // halfway.
 fn close_speakers(step: F64, drift_ppm: F64, lost: Int = 0) -> (Track, Track) {
-  var rng = random.new(1), at_first = Event {}, at_second = Event {}, time = 0.0
-  while time < 61.0 {
-    click = Grain { time, width: 0.002, hertz: 200.0, level: 0.3 }
-    at_first.grains.push(click)
-    at_second.grains.push(Grain { ..click, time: time - step * ((time / 7.5).floor() % 2.0) })
-    time += 0.02 + 0.05 * rng.float()
+  at_first = clicks(1, 0.0, 61.0)
+  at_second = Event {
+    grains: at_first.grains.map(click => {
+      Grain { ..click, time: click.time - step * ((click.time / 7.5).floor() % 2.0) }
+    }),
   }
 
   recorder = Recorder { seconds: 60.0, rate: 1000 }

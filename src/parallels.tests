@@ -47,6 +47,12 @@ test "speakers who are within the tolerance of each other get one line, but don'
   expect offsets_of(lines) == [step / 2.0] and has_drift(lines, 100.0)
 }
 
+test "a lower tolerance parts speakers who'd share a line" {
+  step = each(0.6, 0.9)
+  lines = fit(matches_at(in_turns([0.0, step], 15)), Bounds { ..bounds, tolerance: 0.0005 })
+  expect offsets_of(lines) == [0.0, step] and has_drift(lines, 100.0)
+}
+
 test "a speaker isn't cut in two to fill another's line" {
   offsets = in_turns([0.0, 1.9, 2.1, 2.1, 1.9, 0.0], 1)
   expect offsets_of(fit(matches_at(offsets), bounds)) == [0.0, 2.0]

@@ -1,6 +1,6 @@
 // Takes that are aligned.
 import server/scenarios { CommandResult, run_command, write_file }
-import ../events { Recorder, speech }
+import ../events { Recorder, clicks, speech }
 import ../main { command, mismatch, saved, talk, with_files, with_recordings }
 import ../pcm { Layout }
 
@@ -48,5 +48,30 @@ test "the report counts a stray that's left out" with scenarios {
   b = Recorder { seconds: 12.0, start: 0.5 }.file(guest.plus(remark.delayed(0.006)))
   with_files([("a", a), ("b", b)], () => {
     expect run_command(command).stdout.ends_with(", leaving out 1 off the line\n")
+  })
+}
+
+test "a second recorder that starts early and runs slow gets a negative offset and drift"
+    with scenarios {
+  event = clicks(1, -2.0, 11.0)
+  first = Recorder { seconds: 10.0, rate: 1000 }
+  second = Recorder { start: -1.5, seconds: 12.0, drift_ppm: -120.0, rate: 1500, format: :s24 }
+  with_files([("a", first.file(event)), ("b", second.file(event))], () => {
+    result = run_command("a b -o out --first-rate 1000 --second-rate 1500 --second-format s24")
+    expect result == CommandResult {
+      stdout: """
+        offset:  -1.500003 s
+        drift:   -120.38 ppm
+        overlap: 0.00 s to 10.00 s
+        checked: 0.76 s to 9.24 s, within 0.009 ms
+        windows: 17 of 17 trustworthy (0 silent, 0 ambiguous, 0 unmatched)
+        used:    17, leaving out 0 off the line
+        """
+        + "\n",
+    }
+
+    out = saved("out", Layout { rate: 1000, format: :s24 })
+    expect out.frames() == 10_000
+    expect mismatch(first.samples(event), out.mono(0, 10_000)) < 1e-3
   })
 }

@@ -1,6 +1,7 @@
 // Tracks with several channels, and --first-listen and --second-listen.
 import server/scenarios { read_file_bytes, run_command, write_file }
-import ../main { command, inverted, refusal, saved, talk, with_recordings }
+import ../events { Recorder, clicks }
+import ../main { command, inverted, mismatch, refusal, saved, talk, with_files, with_recordings }
 import ../pcm { Layout }
 
 // Both tracks of `with_recordings`, as one list of samples each.
@@ -74,5 +75,20 @@ test "a channel that the track doesn't have exits with 2, and the option is name
     }
 
     expect read_file_bytes("out") is none
+  })
+}
+
+test "the aligned track has the second's format and channels, whichever of the first's is chosen"
+    with scenarios {
+  event = clicks(1, 0.0, 12.0)
+  first = Recorder { seconds: 10.0, rate: 1000 }.samples(event)
+  b = Recorder { start: 2.0, seconds: 9.0, rate: 1000 }.file(event)
+  with_files([("a", pcm.encode([inverted(first), first], :s32)), ("b", b)], () => {
+    layout = "--first-format s32 --first-channels 2 --first-listen 2"
+    result = run_command("a b -o out --first-rate 1000 --second-rate 1000 {layout}")
+    expect result.exit_code == 0 and result.stdout.contains("overlap: 2.00 s to 10.00 s")
+
+    out = saved("out", Layout { rate: 1000 })
+    expect out.frames() == 10_000 and mismatch(first[2100..], out.mono(2100, 10_000)) < 1e-3
   })
 }

@@ -81,6 +81,16 @@ test "a gap is refused, unless it's within the tolerance" with scenarios {
   })
 }
 
+test "a gap that's beyond a raised tolerance is refused, with that tolerance" with scenarios {
+  with_recordings(talk(), () => {
+    samples = Recorder { seconds: 6.0 }.samples(talk())
+    write_file("b", pcm.encode([samples[..36_000] + samples[36_160..]], :s16))
+    result = run_command("{command} --tolerance 2")
+    expect result.exit_code == 1 and result.stderr.contains("--tolerance is 2.000 ms")
+    expect result.stdout == "" and read_file_bytes("out") is none
+  })
+}
+
 test "a recording that falls silent halfway is refused" with scenarios {
   with_recordings(speech(1, 0.0, 4.0), () => {
     expect run_command(command) == refusal("""

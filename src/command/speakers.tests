@@ -138,6 +138,17 @@ test "--follow puts another voice in step, or lists the voices if it can't" with
   })
 }
 
+test "a lone speaker has no voice 2 to follow" with scenarios {
+  with_recordings(talk(), () => {
+    expect run_command("{command} --spacing 1 --follow 2") == refusal("""
+      there's no voice 2 to follow (--follow).
+      voice 1: +0.750001 s, 9 used, 1.13 s to 5.62 s
+      windows: 9 of 9 trustworthy (0 silent, 0 ambiguous, 0 unmatched)
+      """)
+    expect read_file_bytes("out") is none
+  })
+}
+
 test "a voice with under five matches can't be followed" with scenarios {
   most = Speaker { ..asker, turns: [(0.0, 15.0), (16.5, 32.0)] }
   with_interview([most, Speaker { ..answerer, turns: [(15.0, 16.5)] }], () => {
