@@ -25,8 +25,8 @@ const noise_share = 0.1
 // second.
 const pieces_per_stretch = 8
 
-// Under a squared Hann taper, a tone spreads less than -100 dB of its power
-// further than this many cycles per stretch.
+// Under a squared Hann taper, a tone spreads less than -100 dB of its power further than this many
+// cycles per stretch.
 const tone_spread = 16.0
 
 pub type Signal {

@@ -50,9 +50,8 @@ fn voice_on(lines: [Line], at: Int, matches: [Match], tolerance: F64) -> Voice {
   }
 }
 
-// Leaves out the voices beyond each split that's in the overlap's first or last `fifth`, in
-// seconds. The rest are found again by themselves, so that their drift owes nothing to what's
-// trimmed.
+// Leaves out the voices beyond each split that's within `fifth` seconds of an end of the overlap.
+// The rest are found again by themselves, so that their drift owes nothing to what's trimmed.
 pub fn Voices.without_crew(
   self,
   matches: [Match],
