@@ -306,7 +306,6 @@ fn rival_alignment(outside: [Match], fitted: Line, voiced: Voices) -> Match? {
 
   strays = outside.filter(found => not voiced.has(found)).sorted_by(found => found.first)
   spec is_good = rules.has_no_ties(outside) and rules.has_no_rival(fitted, outside, voiced)
-  prove if is_good { rules.has_no_ties(strays) }
 
   // With no ties, each pair that the loop tries is one that the rule speaks of.
   prove if is_good {
